@@ -53,6 +53,7 @@ pub fn Branch.split_off(edit self, gift: Prefix) -> Branch? {
 
 // Takes back a branch that was cut out of this one. Returns false if `other` isn't one.
 pub fn Branch.rejoin(edit self, other: Branch) -> Bool {
+  claim result == (old @skipped).has(other.prefix)
   claim result or self == old self
   claim if result {
     every path: Prefix {

@@ -1,0 +1,238 @@
+// The tree of who owns what. Every change to it goes through this module.
+import ./branch { Branch, Prefix }
+import ./counts { Counts }
+
+pub type WorkerId = Int
+
+pub data Finished { branch: Branch, counts: Counts }
+
+pub type Ledger {
+  pub readonly waiting: List<Branch>,
+  pub readonly assigned: Map<WorkerId, Branch>,
+  pub readonly finished: List<Finished>,
+}
+  // The branches cover the search without overlap.
+  claim every path: Prefix {
+    @waiting.count(branch => branch.covers(path))
+        + @assigned.values().count(branch => branch.covers(path))
+        + @finished.count(part => part.branch.covers(path))
+      == 1
+  }
+
+pub spec fn times_counted(finished: [Finished], path: Prefix) -> Int {
+  finished.count(part => part.branch.covers(path))
+}
+
+pub spec fn total_of(finished: [Finished], name: Text) -> Int {
+  finished.sum(part => part.counts.of(name))
+}
+
+pub spec fn others_keep_theirs(
+  before: Map<WorkerId, Branch>,
+  after: Map<WorkerId, Branch>,
+  worker: WorkerId,
+) -> Bool {
+  every other: WorkerId { other == worker or after.get(other) == before.get(other) }
+}
+
+pub fn Ledger.new() -> Ledger {
+  claim result.finished.is_empty() and result.assigned.is_empty()
+
+  Ledger { waiting: [Branch.whole_search()], assigned: Map(), finished: [] }
+}
+
+// Gives an idle worker a waiting branch whose prefix isn't in `set_aside`, if there is one.
+pub fn Ledger.assign(edit self, worker: WorkerId, set_aside: Set<Prefix>) -> Branch? {
+  require not @assigned.has(worker)
+  claim (result is none) == every branch in old @waiting { set_aside.has(branch.prefix) }
+  claim @assigned.get(worker) == result
+  claim others_keep_theirs(old @assigned, @assigned, worker)
+  claim identical(@finished, old @finished)
+
+  // Taking the deepest keeps the list short, as it does in any depth-first search.
+  at = try @waiting.find_max_by(branch => {
+    if set_aside.has(branch.prefix) { -1 } else { branch.prefix.size }
+  })
+
+  if set_aside.has(@waiting[at].prefix) { return none }
+  branch = @waiting.swap_remove(at)
+  @assigned[worker] = branch
+  branch
+}
+
+// Moves the subtree at `gift` from a worker's branch to the waiting ones. Returns false if it isn't
+// that worker's to give.
+pub fn Ledger.hand_over(edit self, worker: WorkerId, gift: Prefix) -> Bool {
+  claim result
+    == ((old @assigned).get(worker) is some(held) and held.covers(gift) and gift != held.prefix)
+  claim others_keep_theirs(old @assigned, @assigned, worker)
+  claim result or identical(self, old self)
+  claim identical(@finished, old @finished)
+
+  // The worker keeps just the rest, so the gift isn't searched again if it dies.
+  claim if result {
+    @assigned.has(worker) and every path: Prefix {
+      @assigned[worker].covers(path)
+        == ((old @assigned)[worker].covers(path) and not gift.is_prefix_of(path))
+    }
+  }
+
+  edit branch = @assigned.get(worker) else return false
+  given = branch.split_off(gift) else return false
+  @waiting.push(given)
+  true
+}
+
+// Puts what a dead worker still owned back among the waiting branches, and returns its prefix.
+pub fn Ledger.recover(edit self, worker: WorkerId) -> Prefix? {
+  claim not @assigned.has(worker)
+  claim others_keep_theirs(old @assigned, @assigned, worker)
+  claim if (old @assigned).get(worker) is some(held) {
+    @waiting == old @waiting + [held] and result == held.prefix
+  } else {
+    @waiting == old @waiting and result is none
+  }
+
+  // A death adds nothing to the counts.
+  claim identical(@finished, old @finished)
+
+  branch = try @assigned.swap_remove(worker)
+  @waiting.push(branch)
+  branch.prefix
+}
+
+// Records the counts of a worker's branch. Returns false if it has none.
+pub fn Ledger.finish(edit self, worker: WorkerId, counts: Counts) -> Bool {
+  claim result == (old @assigned).has(worker)
+  claim result or identical(self, old self)
+  claim not @assigned.has(worker) and @waiting == old @waiting
+  claim others_keep_theirs(old @assigned, @assigned, worker)
+  claim if (old @assigned).get(worker) is some(held) {
+    every path: Prefix {
+      times_counted(@finished, path) == times_counted(old @finished, path) + Int(held.covers(path))
+    }
+  }
+
+  claim if result {
+    every name: Text {
+      total_of(@finished, name) == total_of(old @finished, name) + counts.of(name)
+    }
+  }
+
+  branch = @assigned.swap_remove(worker) else return false
+  add_finished(edit @finished, Finished { branch, counts })
+  true
+}
+
+// Adds a finished branch, and joins it to its finished parent and children, so that the tree grows
+// with the work that's left and not with the work that's done.
+fn add_finished(edit finished: List<Finished>, added: Finished) {
+  claim every path: Prefix {
+    times_counted(finished, path)
+      == times_counted(old finished, path) + Int(added.branch.covers(path))
+  }
+
+  claim every name: Text {
+    total_of(finished, name) == total_of(old finished, name) + added.counts.of(name)
+  }
+
+  var joined = added, at = 0
+  while at < finished.size {
+    invariant every path: Prefix {
+      times_counted(finished, path) + Int(joined.branch.covers(path))
+        == times_counted(old finished, path) + Int(added.branch.covers(path))
+    }
+
+    invariant every name: Text {
+      total_of(finished, name) + joined.counts.of(name)
+        == total_of(old finished, name) + added.counts.of(name)
+    }
+
+    if joined.absorb(finished[at]) {
+      _ = finished.swap_remove(at)
+    } else if finished[at].absorb(joined) {
+      joined = finished.swap_remove(at)
+    } else {
+      at += 1
+    }
+  }
+
+  finished.push(joined)
+}
+
+fn Finished.absorb(edit self, child: Finished) -> Bool {
+  claim result or identical(self, old self)
+  claim if result {
+    every path: Prefix {
+      Int(@branch.covers(path)) == Int((old @branch).covers(path)) + Int(child.branch.covers(path))
+    }
+  }
+
+  claim if result {
+    every name: Text {
+      @counts.of(name) == (old @counts).of(name) + child.counts.of(name)
+    }
+  }
+
+  if not @branch.rejoin(child.branch) { return false }
+  @counts.add(child.counts)
+  true
+}
+
+pub fn Ledger.is_final(self) -> Bool {
+  claim result == (@waiting.is_empty() and @assigned.is_empty())
+  claim if result {
+    every path: Prefix { times_counted(@finished, path) == 1 }
+  }
+
+  @waiting.is_empty() and @assigned.is_empty()
+}
+
+pub fn Ledger.totals(self) -> Counts {
+  claim every name: Text { result.of(name) == total_of(@finished, name) }
+
+  var totals = Counts {}
+  for at, part in @finished {
+    invariant every name: Text { totals.of(name) == total_of(@finished[..at], name) }
+
+    totals.add(part.counts)
+  }
+
+  totals
+}
+
+// The rest shows that a final total is the true one. `solutions` stands for the paths that a single
+// unbroken search would count under `name`, and may be any list at all.
+pub data Solution { path: Prefix }
+
+// The total so far is the number of solutions in finished branches. Only `finish` changes those.
+pub spec fn is_exact(finished: [Finished], name: Text, solutions: [Solution]) -> Bool {
+  total_of(finished, name) == solutions.sum(solution => times_counted(finished, solution.path))
+}
+
+pub proof fn starts_exact(name: Text, solutions: [Solution]) {
+  claim is_exact(Ledger.new().finished, name, solutions)
+}
+
+// The first two conditions are what `Ledger.finish` claims.
+pub proof fn true_report_keeps_it_exact(
+  before: [Finished],
+  after: [Finished],
+  report: Finished,
+  name: Text,
+  solutions: [Solution],
+) {
+  require every path: Prefix {
+    times_counted(after, path) == times_counted(before, path) + Int(report.branch.covers(path))
+  }
+
+  require total_of(after, name) == total_of(before, name) + report.counts.of(name)
+  require report.counts.of(name) == solutions.count(solution => report.branch.covers(solution.path))
+  require is_exact(before, name, solutions)
+  claim is_exact(after, name, solutions)
+}
+
+pub proof fn final_total_is_true(ledger: Ledger, name: Text, solutions: [Solution]) {
+  require ledger.is_final(), is_exact(ledger.finished, name, solutions)
+  claim ledger.totals().of(name) == solutions.size
+}
