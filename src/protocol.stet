@@ -1,0 +1,91 @@
+// The lines that the coordinator and a search program send each other. README.md describes them.
+import big { Nat }
+import ./branch { Prefix }
+import ./counts { Counts }
+
+pub type Order =
+  | search(prefix: Prefix, skipped: List<Prefix>)
+  | split    // Give away some unexplored work.
+  | wrap_up  // Give away all of it, and report what was counted.
+
+pub type Report = ready(search_name: Text) | give(List<Prefix>) | done(Counts)
+
+pub fn prefix_text(prefix: [Int]) -> Text { "/" + prefix.map(choice => "{choice}").join("/") }
+
+pub fn parse_prefix(word: Str) -> Prefix? {
+  choices = try word.strip_prefix("/")
+  var prefix = List<Int>()
+  if choices.is_empty() { return prefix }
+  for choice in choices.split('/') { prefix.push(try choice.to_int()) }
+  prefix
+}
+
+fn parse_prefixes(words: [Str]) -> List<Prefix>? {
+  var prefixes = List<Prefix>()
+  for word in words { prefixes.push(try parse_prefix(word)) }
+  prefixes
+}
+
+fn with_prefixes(start: Str, prefixes: [Prefix]) -> Text {
+  start + prefixes.map(prefix => " {prefix_text(prefix)}").join("")
+}
+
+// Names are printed, so they can't hold anything that a terminal would act on.
+fn is_name(word: Str) -> Bool {
+  not word.is_empty() and not word.chars.any(c => c.is_unsafe_to_print())
+}
+
+// The reverse of `Counts.words`.
+pub fn parse_counts(words: [Str]) -> Counts? {
+  var counts = Counts {}
+  for word in words {
+    (name, some(digits)) = word.cut('=') else return none
+    if not is_name(name) or counts.by_name.has(name) { return none }
+    counts.by_name[name] = try Nat.parse_decimal(digits, max_digits: digits.size)
+  }
+
+  counts
+}
+
+// Describes a branch, as in "/0 skip /0/1 /0/2/5".
+pub fn branch_text(prefix: Prefix, skipped: [Prefix]) -> Text {
+  prefix_text(prefix) + if skipped.is_empty() { "" } else { with_prefixes(" skip", skipped) }
+}
+
+pub fn Order.line(self) -> Text {
+  match self {
+    :search(prefix, skipped) => "search {branch_text(prefix, skipped)}"
+    :split => "split"
+    :wrap_up => "wrap-up"
+  }
+}
+
+pub fn Order.parse(line: [u8]) -> Order? {
+  words = (try line.utf8()).words().list()
+  match words {
+    ["search", prefix] => :search(try parse_prefix(prefix), [])
+    ["search", prefix, "skip", ..] =>
+      :search(try parse_prefix(prefix), try parse_prefixes(words[3..]))
+    ["split"] => :split
+    ["wrap-up"] => :wrap_up
+    else => none
+  }
+}
+
+pub fn Report.line(self) -> Text {
+  match self {
+    :ready(search_name) => "ready {search_name}"
+    :give(gifts) => with_prefixes("give", gifts)
+    :done(counts) => "done" + counts.words().map(word => " {word}").join("")
+  }
+}
+
+pub fn Report.parse(line: [u8]) -> Report? {
+  words = (try line.utf8()).words().list()
+  match words {
+    ["ready", search_name] if is_name(search_name) => :ready(search_name)
+    ["give", ..] => :give(try parse_prefixes(words[1..]))
+    ["done", ..] => :done(try parse_counts(words[1..]))
+    else => none
+  }
+}
