@@ -1,0 +1,18 @@
+test "a tile is tried in each distinct orientation" {
+  expect orientations([(0, 0)]).size == 1
+  expect orientations([(0, 0), (0, 1)]).size == 2
+  expect orientations([(0, 1), (0, 2), (1, 0), (1, 1)]).size == 4
+  expect orientations([(0, 0), (1, 0), (2, 0), (2, 1)]).size == 8
+}
+
+test "placements avoid the patch, and a tile for one use has a slot of its own" {
+  expect parse("// a corner\nboard\n..\n.#\n\ntile once\n##\n")
+    == Puzzle { slot_count: 4, placements: [[[3, 0, 2], [3, 0, 1]], [], []] }
+}
+
+expect parse("") fails Invalid { line_number: 1, problem: :no_board }
+expect parse("\ntile\n#") fails Invalid { line_number: 2, problem: :no_board }
+expect parse("board\n..\nboard") fails Invalid { line_number: 3, problem: :bad_line }
+expect parse("board\n .") fails Invalid { line_number: 2, problem: :bad_line }
+expect parse("board\ntile\n#") fails Invalid { line_number: 1, problem: :empty_board }
+expect parse("board\n.\ntile\n..") fails Invalid { line_number: 3, problem: :empty_tile }
