@@ -15,7 +15,7 @@ test "the built-in search program answers orders" with scenarios {
     result = run_command("tile square", input: "split\nsearch /\nsplit\nwrap-up\n")
     lines = result.stdout.lines()
     expect result.exit_code == 0 and lines[0].starts_with("ready polyominoes-")
-    expect lines[1..] == ["give /0", "give /1", "done nodes=1 tilings=0"]
+    expect lines[1..] == ["give /0", "give /1", "done / nodes=1 tilings=0"]
   })
 }
 

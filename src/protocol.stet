@@ -8,7 +8,8 @@ pub type Order =
   | split    // Give away some unexplored work.
   | wrap_up  // Give away all of it, and report what was counted.
 
-pub type Report = ready(search_name: Text) | give(List<Prefix>) | done(Counts)
+// `done` names its branch, so that a repeated line can't be taken for the next branch's counts.
+pub type Report = ready(search_name: Text) | give(List<Prefix>) | done(Prefix, Counts)
 
 pub fn prefix_text(prefix: [Int]) -> Text { "/" + prefix.map(choice => "{choice}").join("/") }
 
@@ -76,7 +77,8 @@ pub fn Report.line(self) -> Text {
   match self {
     :ready(search_name) => "ready {search_name}"
     :give(gifts) => with_prefixes("give", gifts)
-    :done(counts) => "done" + counts.words().map(word => " {word}").join("")
+    :done(prefix, counts) =>
+      "done {prefix_text(prefix)}" + counts.words().map(word => " {word}").join("")
   }
 }
 
@@ -85,7 +87,7 @@ pub fn Report.parse(line: [u8]) -> Report? {
   match words {
     ["ready", search_name] if is_name(search_name) => :ready(search_name)
     ["give", ..] => :give(try parse_prefixes(words[1..]))
-    ["done", ..] => :done(try parse_counts(words[1..]))
+    ["done", prefix, ..] => :done(try parse_prefix(prefix), try parse_counts(words[2..]))
     else => none
   }
 }

@@ -14,6 +14,7 @@ pub table BadOrder | message: LogLine {
 data Move { depth: Size, cell: Size, choice: Size }
 
 type Search {
+  prefix: Prefix,
   filled: List<Bool>,
   path: List<Move> = [],
   // The moves that are still to be tried, shallowest first. Each follows the first `depth` of
@@ -28,6 +29,7 @@ type Search {
 // This visits the prefix's own node, so a search makes progress however soon it's wrapped up.
 fn Search.new(puzzle: Puzzle, prefix: Prefix, skipped: [Prefix]) -> Search {
   var search = Search {
+    prefix,
     filled: List.filled(puzzle.slot_count, false),
     skipped: Set.of(skipped),
     longest_skipped: skipped.map(hole => hole.size).max() else 0,
@@ -122,7 +124,10 @@ pub fn Tiler.obey(edit self, order: Order) -> List<Report> {
     :split => if edit @search is some(search) { [:give(search.give_some())] } else { [] }
     :wrap_up => {
       search = @search.take() else return []
-      [:give(search.unexplored.map(move => search.prefix_of(move))), :done(search.counts())]
+      [
+        :give(search.unexplored.map(move => search.prefix_of(move))),
+        :done(search.prefix, search.counts()),
+      ]
     }
   }
 }
@@ -137,7 +142,7 @@ pub fn Tiler.work(edit self, max_nodes: Size) -> Report? {
   }
 
   if not search.unexplored.is_empty() { return none }
-  counts = search.counts()
+  report = Report.done(search.prefix, search.counts())
   @search = none
-  :done(counts)
+  report
 }

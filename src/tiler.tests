@@ -4,7 +4,7 @@ fn tiler_for(rows: Size, columns: Size, tiles: Str) -> Tiler {
 
 fn count(edit tiler: Tiler, prefix: Prefix, skipped: List<Prefix> = []) -> Counts {
   expect tiler.obey(:search(prefix, skipped)).is_empty()
-  some(:done(counts)) = tiler.work(10_000_000) else panic("these searches are small")
+  some(:done(_, counts)) = tiler.work(10_000_000) else panic("these searches are small")
   counts
 }
 
@@ -29,7 +29,8 @@ test "what's counted at a wrap-up and what's given away add up to the whole" {
   whole = count(edit tiler, [])
   _ = tiler.obey(:search([], []))
   expect tiler.work(each(0..100)) is none
-  [:give(gifts), :done(counted)] = tiler.obey(:wrap_up) else panic("it gives, and then it's done")
+  [:give(gifts), :done(_, counted)] =
+    tiler.obey(:wrap_up) else panic("it gives, and then it's done")
   expect count(edit tiler, [], gifts) == counted
 
   var total = copy counted
