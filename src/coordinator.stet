@@ -1,0 +1,166 @@
+// Decides what each worker does next, and what to make of what it says. It uses no ports: the
+// runner tells it what happened and when, and carries out its actions.
+import ./branch { Prefix }
+import ./ledger { Ledger, WorkerId }
+import ./protocol { Order, Report }
+
+// A worker counts as loaded once it has had a branch for this long. One that had nothing to give is
+// left alone for as long again.
+pub const split_delay = 20ms
+
+pub type Positive = Int where it >= 1, "has to be at least 1"
+pub data Policy { jobs: Positive, attempts: Positive }
+
+pub type Action = start(WorkerId) | send(WorkerId, Order)
+
+// A child that does one of these can't be trusted any more, and has to be killed.
+pub table Fault  | message: LogLine {
+  unreadable     | "printed a line that isn't a report"
+  out_of_turn    | "didn't say `ready` first, and only once"
+  other_search   | "named a different search"
+  not_its_gift   | "gave away a prefix that isn't its own"
+  not_its_branch | "reported counts for a branch that isn't its own"
+}
+
+// What came of a child's death.
+pub type Loss = nothing | retry(Prefix) | set_aside(Prefix) | worker_retired
+
+pub type Ending = final | stuck | no_workers
+
+data Job {
+  // When it may be asked to split. It's none while it owes an answer.
+  split_at: MonotonicTime?,
+}
+
+// A worker is a place for one child, and gets a new child when the last one dies.
+type Stage = vacant | starting | idle | busy(Job) | condemned | retired
+
+data Worker {
+  stage: Stage = :vacant,
+  // How many children have died here without a branch, since one last finished a branch.
+  false_starts: Int = 0,
+}
+
+pub type Coordinator {
+  pub readonly ledger: Ledger,
+  pub readonly search_name: Text?,
+  // Whether a child of this run has given that name. Till then the ledger may be another search's.
+  pub readonly is_confirmed: Bool = false,
+  policy: Policy,
+  workers: List<Worker>,
+  deaths: Map<Prefix, Int> = Map(),
+  set_aside: Set<Prefix> = Set(),
+}
+
+// `search_name` is none for a new search, which is named by the first child that's ready.
+pub fn Coordinator.new(policy: Policy, take ledger: Ledger, search_name: Text?) -> Coordinator {
+  require ledger.assigned.is_empty()
+
+  Coordinator { ledger, search_name, policy, workers: List.filled(policy.jobs, Worker {}) }
+}
+
+pub fn Coordinator.plan(edit self, now: MonotonicTime) -> List<Action> {
+  claim identical(@ledger.finished, old @ledger.finished)
+
+  var actions = List<Action>()
+  for id, edit worker in @workers {
+    if worker.stage is :vacant {
+      worker.stage = :starting
+      actions.push(:start(id))
+    } else if worker.stage is :idle and @ledger.assign(id, @set_aside) is some(branch) {
+      worker.stage = :busy(Job { split_at: now + split_delay })
+      actions.push(:send(id, :search(branch.prefix, branch.skipped)))
+    }
+  }
+
+  // Every loaded worker is asked, so one that's slow to answer holds nobody up.
+  is_anyone_idle = @workers.any(worker => worker.stage is :idle)
+  for id, edit worker in @workers {
+    :busy(job) = edit worker.stage else continue
+    if is_anyone_idle and job.split_at is some(time) and time <= now {
+      job.split_at = none
+      actions.push(:send(id, :split))
+    }
+  }
+
+  actions
+}
+
+// Takes in a line from a worker's child. `report` is none if the line couldn't be read. After a
+// fault, whatever else that child says is ignored.
+pub fn Coordinator.hear(edit self, id: WorkerId, report: Report?, now: MonotonicTime) -> Fault? {
+  // Only a branch's owner can add to the counts, by saying that it's done with that branch.
+  claim identical(@ledger.finished, old @ledger.finished)
+    or (report is some(:done(prefix, _)) and (old @ledger.assigned).get(id)?.prefix == prefix)
+
+  if @workers[id].stage is :condemned { return none }
+  fault: Fault? = if report is some(readable) { @accept(id, readable, now) } else { :unreadable }
+  if fault is not none { @workers[id].stage = :condemned }
+  fault
+}
+
+fn Coordinator.accept(edit self, id: WorkerId, report: Report, now: MonotonicTime) -> Fault? {
+  edit worker = @workers[id]
+  if (worker.stage is :starting) != (report is :ready(_)) { return :out_of_turn }
+  match report {
+    :ready(name) => {
+      if @search_name is some(expected) and name != expected { return :other_search }
+      @search_name = name
+      @is_confirmed = true
+      worker.stage = :idle
+    }
+    :give(gifts) => {
+      for gift in gifts {
+        if not @ledger.hand_over(id, gift) { return :not_its_gift }
+      }
+
+      if edit worker.stage is :busy(job) {
+        job.split_at = if gifts.is_empty() { now + split_delay } else { now }
+      }
+    }
+    :done(prefix, counts) => {
+      if @ledger.assigned.get(id)?.prefix != prefix or not @ledger.finish(id, counts) {
+        return :not_its_branch
+      }
+
+      _ = @deaths.swap_remove(prefix)
+      worker = Worker { stage: :idle }
+    }
+  }
+
+  none
+}
+
+// Notes that a worker's child has ended, or never started.
+pub fn Coordinator.bury(edit self, id: WorkerId) -> Loss {
+  claim identical(@ledger.finished, old @ledger.finished)
+  claim not @ledger.assigned.has(id)
+
+  edit worker = @workers[id]
+  worker.stage = :vacant
+  if @ledger.recover(id) is some(prefix) {
+    @deaths.increment(prefix)
+    if @deaths[prefix] < @policy.attempts { return :retry(prefix) }
+    @set_aside.add(prefix)
+    return :set_aside(prefix)
+  }
+
+  worker.false_starts += 1
+  if worker.false_starts < @policy.attempts { return :nothing }
+  worker.stage = :retired
+  :worker_retired
+}
+
+// Returns none while the run should go on.
+pub fn Coordinator.ending(self) -> Ending? {
+  claim (result == :final) == (@is_confirmed and @ledger.is_final())
+
+  if not @ledger.assigned.is_empty() { return none }
+  if @is_confirmed and @ledger.is_final() { return :final }
+  if @workers.all(worker => worker.stage is :retired) { return :no_workers }
+  if @is_confirmed and @ledger.waiting.all(branch => @set_aside.has(branch.prefix)) {
+    return :stuck
+  }
+
+  none
+}

@@ -1,0 +1,86 @@
+// A coordinator and a clock, driven by the protocol's own lines.
+type Bench { coordinator: Coordinator, now: MonotonicTime }
+
+fn Bench.new(jobs: Positive, search_name: Text? = none) -> Bench {
+  policy = Policy { jobs, attempts: 2 }
+  Bench { coordinator: Coordinator.new(policy, Ledger.new(), search_name), now: Clock.monotonic() }
+}
+
+fn Bench.after(edit self, time: Duration) -> List<Text> {
+  @now += time
+  @coordinator.plan(@now).map(action => match action {
+    :start(id) => "start {id}"
+    :send(id, order) => "{id}: {order.line()}"
+  })
+}
+
+fn Bench.says(edit self, id: WorkerId, line: Str) -> Fault? {
+  @coordinator.hear(id, Report.parse(line), @now)
+}
+
+// Worker 0 has the whole search, and worker 1 is idle.
+fn two_workers() -> Bench {
+  var bench = Bench.new(2)
+  expect bench.after(0s) == ["start 0", "start 1"]
+  expect bench.says(0, "ready s") is none and bench.says(1, "ready s") is none
+  expect bench.after(0s) == ["0: search /"]
+  bench
+}
+
+test "a loaded worker is asked to split, once at a time, and only while another is idle" {
+  var bench = two_workers()
+  expect bench.after(19ms).is_empty()
+  expect bench.after(1ms) == ["0: split"]
+  expect bench.after(1s).is_empty()
+  expect bench.says(0, "give") is none and bench.after(0s).is_empty()
+  expect bench.after(20ms) == ["0: split"]
+  expect bench.says(0, "give /3") is none and bench.after(0s) == ["1: search /3"]
+  expect bench.after(1s).is_empty()
+  expect bench.says(0, "done / a=2") is none and bench.after(0s) == ["1: split"]
+  expect bench.coordinator.ending() is none
+  expect bench.says(1, "done /3 a=5 b=1") is none and bench.says(1, "give") is none
+  expect bench.coordinator.ending() == :final
+  expect bench.coordinator.ledger.totals().words() == ["a=7", "b=1"]
+}
+
+test "a child that breaks the protocol isn't listened to again" {
+  (line, fault) = each(
+    ("hello", Fault.unreadable),
+    ("ready s", Fault.out_of_turn),
+    ("give /", Fault.not_its_gift),
+    ("give /1 /1/2", Fault.not_its_gift),
+    ("done /1 a=1", Fault.not_its_branch),
+  )
+  var bench = two_workers()
+  expect bench.says(0, line) == fault
+  expect bench.says(0, "done / a=1") is none and bench.coordinator.ledger.finished.is_empty()
+  expect bench.coordinator.bury(0) == :retry([])
+}
+
+test "a repeated done isn't counted for the next branch" {
+  var bench = two_workers()
+  expect bench.says(0, "give /1") is none and bench.says(0, "done / a=1") is none
+  expect bench.after(0s) == ["0: search /1"]
+  expect bench.says(0, "done / a=1") == :not_its_branch
+  expect bench.coordinator.ledger.totals().words() == ["a=1"]
+}
+
+test "a branch that keeps killing children is set aside, and the rest is finished" {
+  var bench = two_workers()
+  expect bench.says(0, "give /1") is none and bench.after(0s) == ["1: search /1"]
+  expect bench.coordinator.bury(0) == :retry([])
+  expect bench.after(0s) == ["start 0"] and bench.says(0, "ready s") is none
+  expect bench.after(0s) == ["0: search / skip /1"]
+  expect bench.coordinator.bury(0) == :set_aside([]) and bench.coordinator.ending() is none
+  expect bench.says(1, "done /1 a=1") is none and bench.coordinator.ending() == :stuck
+}
+
+test "a program for another search gets no work, and isn't started for ever" {
+  var bench = Bench.new(1, "s")
+  for loss in [Loss.nothing, :worker_retired] {
+    expect bench.after(0s) == ["start 0"] and bench.says(0, "ready t") == :other_search
+    expect bench.after(0s).is_empty() and bench.coordinator.bury(0) == loss
+  }
+
+  expect bench.after(1h).is_empty() and bench.coordinator.ending() == :no_workers
+}
