@@ -9,7 +9,7 @@ import ./protocol { Order, Report }
 pub const split_delay = 20ms
 
 pub type Positive = Int where it >= 1, "has to be at least 1"
-pub data Policy { jobs: Positive, attempts: Positive }
+pub data Policy { jobs: Positive, attempts: Positive, wrap_up_after: Duration }
 
 pub type Action = start(WorkerId) | send(WorkerId, Order)
 
@@ -25,11 +25,14 @@ pub table Fault  | message: LogLine {
 // What came of a child's death.
 pub type Loss = nothing | retry(Prefix) | set_aside(Prefix) | worker_retired
 
-pub type Ending = final | stuck | no_workers
+pub type Ending = final | stopped | stuck | no_workers
 
 data Job {
   // When it may be asked to split. It's none while it owes an answer.
   split_at: MonotonicTime?,
+  // When it's to be asked to wrap up, which limits what a death can cost. It's none once it has
+  // been.
+  wrap_up_at: MonotonicTime?,
 }
 
 // A worker is a place for one child, and gets a new child when the last one dies.
@@ -46,6 +49,7 @@ pub type Coordinator {
   pub readonly search_name: Text?,
   // Whether a child of this run has given that name. Till then the ledger may be another search's.
   pub readonly is_confirmed: Bool = false,
+  is_stopping: Bool = false,
   policy: Policy,
   workers: List<Worker>,
   deaths: Map<Prefix, Int> = Map(),
@@ -59,25 +63,43 @@ pub fn Coordinator.new(policy: Policy, take ledger: Ledger, search_name: Text?) 
   Coordinator { ledger, search_name, policy, workers: List.filled(policy.jobs, Worker {}) }
 }
 
+// From now on no work is begun, and busy workers are asked to wrap up.
+pub fn Coordinator.stop(edit self) { @is_stopping = true }
+
 pub fn Coordinator.plan(edit self, now: MonotonicTime) -> List<Action> {
   claim identical(@ledger.finished, old @ledger.finished)
 
+  starts = if @is_stopping { List<Action>() } else { @hand_out_work(now) }
+  starts + @ask_for_work(now)
+}
+
+fn Coordinator.hand_out_work(edit self, now: MonotonicTime) -> List<Action> {
   var actions = List<Action>()
   for id, edit worker in @workers {
     if worker.stage is :vacant {
       worker.stage = :starting
       actions.push(:start(id))
     } else if worker.stage is :idle and @ledger.assign(id, @set_aside) is some(branch) {
-      worker.stage = :busy(Job { split_at: now + split_delay })
+      worker.stage =
+        :busy(Job { split_at: now + split_delay, wrap_up_at: now + @policy.wrap_up_after })
       actions.push(:send(id, :search(branch.prefix, branch.skipped)))
     }
   }
 
-  // Every loaded worker is asked, so one that's slow to answer holds nobody up.
+  actions
+}
+
+// Every loaded worker is asked, so one that's slow to answer holds nobody up.
+fn Coordinator.ask_for_work(edit self, now: MonotonicTime) -> List<Action> {
+  var actions = List<Action>()
   is_anyone_idle = @workers.any(worker => worker.stage is :idle)
   for id, edit worker in @workers {
     :busy(job) = edit worker.stage else continue
-    if is_anyone_idle and job.split_at is some(time) and time <= now {
+    wrap_up_at = job.wrap_up_at else continue
+    if @is_stopping or wrap_up_at <= now {
+      job.wrap_up_at = none
+      actions.push(:send(id, :wrap_up))
+    } else if is_anyone_idle and job.split_at is some(time) and time <= now {
       job.split_at = none
       actions.push(:send(id, :split))
     }
@@ -157,6 +179,7 @@ pub fn Coordinator.ending(self) -> Ending? {
 
   if not @ledger.assigned.is_empty() { return none }
   if @is_confirmed and @ledger.is_final() { return :final }
+  if @is_stopping { return :stopped }
   if @workers.all(worker => worker.stage is :retired) { return :no_workers }
   if @is_confirmed and @ledger.waiting.all(branch => @set_aside.has(branch.prefix)) {
     return :stuck

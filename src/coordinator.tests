@@ -1,8 +1,12 @@
+import random
+import ./puzzle { Puzzle }
+import ./tiler { Tiler }
+
 // A coordinator and a clock, driven by the protocol's own lines.
 type Bench { coordinator: Coordinator, now: MonotonicTime }
 
 fn Bench.new(jobs: Positive, search_name: Text? = none) -> Bench {
-  policy = Policy { jobs, attempts: 2 }
+  policy = Policy { jobs, attempts: 2, wrap_up_after: 1m }
   Bench { coordinator: Coordinator.new(policy, Ledger.new(), search_name), now: Clock.monotonic() }
 }
 
@@ -83,4 +87,83 @@ test "a program for another search gets no work, and isn't started for ever" {
   }
 
   expect bench.after(1h).is_empty() and bench.coordinator.ending() == :no_workers
+}
+
+test "a long search is asked to wrap up, once" {
+  var bench = two_workers()
+  expect bench.after(1m) == ["0: wrap-up"] and bench.after(1h).is_empty()
+}
+
+test "a stop keeps what was counted, and begins nothing new" {
+  var bench = two_workers()
+  bench.coordinator.stop()
+  expect bench.after(0s) == ["0: wrap-up"] and bench.coordinator.ending() is none
+  expect bench.says(0, "give /1") is none and bench.says(0, "done / a=1") is none
+  expect bench.coordinator.bury(1) == :nothing and bench.after(0s).is_empty()
+  expect bench.coordinator.ending() == :stopped
+}
+
+// A search program with its two pipes. One that has died can still have reports in its pipe.
+data Child {
+  tiler: Tiler,
+  orders: Deque<Order> = Deque(),
+  reports: Deque<Report>,
+  is_dead: Bool = false,
+}
+
+fn Child.new(puzzle: Puzzle) -> Child {
+  var reports = Deque<Report>()
+  reports.push_back(:ready("s"))
+  Child { tiler: Tiler.new(puzzle), reports }
+}
+
+// Reads an order or searches a little, and may die before any line that it would write.
+fn Child.run(edit self, edit rng: random.Rng, may_die: Bool) {
+  var reports = List<Report>()
+  if rng.below(2) == 0 and @orders.pop_front() is some(order) {
+    reports = @tiler.obey(order)
+  } else if @tiler.work(rng.below(8)) is some(report) {
+    reports.push(report)
+  }
+
+  if may_die and rng.below(15) == 0 {
+    @is_dead = true
+    reports.truncate(rng.below(3))
+  }
+
+  for report in reports { @reports.push_back(report) }
+}
+
+test "however children race and die, the counts are those of one unbroken search" (seed: u32) {
+  board = puzzle.parse("board\n#...\n....\n....\ntile\n##\ntile\n#")
+  var alone = Tiler.new(board)
+  _ = alone.obey(:search([], []))
+  some(:done(_, expected)) = alone.work(100_000) else panic("the puzzle is small")
+
+  var rng = random.new(seed), now = Clock.monotonic(), children = Map<WorkerId, Child>()
+  policy = Policy { jobs: 1 + rng.below(5), attempts: 1000, wrap_up_after: 1ms * rng.below(1000) }
+  var coordinator = Coordinator.new(policy, Ledger.new(), none)
+  for step in 0..100_000 {
+    if coordinator.ending() is not none { break }
+    now += 2ms
+    for action in coordinator.plan(now) {
+      match action {
+        :start(id) => children[id] = Child.new(board)
+        :send(id, order) => children[id].orders.push_back(order)
+      }
+    }
+
+    id = rng.below(policy.jobs)
+    edit child = children[id]
+    if not child.is_dead and rng.below(2) == 0 {
+      child.run(edit rng, may_die: step < 2000)
+    } else if child.reports.pop_front() is some(report) {
+      expect coordinator.hear(id, report, now) is none
+    } else if child.is_dead {
+      _ = coordinator.bury(id)
+    }
+  }
+
+  expect coordinator.ending() == :final
+  expect coordinator.ledger.totals() == expected and coordinator.ledger.finished.size == 1
 }
