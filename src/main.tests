@@ -1,5 +1,9 @@
 // These tests run the real main on a simulated machine. The scripts in test/ use real processes.
-import server/scenarios { CommandResult, run_command }
+import exec { Script, ScriptStep }
+import tasks
+import server/scenarios { CommandResult, run_command, start_command }
+
+with scenarios
 
 fn with_tool(scene: fn()) {
   scenarios.run(
@@ -10,7 +14,7 @@ fn with_tool(scene: fn()) {
   )
 }
 
-test "the built-in search program answers orders" with scenarios {
+test "the built-in search program answers orders" {
   with_tool(() => {
     result = run_command("tile square", input: "split\nsearch /\nsplit\nwrap-up\n")
     lines = result.stdout.lines()
@@ -19,7 +23,7 @@ test "the built-in search program answers orders" with scenarios {
   })
 }
 
-test "it says what's wrong with a puzzle or an order" with scenarios {
+test "it says what's wrong with a puzzle or an order" {
   with_tool(() => {
     expect run_command("tile absent")
       == CommandResult { exit_code: 2, stderr: "tilesplit: \"absent\": no such file or folder\n" }
@@ -32,5 +36,83 @@ test "it says what's wrong with a puzzle or an order" with scenarios {
       == "tilesplit: line 1 isn't an order\n"
     expect run_command("tile square", input: "search /7\n").stderr
       == "tilesplit: line 1: that prefix isn't in this puzzle's search\n"
+  })
+}
+
+// Scripts the next child. It waits for each line that begins with "< ", and prints the others as
+// they are. Then it dies, unless the last is "...", which waits for its input to end.
+fn next_child(lines: [Str]) {
+  steps = lines.map(line => {
+    if line == "..." { return ScriptStep.read_to_end }
+    if line.strip_prefix("< ") is some(order) { :read_until("{order}\n") } else { :stdout(line) }
+  })
+
+  Exec.register_once("prog", Script { steps, code: 9 })
+}
+
+test "work is split between two children, and their counts are added" {
+  with_tool(() => {
+    next_child([
+      "ready s\n", "< search /", "< split", "give /1\n", "< split", "done / a=", "2 b=1\n", "...",
+    ])
+    next_child(["ready s\n", "< search /1", "done /1 a=40\n", "..."])
+    expect run_command("run -j 2 prog -x 1") == CommandResult { stdout: "final\na=42\nb=1\n" }
+    expect Exec.calls == [["prog", "-x", "1"], ["prog", "-x", "1"]]
+  })
+}
+
+test "a dead child's gifts stand, but not the line that it died in" {
+  with_tool(() => {
+    next_child(["ready s\n", "< search /", "give /1\n", each("done / a=1000", "give /2")])
+    next_child([
+      "ready s\n", "< search /1", "done /1 a=1\n", "< search / skip /1", "done / a=2\n", "...",
+    ])
+    expect run_command("run -j 1 prog") == CommandResult {
+      stdout: "final\na=3\n",
+      stderr: "tilesplit: worker 0 exited with code 9, so / is waiting again\n",
+    }
+  })
+}
+
+test "a branch that can't be finished leaves the total partial" {
+  with_tool(() => {
+    next_child([
+      "ready s\n",
+      "< search /",
+      "give /1\ndone / a=2\n",
+      "< search /1",
+      "oops\ndone /1 a=1\n",
+      "...",
+    ])
+    result = run_command("run -j 1 --attempts 1 prog")
+    expect result.exit_code == 1 and result.stdout == "partial\na>=2\n"
+    expect result.stderr.lines() == [
+      "tilesplit: worker 0 printed a line that isn't a report: oops",
+      "tilesplit: worker 0 was stopped, and that was the last attempt at /1",
+      "tilesplit: the search isn't finished: the branches that are left have used up their attempts",
+    ]
+  })
+}
+
+test "a program that can't start gives no counts" {
+  with_tool(() => {
+    Exec.only_scripts = true
+    result = run_command("run -j 1 prog")
+    expect result.exit_code == 1 and result.stdout == ""
+    expect result.stderr.count("couldn't start") == 3
+  })
+}
+
+test "a child that won't wrap up is killed after ten seconds, or at a second signal" {
+  with_tool(() => {
+    next_child(["ready s\n", "..."])
+    process = start_command("run -j 1 prog")
+    _ = tasks.sleep(1s)
+    process.signal(:term)
+    _ = tasks.sleep(1ms)
+    process.signal(:term)
+    expect process.wait_for_exit(8s) is none
+    if each(true, false) { process.signal(:int) } else { _ = tasks.sleep(2s) }
+    expect process.wait_for_exit(1s) == 1 and process.stdout() == "partial\n"
   })
 }

@@ -1,0 +1,156 @@
+// The event loop, which connects the coordinator to real processes, pipes and signals.
+import children { Children }
+import exec
+import sockets { SignalQueue }
+import streams { LineReader }
+import system
+import tasks
+import ./coordinator { Action, Coordinator, Ending }
+import ./ledger { WorkerId }
+import ./protocol { Report, prefix_text }
+
+// How long children have to wrap up after a signal, and to exit once their input is closed.
+const wrap_up_grace = 10s
+const exit_grace = 1s
+
+// A closing terminal sends its signal twice, and so does timeout(1). That isn't a second request.
+const signal_echo = 200ms
+
+pub data Options { command: List<Text>, is_verbose: Bool }
+
+pub type Runner {
+  pub readonly coordinator: Coordinator,
+  options: Options,
+  children: Children<WorkerId>,
+  readers: Map<WorkerId, LineReader> = Map(),
+  signaled_at: MonotonicTime? = none,
+}
+
+pub fn Runner.new(take coordinator: Coordinator, options: Options) -> Runner {
+  Runner { coordinator, options, children: Children<WorkerId>.new(system.no_limit) }
+}
+
+pub fn Runner.run(edit self, signals: SignalQueue) -> Ending {
+  claim if succeeds and result is :final { @coordinator.ledger.is_final() }
+
+  loop {
+    if @coordinator.ending() is some(ending) {
+      @dismiss_children()
+      return ending
+    }
+
+    for action in @coordinator.plan(Clock.monotonic()) { @perform(action) }
+    (_, signal) =
+      tasks.race(() => @children.wait(), () => signals.next(wait: coordinator.split_delay))
+    if signal is not none { @stop() }
+    while @children.next() is some(event) {
+      match take event {
+        :output(id, bytes) => @read(id, bytes)
+        :exited(id, result) => @bury(id, result.status)
+        :error(_, _) | :writable(_) => {}
+      }
+    }
+  }
+}
+
+fn Runner.perform(edit self, action: Action) {
+  match action {
+    :start(id) => @start(id)
+    :send(id, order) => {
+      if @options.is_verbose {
+        Log.line("worker {id} < {system.unquoted_line(order.line())}")
+      }
+
+      // If the child has died, its exit is about to be reported.
+      _ = @children.send(id, "{order.line()}\n")
+    }
+  }
+}
+
+fn Runner.start(edit self, id: WorkerId) {
+  options = exec.Start {
+    input: :pipe,
+    output: :pipe,
+    error: :inherit,
+    // A tree doesn't get the terminal's Ctrl-C, so the child can still wrap up. All that it started
+    // is killed when it dies, or when this program does.
+    group: :tree(0s),
+  }
+
+  started = exec.start(exec.any_program(@options.command[0], @options.command[1..]), options)
+  if @options.is_verbose and started is :started(child) {
+    Log.line("worker {id} is process {Exec.pid(child)}")
+  }
+
+  if not @children.add(id, started) { panic("a worker is only started while it has no child") }
+  @readers[id] = LineReader.new(system.no_limit)
+}
+
+fn Runner.read(edit self, id: WorkerId, take bytes: List<u8>) {
+  edit lines = @readers.get(id) else panic("every child has a reader")
+
+  // A last line with no newline is never read. Its writer died, so a number may have been cut
+  // short.
+  while lines.next_from_buffer(edit bytes, ended: false) catch _ { panic("lines have no limit") } {
+    line = lines.line()
+    if @options.is_verbose {
+      Log.line("worker {id} > {system.unquoted_line(line.utf8_lossy())}")
+    }
+
+    if @coordinator.hear(id, Report.parse(line), Clock.monotonic()) is some(fault) {
+      Log.line("tilesplit: worker {id} {fault.message}: {line.utf8_lossy().first_bytes(200)}")
+      @children.stop(id)
+    }
+  }
+}
+
+fn describe(status: exec.ExitStatus) -> LogLine {
+  match status {
+    :exited(code) => "exited with code {code}"
+    :killed(signal) => "was killed by signal {signal}"
+    :not_runnable => "couldn't start (not a program)"
+    :failed(cause) => "couldn't start ({cause})"
+    :needs_terminal => "needed the terminal"
+    :timed_out | :too_large | :canceled => "was stopped"
+  }
+}
+
+fn Runner.bury(edit self, id: WorkerId, status: exec.ExitStatus) {
+  _ = @readers.swap_remove(id)
+  consequence: LogLine = match @coordinator.bury(id) {
+    :nothing => ""
+    :retry(prefix) => ", so {system.unquoted_line(prefix_text(prefix))} is waiting again"
+    :set_aside(prefix) =>
+      ", and that was the last attempt at {system.unquoted_line(prefix_text(prefix))}"
+    :worker_retired => ", and won't be started again"
+  }
+
+  Log.line("tilesplit: worker {id} {describe(status)}{consequence}")
+}
+
+// The first signal lets the children wrap up, and another kills them.
+fn Runner.stop(edit self) {
+  now = Clock.monotonic()
+  if @signaled_at is some(first) {
+    if now - first < signal_echo { return }
+    for id, _ in @readers { @children.stop(id) }
+    return
+  }
+
+  Log.line("tilesplit: stopping once the workers have wrapped up")
+  @signaled_at = now
+  @coordinator.stop()
+  for id, _ in @readers { @children.set_time_limit(id, wrap_up_grace) }
+}
+
+fn Runner.dismiss_children(edit self) {
+  for id, _ in @readers {
+    @children.close(id)
+    @children.set_time_limit(id, exit_grace)
+  }
+
+  while not @children.is_empty() {
+    @children.wait()
+    _ = @children.next()
+  }
+}
