@@ -1,0 +1,55 @@
+import random
+
+fn random_ledger(seed: u32) -> Ledger {
+  var ledger = Ledger.new(), rng = random.new(seed)
+  for _ in 0..rng.below(80) {
+    id = rng.below(3)
+    if not ledger.assigned.has(id) {
+      _ = ledger.assign(id, Set())
+    } else if rng.below(3) > 0 {
+      gift = ledger.assigned[id].prefix + List.filled_by(1 + rng.below(2), _ => rng.below(3))
+      _ = ledger.hand_over(id, gift)
+    } else {
+      counts = protocol.parse_counts(["a={rng.below(1000)}"]) else panic("that's a count")
+      expect ledger.finish(id, counts)
+    }
+  }
+
+  ledger
+}
+
+test "a ledger comes back the same, but with its assigned branches waiting" (seed: u32) {
+  ledger = random_ledger(seed)
+  var snapshot = Snapshot.of(ledger, ["prog", "a\nb"], "s")
+  restored = Snapshot.decode(snapshot.encode()).restore()
+  expect restored.totals() == ledger.totals() and restored.assigned.is_empty()
+  expect restored.waiting.size == ledger.waiting.size + ledger.assigned.size
+
+  for edit saved in snapshot.branches {
+    if saved.state is :assigned(_) { saved.state = :waiting }
+  }
+
+  expect Snapshot.of(restored, ["prog", "a\nb"], "s") == snapshot
+}
+
+test "a missing, repeated or stray branch is noticed" (seed: u32, position: u8) {
+  var snapshot = Snapshot.of(random_ledger(seed), [], "s")
+  at = Int(position) % snapshot.branches.size
+  match each(0..3) {
+    0 => _ = snapshot.branches.remove(at)
+    1 => snapshot.branches.push(snapshot.branches[at])
+    else => snapshot.branches.push(Entry { prefix: [7], skipped: [], state: :finished(["a=1"]) })
+  }
+
+  expect snapshot.restore() fails :bad_tree
+}
+
+test "a changed or truncated file is noticed" (seed: u32, position: u16, new_byte: u8?) {
+  var contents = Snapshot.of(random_ledger(seed), ["prog"], "s").encode().into_bytes()
+  at = Int(position) % contents.size
+  if new_byte == contents[at] { return }
+  if new_byte is some(byte) { contents[at] = byte } else { contents.truncate(at) }
+  expect Snapshot.decode(contents) fails :bad_checksum
+}
+
+expect Snapshot.decode("[]\n{checksum_line("[]")}") fails :bad_format
