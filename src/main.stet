@@ -1,5 +1,6 @@
 // The command line, and the exit codes.
 import cli
+import error
 import io
 import sockets
 import unix
@@ -7,6 +8,7 @@ import ./coordinator { Coordinator, Ending, Policy, Positive }
 import ./ledger { Ledger }
 import ./puzzle
 import ./runner { Runner }
+import ./state_folder { StateFolder }
 import ./summary
 import ./tile_command
 
@@ -16,9 +18,11 @@ type Command =
   | tile(puzzle: cli.File)  // be a search program that counts a puzzle's tilings
 
 data Run {
+  state: cli.File,         // where the resume file is kept
   jobs: Positive?,         // how many copies to run (default: one for each CPU)
   attempts: Positive = 3,  // how many children may die on a branch before it's set aside
   wrap_up: Interval = 1m,  // how long a child may search before it has to report its counts
+  new_command: Bool,       // resume though PROGRAM or its arguments have changed
   verbose: Bool,           // log every line to and from the children
   program: cli.Setting,
   arguments: cli.Rest,
@@ -29,6 +33,7 @@ type Interval = Duration where it > 0s, "has to be more than 0s"
 Command is cli.Cli
 
 Run is cli.Cli {
+  state as "-s --state FOLDER"
   jobs as "-j --jobs"
   verbose as "-v --verbose"
   program as "PROGRAM"
@@ -37,6 +42,7 @@ Run is cli.Cli {
 
 const exit_unfinished: u8 = 1
 const exit_cannot_start: u8 = 2
+const exit_not_saved: u8 = 3
 
 fn run(options: Run) -> u8 {
   command = [Text(options.program.text())] + options.arguments.texts()
@@ -46,17 +52,45 @@ fn run(options: Run) -> u8 {
     wrap_up_after: options.wrap_up,
   }
 
-  var search = Runner.new(Coordinator.new(policy, Ledger.new(), none), runner.Options {
-    command,
-    is_verbose: options.verbose,
-  })
+  folder = StateFolder { path: options.state.path() }
+  _lock = folder.lock() catch io.Error { reason: :busy, .. } {
+    fail error.other("another run is using {folder.path.display()}")
+  }
 
-  ending = sockets.receive_signals([:int, :term, :hup], signals => search.run(signals))
+  coordinator = if folder.load() is some(saved) {
+    if saved.command != command and not options.new_command {
+      fail error.other(
+        "the saved search was run by {saved.command.join(" ")}. If this is the same search, add --new-command"
+      )
+    }
+
+    Coordinator.new(policy, saved.restore(), saved.search_name)
+  } else {
+    Coordinator.new(policy, Ledger.new(), none)
+  }
+
+  var search =
+    Runner.new(coordinator, runner.Options { command, folder, is_verbose: options.verbose })
+  sockets.receive_signals([:int, :term, :hup], signals => {
+    ending = search.run(signals)
+    conclude(edit search, ending)
+  })
+}
+
+// The save comes first, since a closed pipe ends the program. The counts are printed even if it
+// fails.
+fn conclude(edit search: Runner, ending: Ending) -> u8 {
+  var save_code: u8? = none
+  search.save() catch e {
+    save_code = io.report(exit_not_saved, "tilesplit: the resume file wasn't saved: {e}")
+  }
+
   if search.coordinator.is_confirmed {
     for line in summary.counts_lines(search.coordinator.ledger) { Console.print(line) }
   }
 
-  report_ending(ending)
+  ending_code = report_ending(ending)
+  save_code else ending_code
 }
 
 fn report_ending(ending: Ending) -> u8 {
@@ -64,14 +98,14 @@ fn report_ending(ending: Ending) -> u8 {
     :final => return 0
     :stopped => "it was stopped"
     :stuck => "the branches that are left have used up their attempts"
-    :no_workers => "the search program won't stay running"
+    :no_workers => "no worker is left"
   }
 
   io.report(exit_unfinished, "tilesplit: the search isn't finished: {reason}")
 }
 
 fn tile(file: Path) -> u8 {
-  text = io.read_text(file) catch e { return io.report(exit_cannot_start, "tilesplit: {e}") }
+  text = io.read_text(file)
   parsed = puzzle.parse(text) catch e {
     return io.report(
       exit_cannot_start,
@@ -88,5 +122,7 @@ fn main() -> u8 {
   match command {
     :run(options) => run(options)
     :tile(file) => tile(file.path())
+  } catch e {
+    io.report(exit_cannot_start, "tilesplit: {e}")
   }
 }

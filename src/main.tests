@@ -1,7 +1,7 @@
 // These tests run the real main on a simulated machine. The scripts in test/ use real processes.
 import exec { Script, ScriptStep }
 import tasks
-import server/scenarios { CommandResult, run_command, start_command }
+import server/scenarios { CommandResult, read_file, run_command, start_command, write_file }
 
 with scenarios
 
@@ -56,7 +56,7 @@ test "work is split between two children, and their counts are added" {
       "ready s\n", "< search /", "< split", "give /1\n", "< split", "done / a=", "2 b=1\n", "...",
     ])
     next_child(["ready s\n", "< search /1", "done /1 a=40\n", "..."])
-    expect run_command("run -j 2 prog -x 1") == CommandResult { stdout: "final\na=42\nb=1\n" }
+    expect run_command("run -s d -j 2 prog -x 1") == CommandResult { stdout: "final\na=42\nb=1\n" }
     expect Exec.calls == [["prog", "-x", "1"], ["prog", "-x", "1"]]
   })
 }
@@ -67,7 +67,7 @@ test "a dead child's gifts stand, but not the line that it died in" {
     next_child([
       "ready s\n", "< search /1", "done /1 a=1\n", "< search / skip /1", "done / a=2\n", "...",
     ])
-    expect run_command("run -j 1 prog") == CommandResult {
+    expect run_command("run -s d -j 1 prog") == CommandResult {
       stdout: "final\na=3\n",
       stderr: "tilesplit: worker 0 exited with code 9, so / is waiting again\n",
     }
@@ -84,7 +84,7 @@ test "a branch that can't be finished leaves the total partial" {
       "oops\ndone /1 a=1\n",
       "...",
     ])
-    result = run_command("run -j 1 --attempts 1 prog")
+    result = run_command("run -s d -j 1 --attempts 1 prog")
     expect result.exit_code == 1 and result.stdout == "partial\na>=2\n"
     expect result.stderr.lines() == [
       "tilesplit: worker 0 printed a line that isn't a report: oops",
@@ -97,7 +97,7 @@ test "a branch that can't be finished leaves the total partial" {
 test "a program that can't start gives no counts" {
   with_tool(() => {
     Exec.only_scripts = true
-    result = run_command("run -j 1 prog")
+    result = run_command("run -s d -j 1 prog")
     expect result.exit_code == 1 and result.stdout == ""
     expect result.stderr.count("couldn't start") == 3
   })
@@ -106,7 +106,7 @@ test "a program that can't start gives no counts" {
 test "a child that won't wrap up is killed after ten seconds, or at a second signal" {
   with_tool(() => {
     next_child(["ready s\n", "..."])
-    process = start_command("run -j 1 prog")
+    process = start_command("run -s d -j 1 prog")
     _ = tasks.sleep(1s)
     process.signal(:term)
     _ = tasks.sleep(1ms)
@@ -114,5 +114,67 @@ test "a child that won't wrap up is killed after ten seconds, or at a second sig
     expect process.wait_for_exit(8s) is none
     if each(true, false) { process.signal(:int) } else { _ = tasks.sleep(2s) }
     expect process.wait_for_exit(1s) == 1 and process.stdout() == "partial\n"
+  })
+}
+
+// Leaves a search in d that has counted 2, and has /1 still to do.
+fn interrupted_run() {
+  next_child(["ready s\n", "< wrap-up", "give /1\ndone / a=2\n", "..."])
+  process = start_command("run -s d -j 1 prog")
+  _ = tasks.sleep(1s)
+  process.signal(:int)
+  expect process.wait_for_exit(1s) == 1 and process.stdout() == "partial\na>=2\n"
+}
+
+test "an interrupted search resumes where it stopped, and a finished one isn't searched again" {
+  with_tool(() => {
+    interrupted_run()
+    next_child(["ready s\n", "< search /1", "done /1 a=3\n", "..."])
+    expect run_command("run -s d -j 1 prog") == CommandResult { stdout: "final\na=5\n" }
+    next_child(["ready s\n", "..."])
+    expect run_command("run -s d -j 1 --new-command prog x")
+      == CommandResult { stdout: "final\na=5\n" }
+    expect Exec.stdin_of(1) == "search /1\n" and Exec.stdin_of(2) == ""
+  })
+}
+
+test "another search can't use the saved counts" {
+  with_tool(() => {
+    interrupted_run()
+    before = read_file("d/resume.jsonl")
+    expect run_command("run -s d prog 9") == CommandResult {
+      exit_code: 2,
+      stderr: "tilesplit: the saved search was run by prog. If this is the same search, add --new-command\n",
+    }
+
+    next_child(["ready other\n", "..."])
+    result = run_command("run -s d -j 1 --attempts 1 prog")
+    expect result.exit_code == 1
+      and result.stdout == ""
+      and result.stderr.contains("a different search")
+    expect read_file("d/resume.jsonl") == before
+  })
+}
+
+test "a damaged resume file is refused and left alone" {
+  with_tool(() => {
+    write_file("d/resume.jsonl", "junk")
+    expect run_command("run -s d prog") == CommandResult {
+      exit_code: 2,
+      stderr: "tilesplit: the resume file can't be used: its checksum is wrong\n",
+    }
+
+    expect read_file("d/resume.jsonl") == "junk"
+  })
+}
+
+test "two runs can't share a folder" {
+  with_tool(() => {
+    next_child(["ready s\n", "..."])
+    first = start_command("run -s d -j 1 prog")
+    _ = tasks.sleep(1s)
+    expect run_command("run -s d prog")
+      == CommandResult { exit_code: 2, stderr: "tilesplit: another run is using d\n" }
+    first.signal(:kill)
   })
 }

@@ -22,6 +22,10 @@ pub table Damage | message: LogLine {
   bad_tree       | "its branches don't cover the search exactly once"
 }
 
+pub Damage is Shown {
+  fn text(self) -> LogLine { "the resume file can't be used: {@message}" }
+}
+
 fn entry(branch: Branch, take state: State) -> Entry {
   Entry { prefix: branch.prefix, skipped: branch.skipped.sorted(), state }
 }

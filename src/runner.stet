@@ -1,4 +1,4 @@
-// The event loop, which connects the coordinator to real processes, pipes and signals.
+// The event loop, which connects the coordinator to real processes, pipes, signals and files.
 import children { Children }
 import exec
 import sockets { SignalQueue }
@@ -8,6 +8,10 @@ import tasks
 import ./coordinator { Action, Coordinator, Ending }
 import ./ledger { WorkerId }
 import ./protocol { Report, prefix_text }
+import ./resume { Snapshot }
+import ./state_folder { StateFolder }
+
+const save_interval = 1s
 
 // How long children have to wrap up after a signal, and to exit once their input is closed.
 const wrap_up_grace = 10s
@@ -16,7 +20,7 @@ const exit_grace = 1s
 // A closing terminal sends its signal twice, and so does timeout(1). That isn't a second request.
 const signal_echo = 200ms
 
-pub data Options { command: List<Text>, is_verbose: Bool }
+pub data Options { command: List<Text>, folder: StateFolder, is_verbose: Bool }
 
 pub type Runner {
   pub readonly coordinator: Coordinator,
@@ -24,6 +28,8 @@ pub type Runner {
   children: Children<WorkerId>,
   readers: Map<WorkerId, LineReader> = Map(),
   signaled_at: MonotonicTime? = none,
+  last_saved: Snapshot? = none,
+  is_save_failing: Bool = false,
 }
 
 pub fn Runner.new(take coordinator: Coordinator, options: Options) -> Runner {
@@ -33,6 +39,7 @@ pub fn Runner.new(take coordinator: Coordinator, options: Options) -> Runner {
 pub fn Runner.run(edit self, signals: SignalQueue) -> Ending {
   claim if succeeds and result is :final { @coordinator.ledger.is_final() }
 
+  var save_at = Clock.monotonic()
   loop {
     if @coordinator.ending() is some(ending) {
       @dismiss_children()
@@ -50,7 +57,35 @@ pub fn Runner.run(edit self, signals: SignalQueue) -> Ending {
         :error(_, _) | :writable(_) => {}
       }
     }
+
+    if @coordinator.is_confirmed and save_at <= Clock.monotonic() {
+      @save_or_warn()
+      save_at = Clock.monotonic() + save_interval
+    }
   }
+}
+
+// Nothing is saved until a child has named the search, so a mistyped command leaves no file behind.
+pub fn Runner.save(edit self) {
+  if not @coordinator.is_confirmed { return }
+  search_name = @coordinator.search_name else panic("a confirmed search has a name")
+  snapshot = Snapshot.of(@coordinator.ledger, @options.command, search_name)
+  if @last_saved == snapshot { return }
+  @last_saved = none  // A save that fails may leave either version.
+  @options.folder.save(snapshot)
+  @last_saved = snapshot
+}
+
+// A full disk is no reason to throw away the work in hand.
+fn Runner.save_or_warn(edit self) {
+  @save() catch e {
+    if not @is_save_failing { Log.line("tilesplit: can't save, but will keep trying: {e}") }
+    @is_save_failing = true
+    return
+  }
+
+  if @is_save_failing { Log.line("tilesplit: saving works again") }
+  @is_save_failing = false
 }
 
 fn Runner.perform(edit self, action: Action) {

@@ -1,0 +1,22 @@
+// The folder that holds one search's resume file.
+import io
+import ./resume { Snapshot }
+
+pub data StateFolder { path: Path }
+
+pub fn StateFolder.file(self) -> Path { "{@path}/resume.jsonl" }
+
+// Makes the folder if it's new, and keeps other runs out of it. The system releases the lock
+// however this process ends.
+pub fn StateFolder.lock(self) -> io.Lock {
+  io.make_folders(@path)
+  io.lock("{@path}/", 0s)
+}
+
+// Returns none if nothing has been saved yet.
+pub fn StateFolder.load(self) -> Snapshot? {
+  contents = io.read(@file()) catch io.Error { reason: :missing, .. } { return none }
+  Snapshot.decode(contents)
+}
+
+pub fn StateFolder.save(self, snapshot: Snapshot) { io.save(@file(), snapshot.encode()) }
