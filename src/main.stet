@@ -14,8 +14,9 @@ import ./tile_command
 
 // Spreads an uneven search over several processes, and counts its solutions exactly.
 type Command =
-  | run(Run)                // search with several copies of a program
-  | tile(puzzle: cli.File)  // be a search program that counts a puzzle's tilings
+  | run(Run)                          // search with several copies of a program
+  | status(folder: cli.File, Status)  // print a saved search's counts
+  | tile(puzzle: cli.File)            // be a search program that counts a puzzle's tilings
 
 data Run {
   state: cli.File,         // where the resume file is kept
@@ -26,6 +27,10 @@ data Run {
   verbose: Bool,           // log every line to and from the children
   program: cli.Setting,
   arguments: cli.Rest,
+}
+
+data Status {
+  tree: Bool,  // also show who owns each branch
 }
 
 type Interval = Duration where it > 0s, "has to be more than 0s"
@@ -104,6 +109,18 @@ fn report_ending(ending: Ending) -> u8 {
   io.report(exit_unfinished, "tilesplit: the search isn't finished: {reason}")
 }
 
+// It takes no lock, since a save replaces the whole file at once.
+fn status(folder: StateFolder, options: Status) -> u8 {
+  saved = folder.load() else fail error.other("no search is saved in {folder.path.display()}")
+  restored = saved.restore()
+  for line in summary.counts_lines(restored) { Console.print(line) }
+  if options.tree {
+    for line in summary.tree_lines(saved) { Console.print(line) }
+  }
+
+  if restored.is_final() { 0 } else { exit_unfinished }
+}
+
 fn tile(file: Path) -> u8 {
   text = io.read_text(file)
   parsed = puzzle.parse(text) catch e {
@@ -121,6 +138,7 @@ fn main() -> u8 {
   command = cli.read<Command>("tilesplit") catch e { return cli.report(e) }
   match command {
     :run(options) => run(options)
+    :status(folder, options) => status(StateFolder { path: folder.path() }, options)
     :tile(file) => tile(file.path())
   } catch e {
     io.report(exit_cannot_start, "tilesplit: {e}")

@@ -1,7 +1,10 @@
 // These tests run the real main on a simulated machine. The scripts in test/ use real processes.
 import exec { Script, ScriptStep }
 import tasks
-import server/scenarios { CommandResult, read_file, run_command, start_command, write_file }
+import server/scenarios {
+  CommandResult, check_all_or_nothing, read_file, run_command, set_disk_fault, start_command,
+  write_file,
+}
 
 with scenarios
 
@@ -39,16 +42,18 @@ test "it says what's wrong with a puzzle or an order" {
   })
 }
 
-// Scripts the next child. It waits for each line that begins with "< ", and prints the others as
+// A child that waits for each line that begins with "< ", and prints the others as
 // they are. Then it dies, unless the last is "...", which waits for its input to end.
-fn next_child(lines: [Str]) {
+fn script(lines: [Str]) -> Script {
   steps = lines.map(line => {
     if line == "..." { return ScriptStep.read_to_end }
     if line.strip_prefix("< ") is some(order) { :read_until("{order}\n") } else { :stdout(line) }
   })
 
-  Exec.register_once("prog", Script { steps, code: 9 })
+  Script { steps, code: 9 }
 }
+
+fn next_child(lines: [Str]) { Exec.register_once("prog", script(lines)) }
 
 test "work is split between two children, and their counts are added" {
   with_tool(() => {
@@ -176,5 +181,64 @@ test "two runs can't share a folder" {
     expect run_command("run -s d prog")
       == CommandResult { exit_code: 2, stderr: "tilesplit: another run is using d\n" }
     first.signal(:kill)
+  })
+}
+
+test "status shows who owns what while the search runs" {
+  with_tool(() => {
+    expect run_command("status d")
+      == CommandResult { exit_code: 2, stderr: "tilesplit: no search is saved in d\n" }
+    next_child([
+      "ready s\n",
+      "< search /",
+      "give /1/0 /2\ndone / a=2\n",
+      "< search /1/0",
+      "give /1/0/7\n",
+      "...",
+    ])
+    process = start_command("run -s d -j 1 prog")
+    _ = tasks.sleep(2s)
+    result = run_command("status d --tree")
+    expect result.exit_code == 1
+    expect result.stdout.lines() == [
+      "partial",
+      "a>=2",
+      "/ finished a=2",
+      "  /1/0 assigned to worker 0",
+      "    /1/0/7 waiting",
+      "  /2 waiting",
+    ]
+    process.signal(:kill)
+  })
+}
+
+test "a kill, a power loss or a failing disk leaves a search that resumes to the same total" {
+  with_tool(() => {
+    interrupted_run()
+    Exec.register("prog", script(["ready s\n", "< search /1", "done /1 a=3\n", "..."]))
+    check_all_or_nothing("run -s d -j 1 prog", reads: ["status d"])
+  })
+}
+
+test "a full disk doesn't stop the search, or hide its counts" {
+  with_tool(() => {
+    next_child([
+      "ready s\n",
+      "< wrap-up",
+      "give /1\ndone / a=2\n",
+      "< wrap-up",
+      "done /1 a=3\n",
+      "...",
+    ])
+    process = start_command("run -s d -j 1 --wrap-up 5s prog")
+    _ = tasks.sleep(2s)
+    set_disk_fault(:full)
+    _ = tasks.sleep(6s)
+    expect process.stderr().count("can't save") == 1
+    is_mended = each(true, false)
+    if is_mended { set_disk_fault(:ok) }
+    expect process.wait_for_exit(5s) == if is_mended { 0 } else { 3 }
+    expect process.stdout() == "final\na=5\n"
+    expect run_command("status d").stdout == if is_mended { "final\na=5\n" } else { "partial\n" }
   })
 }
