@@ -1,0 +1,96 @@
+#!/usr/bin/env python3
+"""Kills real children and real coordinators, and expects the counts of an unbroken search."""
+import os
+import random
+import re
+import shutil
+import signal
+import subprocess
+import time
+
+PROGRAM = os.environ["PROGRAM"]
+shutil.copy(os.path.join(os.path.dirname(__file__), "../puzzles/dominoes.txt"), "puzzle")
+TILER = [PROGRAM, "tile", "puzzle"]
+TOTAL = "final\nnodes=75690367\ntilings=12988816\n"
+random.seed(1)
+
+
+def start(folder, *arguments):
+    return subprocess.Popen([PROGRAM, "run", "-s", folder, *arguments],
+                            stdout=subprocess.PIPE, stderr=subprocess.PIPE, text=True)
+
+
+def wait_until(condition):
+    deadline = time.monotonic() + 30
+    while not condition():
+        assert time.monotonic() < deadline
+        time.sleep(0.005)
+
+
+def is_running(pid):
+    try:
+        with open(f"/proc/{pid}/stat") as stat:
+            return stat.read().rpartition(")")[2].split()[0] != "Z"
+    except (FileNotFoundError, ProcessLookupError):
+        return False
+
+
+def children_are_killed():
+    run = start("children", "-v", "-j", "4", "--attempts", "100", "--wrap-up", "30ms", *TILER)
+    pids, kills = {}, 0
+    for line in run.stderr:
+        if started := re.match(r"worker (\d+) is process (\d+)", line):
+            pids[started[1]] = int(started[2])
+        gave = re.match(r"worker (\d+) > give /", line)
+        if gave and gave[1] in pids and kills < 15:
+            os.kill(pids.pop(gave[1]), signal.SIGKILL)
+            kills += 1
+    assert (run.stdout.read(), run.wait(), kills) == (TOTAL, 0, 15)
+
+
+def the_coordinator_is_killed():
+    for stop in [signal.SIGINT, signal.SIGKILL, signal.SIGTERM] * 3:
+        run = start("coordinator", "-v", "-j", "2", "--wrap-up", "30ms", *TILER)
+        next(line for line in run.stderr if "> ready" in line)
+        time.sleep(random.uniform(0, 0.05))
+        run.send_signal(stop)
+        output = run.communicate()[0]
+        assert stop == signal.SIGKILL or output.startswith("partial\n") or output == TOTAL, output
+    assert start("coordinator", *TILER).communicate() == (TOTAL, "")
+
+
+def an_edited_puzzle_is_noticed():
+    shutil.copy("puzzle", "edited")
+    assert start("edit", PROGRAM, "tile", "edited").communicate() == (TOTAL, "")
+    with open("edited", "a") as puzzle:
+        puzzle.write("tile\n#\n")
+    output, log = start("edit", PROGRAM, "tile", "edited").communicate()
+    assert output == "" and "named a different search" in log, log
+
+
+def work_is_saved_though_nobody_reads_the_output():
+    """Ctrl-C also ends the tee in `tilesplit ... 2>&1 | tee log`."""
+    run = start("tee", "-j", "1", *TILER)
+    wait_until(lambda: os.path.exists("tee/resume.jsonl"))
+    run.stdout.close()
+    run.stderr.close()
+    run.send_signal(signal.SIGINT)
+    run.wait()
+    status = subprocess.run([PROGRAM, "status", "tee"], capture_output=True, text=True)
+    assert "nodes" in status.stdout, status
+
+
+def nothing_outlives_the_coordinator():
+    run = start("orphans", "-j", "1", "sh", "-c", "sleep 60 & echo $$ $! >&2; wait")
+    pids = run.stderr.readline().split()
+    assert len(pids) == 2 and all(map(is_running, pids))
+    run.kill()
+    run.wait()
+    wait_until(lambda: not any(map(is_running, pids)))
+
+
+children_are_killed()
+the_coordinator_is_killed()
+an_edited_puzzle_is_noticed()
+work_is_saved_though_nobody_reads_the_output()
+nothing_outlives_the_coordinator()

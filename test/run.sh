@@ -1,0 +1,23 @@
+#!/bin/sh
+# Runs the built program on searches whose answers are published.
+set -eu
+project=$(dirname "$0")/..
+
+expect_output() {
+  expected=$1
+  shift
+  "$PROGRAM" "$@" > out
+  [ "$(xargs < out)" = "$expected" ] || { echo "$*: expected $expected, but got $(cat out)"; exit 1; }
+}
+
+expect_output "final nodes=75690367 tilings=12988816" \
+  run -s dominoes "$PROGRAM" tile "$project/puzzles/dominoes.txt"
+expect_output "final nodes=75690367 tilings=12988816" status dominoes
+
+for jobs in 1 64; do
+  expect_output "final nodes=9016271 tilings=520" \
+    run -s "scott$jobs" -j $jobs --wrap-up 50ms "$PROGRAM" tile "$project/puzzles/pentominoes.txt"
+done
+
+expect_output "final solutions=724" \
+  run -s queens -j 3 --wrap-up 100ms python3 "$project/examples/queens.py" 10
