@@ -19,7 +19,14 @@ pub spec fn Branch.covers(self, path: [Int]) -> Bool {
 pub fn leads_to(prefix: [Int], path: [Int]) -> Bool {
   claim result == prefix.is_prefix_of(path)
 
-  prefix.size <= path.size and path[..prefix.size] == prefix
+  if prefix.size > path.size { return false }
+
+  // The prefixes of a deep search begin alike, so a difference is found sooner from the end.
+  for at in reverse 0..prefix.size {
+    if prefix[at] != path[at] { return false }
+  }
+
+  true
 }
 
 pub fn Branch.whole_search() -> Branch {

@@ -58,9 +58,12 @@ pub fn Runner.run(edit self, signals: SignalQueue) -> Ending {
       }
     }
 
-    if @coordinator.is_confirmed and save_at <= Clock.monotonic() {
+    now = Clock.monotonic()
+    if @coordinator.is_confirmed and save_at <= now {
       @save_or_warn()
-      save_at = Clock.monotonic() + save_interval
+
+      // Idle children wait during a save, so a huge tree gets at most a tenth of the time.
+      save_at = now + max(save_interval, (Clock.monotonic() - now) * 10)
     }
   }
 }
