@@ -20,7 +20,7 @@ type Command =
 
 data Run {
   state: cli.File,         // where the resume file is kept
-  jobs: Positive?,         // how many copies to run (default: one for each CPU)
+  jobs: Jobs?,             // how many copies to run (default: one for each CPU)
   attempts: Positive = 3,  // how many children may die on a branch before it's set aside
   wrap_up: Interval = 1m,  // how long a child may search before it has to report its counts
   new_command: Bool,       // resume though PROGRAM or its arguments have changed
@@ -33,6 +33,7 @@ data Status {
   tree: Bool,  // also show who owns each branch
 }
 
+type Jobs = Int where 1 <= it <= 4_194_304  // Linux can't have more processes than this.
 type Interval = Duration where it > 0s, "has to be more than 0s"
 
 Command is cli.Cli

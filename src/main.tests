@@ -242,3 +242,13 @@ test "a full disk doesn't stop the search, or hide its counts" {
     expect run_command("status d").stdout == if is_mended { "final\na=5\n" } else { "partial\n" }
   })
 }
+
+test "an option that's out of range is refused before anything starts" {
+  with_tool(() => {
+    for option in ["-j 0", "-j 9223372036854775807", "--attempts 0", "--wrap-up 0s"] {
+      expect run_command("run -s d {option} prog").exit_code == 2
+    }
+
+    expect Exec.calls.is_empty()
+  })
+}
