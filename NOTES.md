@@ -15,3 +15,15 @@
 6. However a run is stopped, resuming it gives the total that an unbroken run would, and never mixes in another search.
 
 ## Other rules
+- A child reports counts only when it's done, so its partial count dies with it. A last line that has no newline is ignored.
+- The deepest waiting branch is assigned first.
+- While a worker is idle and nothing can be assigned, every child that has had its branch for 20 ms is asked to split, with one request outstanding at a time.
+- A child that hangs is waited for, since it can't be told from a slow one. Kill it, and its branch is recovered.
+- A worker whose children die `--attempts` times without a branch, and finish none in between, isn't started again. The run ends when no worker is left.
+- At SIGINT, SIGTERM or SIGHUP, children get 10 s to wrap up. Another signal, 200 ms or more after the first, kills them at once. The search is saved either way.
+- A child's own processes are killed when it dies, and all of them are when the coordinator does.
+- A changed tree is saved about once a second, or less often if saving is slow. A save that fails is logged and tried again, and the search goes on.
+- `run` saves nothing and prints no counts until a child has given the search's name, even if the saved search is finished.
+- Only one run at a time can use a folder.
+- Finished branches that adjoin are merged, so `status --tree` shows their counts together.
+- `tile` counts rotated and reflected tilings separately, and takes a shape that's listed twice for two different tiles. Its `nodes` is the number of partial tilings that it visited.
