@@ -192,11 +192,7 @@ pub fn Ledger.totals(self) -> Counts {
   claim every name: Text { result.of(name) == total_of(@finished, name) }
 
   var totals = Counts {}
-  for at, part in @finished {
-    invariant every name: Text { totals.of(name) == total_of(@finished[..at], name) }
-
-    totals.add(part.counts)
-  }
+  for part in @finished { totals.add(part.counts) }
 
   totals
 }
