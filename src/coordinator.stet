@@ -1,7 +1,7 @@
 // Decides what each worker does next, and what to make of what it says. It uses no ports: the
 // runner tells it what happened and when, and carries out its actions.
 import ./branch { Prefix }
-import ./ledger { Ledger, WorkerId }
+import ./ledger { Ledger, WorkerId, total_of }
 import ./protocol { Order, Report }
 
 // A worker counts as loaded once it has had a branch for this long. One that had nothing to give is
@@ -115,6 +115,20 @@ pub fn Coordinator.hear(edit self, id: WorkerId, report: Report?, now: Monotonic
   claim identical(@ledger.finished, old @ledger.finished)
     or (report is some(:done(prefix, _)) and (old @ledger.assigned).get(id)?.prefix == prefix)
 
+  // A `done` that's accepted adds just what it says, and a gift that's accepted leaves its giver.
+  spec is_accepted = result is none and not (old @workers[id].stage is :condemned)
+  claim if is_accepted and report is some(:done(_, counts)) {
+    every name: Text {
+      total_of(@ledger.finished, name) == total_of(old @ledger.finished, name) + counts.of(name)
+    }
+  }
+
+  claim if is_accepted and report is some(:give(gifts)) {
+    every gift in gifts {
+      @ledger.assigned.get(id) is some(kept) and not kept.covers(gift)
+    }
+  }
+
   if @workers[id].stage is :condemned { return none }
   fault: Fault? = if report is some(readable) { @accept(id, readable, now) } else { :unreadable }
   if fault is not none { @workers[id].stage = :condemned }
@@ -157,6 +171,7 @@ fn Coordinator.accept(edit self, id: WorkerId, report: Report, now: MonotonicTim
 pub fn Coordinator.bury(edit self, id: WorkerId) -> Loss {
   claim identical(@ledger.finished, old @ledger.finished)
   claim not @ledger.assigned.has(id)
+  claim if (old @ledger.assigned).get(id) is some(held) { @ledger.waiting.has(held) }
 
   edit worker = @workers[id]
   worker.stage = :vacant
