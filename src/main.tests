@@ -123,17 +123,17 @@ test "a child that won't wrap up is killed after ten seconds, or at a second sig
 }
 
 // Leaves a search in d that has counted 2, and has /1 still to do.
-fn interrupted_run() {
+fn interrupted_run(signal: unix.SignalKind = :int) {
   next_child(["ready s\n", "< wrap-up", "give /1\ndone / a=2\n", "..."])
   process = start_command("run -s d -j 1 prog")
   _ = tasks.sleep(1s)
-  process.signal(:int)
+  process.signal(signal)
   expect process.wait_for_exit(1s) == 1 and process.stdout() == "partial\na>=2\n"
 }
 
 test "an interrupted search resumes where it stopped, and a finished one isn't searched again" {
   with_tool(() => {
-    interrupted_run()
+    interrupted_run(each(:int, :term, :hup))
     next_child(["ready s\n", "< search /1", "done /1 a=3\n", "..."])
     expect run_command("run -s d -j 1 prog") == CommandResult { stdout: "final\na=5\n" }
     next_child(["ready s\n", "..."])

@@ -1,6 +1,7 @@
 #!/usr/bin/env python3
 """Kills real children and real coordinators, and expects the counts of an unbroken search."""
 import os
+import pty
 import random
 import re
 import shutil
@@ -18,6 +19,10 @@ random.seed(1)
 def start(folder, *arguments):
     return subprocess.Popen([PROGRAM, "run", "-s", folder, *arguments],
                             stdout=subprocess.PIPE, stderr=subprocess.PIPE, text=True)
+
+
+def status(*arguments):
+    return subprocess.run([PROGRAM, "status", *arguments], capture_output=True, text=True).stdout
 
 
 def wait_until(condition):
@@ -49,7 +54,7 @@ def children_are_killed():
 
 
 def the_coordinator_is_killed():
-    for stop in [signal.SIGINT, signal.SIGKILL, signal.SIGTERM] * 3:
+    for stop in [signal.SIGINT, signal.SIGKILL, signal.SIGTERM, signal.SIGHUP] * 3:
         run = start("coordinator", "-v", "-j", "2", "--wrap-up", "30ms", *TILER)
         next(line for line in run.stderr if "> ready" in line)
         time.sleep(random.uniform(0, 0.05))
@@ -76,8 +81,29 @@ def work_is_saved_though_nobody_reads_the_output():
     run.stderr.close()
     run.send_signal(signal.SIGINT)
     run.wait()
-    status = subprocess.run([PROGRAM, "status", "tee"], capture_output=True, text=True)
-    assert "nodes" in status.stdout, status
+    assert "nodes" in status("tee"), status("tee")
+
+
+def work_is_saved_when_the_terminal_closes():
+    """This child only reports when it's asked to, so its count shows that it got to wrap up."""
+    child = "echo ready s; read search; read wrap_up; echo give /0; echo done / a=7; read end"
+    pid, terminal = pty.fork()
+    if pid == 0:
+        os.execv(PROGRAM, [PROGRAM, "run", "-s", "hangup", "-j", "1", "sh", "-c", child])
+    wait_until(lambda: "assigned" in status("hangup", "--tree"))
+    os.close(terminal)
+    os.waitpid(pid, 0)
+    assert status("hangup") == "partial\na>=7\n", status("hangup")
+
+
+def a_childs_own_processes_die_with_it():
+    run = start("helpers", "-j", "1", "sh", "-c", "sleep 60 & echo $$ $! >&2; wait")
+    child, helper = map(int, run.stderr.readline().split())
+    os.kill(child, signal.SIGKILL)
+    wait_until(lambda: not is_running(helper))
+    assert run.poll() is None
+    run.kill()
+    run.wait()
 
 
 def nothing_outlives_the_coordinator():
@@ -93,4 +119,6 @@ children_are_killed()
 the_coordinator_is_killed()
 an_edited_puzzle_is_noticed()
 work_is_saved_though_nobody_reads_the_output()
+work_is_saved_when_the_terminal_closes()
+a_childs_own_processes_die_with_it()
 nothing_outlives_the_coordinator()
