@@ -65,12 +65,18 @@ def the_coordinator_is_killed():
 
 
 def an_edited_puzzle_is_noticed():
-    shutil.copy("puzzle", "edited")
-    assert start("edit", PROGRAM, "tile", "edited").communicate() == (TOTAL, "")
-    with open("edited", "a") as puzzle:
-        puzzle.write("tile\n#\n")
-    output, log = start("edit", PROGRAM, "tile", "edited").communicate()
-    assert output == "" and "named a different search" in log, log
+    original = "board\n...\ntile\n##\ntile\n#\n"
+
+    def run_on(text):
+        with open("edited", "w") as puzzle:
+            puzzle.write(text)
+        return start("edit", PROGRAM, "tile", "edited").communicate()
+
+    assert run_on(original) == ("final\nnodes=7\ntilings=3\n", "")
+    for edited in [original + "tile\n#\n", original.replace("tile", "tile once")]:
+        output, log = run_on(edited)
+        assert output == "" and "named a different search" in log, log
+    assert run_on(original) == ("final\nnodes=7\ntilings=3\n", "")
 
 
 def work_is_saved_though_nobody_reads_the_output():
