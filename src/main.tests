@@ -243,6 +243,30 @@ test "a full disk doesn't stop the search, or hide its counts" {
   })
 }
 
+test "a save that failed is made again, even if the tree is back as it was last saved" {
+  with_tool(() => {
+    Exec.register_once("prog", Script { steps: [:stdout("ready s\n"), :sleep(3s)] })
+    Exec.register_once("prog", Script { steps: [:sleep(3s), :stdout("ready s\n"), :read_to_end] })
+    process = start_command("run -s d -j 1 prog")
+    _ = tasks.sleep(2s)
+    expect run_command("status d --tree").stdout == "partial\n/ assigned to worker 0\n"
+
+    // The first child dies. The save that has / waiting replaces the file, and then fails to sync.
+    set_disk_fault(:error_after(1))
+    _ = tasks.sleep(3s)
+    expect process.stderr().count("can't save") == 1
+    expect run_command("status d --tree").stdout == "partial\n/ waiting\n"
+
+    _ = tasks.sleep(3s)
+    expect not process.stderr().contains("saving works again")
+    set_disk_fault(:ok)
+    _ = tasks.sleep(2s)
+    expect process.stderr().count("saving works again") == 1
+    expect run_command("status d --tree").stdout == "partial\n/ assigned to worker 0\n"
+    process.signal(:kill)
+  })
+}
+
 test "an option that's out of range is refused before anything starts" {
   with_tool(() => {
     for option in ["-j 0", "-j 9223372036854775807", "--attempts 0", "--wrap-up 0s"] {

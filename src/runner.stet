@@ -68,8 +68,29 @@ pub fn Runner.run(edit self, signals: SignalQueue) -> Ending {
   }
 }
 
+spec fn Runner.is_current(self, snapshot: Snapshot) -> Bool {
+  @coordinator.is_confirmed
+    and @coordinator.search_name is some(name)
+    and snapshot == Snapshot.of(@coordinator.ledger, @options.command, name)
+}
+
 // Nothing is saved until a child has named the search, so a mistyped command leaves no file behind.
 pub fn Runner.save(edit self) {
+  claim identical(@coordinator, old @coordinator)
+
+  // What's written is the whole ledger, under the name that this run's children gave.
+  claim before StateFolder.save(folder, snapshot) {
+    folder == old @options.folder and (old self).is_current(snapshot)
+  }
+
+  // A save is only skipped if the last one that was tried succeeded, and wrote the same.
+  claim if fails { @last_saved is none }
+  claim if succeeds and @coordinator.is_confirmed {
+    @last_saved is some(snapshot)
+      and @is_current(snapshot)
+      and (old @last_saved == snapshot or StateFolder.save returned _)
+  }
+
   if not @coordinator.is_confirmed { return }
   search_name = @coordinator.search_name else panic("a confirmed search has a name")
   snapshot = Snapshot.of(@coordinator.ledger, @options.command, search_name)
