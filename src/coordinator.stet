@@ -1,6 +1,6 @@
 // Decides what each worker does next, and what to make of what it says. It uses no ports: the
 // runner tells it what happened and when, and carries out its actions.
-import ./branch { Prefix }
+import ./branch { Branch, Prefix }
 import ./ledger { Ledger, WorkerId, total_of }
 import ./protocol { Order, Report }
 
@@ -66,16 +66,40 @@ pub fn Coordinator.new(policy: Policy, take ledger: Ledger, search_name: Text?) 
 // From now on no work is begun, and busy workers are asked to wrap up.
 pub fn Coordinator.stop(edit self) { @is_stopping = true }
 
+// The actions tell each worker that has gained a branch to search just that branch, once, and tell
+// no other worker to search. Nobody's branch is changed or taken away.
+spec fn orders_match(
+  actions: [Action],
+  before: Map<WorkerId, Branch>,
+  after: Map<WorkerId, Branch>,
+) -> Bool {
+  (every id: WorkerId { not before.has(id) or after.get(id) == before.get(id) })
+    and (every id: WorkerId {
+      actions.count(action => action is :send(to, :search(_, _)) and to == id)
+        == Int(after.has(id) and not before.has(id))
+    })
+    and every action in actions {
+      if action is :send(id, :search(prefix, skipped)) {
+        after.get(id) is some(branch) and prefix == branch.prefix and skipped == branch.skipped
+      }
+    }
+}
+
 pub fn Coordinator.plan(edit self, now: MonotonicTime) -> List<Action> {
   claim identical(@ledger.finished, old @ledger.finished)
+  claim orders_match(result, old @ledger.assigned, @ledger.assigned)
 
   starts = if @is_stopping { List<Action>() } else { @hand_out_work(now) }
   starts + @ask_for_work(now)
 }
 
 fn Coordinator.hand_out_work(edit self, now: MonotonicTime) -> List<Action> {
+  claim orders_match(result, old @ledger.assigned, @ledger.assigned)
+
   var actions = List<Action>()
   for id, edit worker in @workers {
+    invariant orders_match(actions, old @ledger.assigned, @ledger.assigned)
+
     if worker.stage is :vacant {
       worker.stage = :starting
       actions.push(:start(id))
@@ -91,6 +115,8 @@ fn Coordinator.hand_out_work(edit self, now: MonotonicTime) -> List<Action> {
 
 // Every loaded worker is asked, so one that's slow to answer holds nobody up.
 fn Coordinator.ask_for_work(edit self, now: MonotonicTime) -> List<Action> {
+  claim every action in result { action is :send(_, :split | :wrap_up) }
+
   var actions = List<Action>()
   is_anyone_idle = @workers.any(worker => worker.stage is :idle)
   for id, edit worker in @workers {
