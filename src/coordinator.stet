@@ -55,10 +55,45 @@ pub type Coordinator {
   deaths: Map<Prefix, Int> = Map(),
   set_aside: Set<Prefix> = Set(),
 }
+  claim not @is_confirmed or @search_name is not none
+
+  // Until the search is confirmed, no child is trusted and no branch is given out.
+  claim @is_confirmed or every id: WorkerId { not @is_trusted(id) and not @ledger.assigned.has(id) }
+
+  // A busy worker has a branch. Any other has none, unless its condemned child is still to die.
+  claim every id: WorkerId {
+    @is_condemned(id) or @ledger.assigned.has(id) == (@workers.get(id)?.stage is some(:busy(_)))
+  }
+
+  // A search never changes its name.
+  claim every method { old @search_name is none or @search_name == old @search_name }
+
+  // Only what a child says can add to the counts, confirm the search or earn that child work.
+  claim every method except [hear, accept] {
+    identical(@ledger.finished, old @ledger.finished)
+      and @is_confirmed == old @is_confirmed
+      and every id: WorkerId { (old self).is_trusted(id) or not @is_trusted(id) }
+  }
+
+  // A child that has broken the protocol isn't forgiven. Its worker waits for it to die.
+  claim every method except [bury, accept] {
+    every id: WorkerId { @is_condemned(id) or not (old self).is_condemned(id) }
+  }
+
+// Whether a worker's child has named this search, and has kept to the protocol since.
+spec fn Coordinator.is_trusted(self, id: WorkerId) -> Bool {
+  @workers.get(id)?.stage is some(:idle | :busy(_))
+}
+
+spec fn Coordinator.is_condemned(self, id: WorkerId) -> Bool {
+  @workers.get(id)?.stage is some(:condemned)
+}
 
 // `search_name` is none for a new search, which is named by the first child that's ready.
 pub fn Coordinator.new(policy: Policy, take ledger: Ledger, search_name: Text?) -> Coordinator {
   require ledger.assigned.is_empty()
+  claim identical(result.ledger, ledger) and result.search_name == search_name
+  claim not result.is_confirmed
 
   Coordinator { ledger, search_name, policy, workers: List.filled(policy.jobs, Worker {}) }
 }
@@ -86,8 +121,10 @@ spec fn orders_match(
 }
 
 pub fn Coordinator.plan(edit self, now: MonotonicTime) -> List<Action> {
-  claim identical(@ledger.finished, old @ledger.finished)
   claim orders_match(result, old @ledger.assigned, @ledger.assigned)
+  claim every action in result {
+    if action is :send(id, _) { (old self).is_trusted(id) }
+  }
 
   starts = if @is_stopping { List<Action>() } else { @hand_out_work(now) }
   starts + @ask_for_work(now)
@@ -137,12 +174,30 @@ fn Coordinator.ask_for_work(edit self, now: MonotonicTime) -> List<Action> {
 // Takes in a line from a worker's child. `report` is none if the line couldn't be read. After a
 // fault, whatever else that child says is ignored.
 pub fn Coordinator.hear(edit self, id: WorkerId, report: Report?, now: MonotonicTime) -> Fault? {
+  // A fault condemns the child, and then nothing that it says has any effect.
+  claim @is_condemned(id) == (result is not none or (old self).is_condemned(id))
+  claim if (old self).is_condemned(id) { result is none and identical(self, old self) }
+
+  // A child is trusted once its first line has named this search, and no other way.
+  spec is_accepted = result is none and not (old self).is_condemned(id)
+  claim if report is some(:ready(name)) {
+    is_accepted == (old @workers[id].stage is :starting and (old @search_name else name) == name)
+      and if is_accepted { @search_name == name and @is_confirmed and @is_trusted(id) }
+  }
+
+  claim if not (is_accepted and report is some(:ready(_))) {
+    @is_confirmed == old @is_confirmed and ((old self).is_trusted(id) or not @is_trusted(id))
+  }
+
+  claim every other: WorkerId {
+    other == id or @workers.get(other) == (old @workers).get(other)
+  }
+
   // Only a branch's owner can add to the counts, by saying that it's done with that branch.
   claim identical(@ledger.finished, old @ledger.finished)
     or (report is some(:done(prefix, _)) and (old @ledger.assigned).get(id)?.prefix == prefix)
 
   // A `done` that's accepted adds just what it says, and a gift that's accepted leaves its giver.
-  spec is_accepted = result is none and not (old @workers[id].stage is :condemned)
   claim if is_accepted and report is some(:done(_, counts)) {
     every name: Text {
       total_of(@ledger.finished, name) == total_of(old @ledger.finished, name) + counts.of(name)
@@ -195,8 +250,7 @@ fn Coordinator.accept(edit self, id: WorkerId, report: Report, now: MonotonicTim
 
 // Notes that a worker's child has ended, or never started.
 pub fn Coordinator.bury(edit self, id: WorkerId) -> Loss {
-  claim identical(@ledger.finished, old @ledger.finished)
-  claim not @ledger.assigned.has(id)
+  claim not @ledger.assigned.has(id) and not @is_trusted(id)
   claim if (old @ledger.assigned).get(id) is some(held) { @ledger.waiting.has(held) }
 
   edit worker = @workers[id]
