@@ -1,7 +1,9 @@
 // Decides what each worker does next, and what to make of what it says. It uses no ports: the
 // runner tells it what happened and when, and carries out its actions.
 import ./branch { Branch, Prefix }
-import ./ledger { Ledger, WorkerId, total_of }
+import ./ledger {
+  Finished, Ledger, WorkerId, others_keep_theirs, stays_exact, times_counted, total_of,
+}
 import ./protocol { Order, Report }
 
 // A worker counts as loaded once it has had a branch for this long. One that had nothing to give is
@@ -99,7 +101,11 @@ pub fn Coordinator.new(policy: Policy, take ledger: Ledger, search_name: Text?) 
 }
 
 // From now on no work is begun, and busy workers are asked to wrap up.
-pub fn Coordinator.stop(edit self) { @is_stopping = true }
+pub fn Coordinator.stop(edit self) {
+  claim identical(@ledger, old @ledger)
+
+  @is_stopping = true
+}
 
 // The actions tell each worker that has gained a branch to search just that branch, once, and tell
 // no other worker to search. Nobody's branch is changed or taken away.
@@ -171,6 +177,20 @@ fn Coordinator.ask_for_work(edit self, now: MonotonicTime) -> List<Action> {
   actions
 }
 
+spec fn can_give(branch: Branch, gifts: [Prefix]) -> Bool {
+  every at, gift in gifts {
+    branch.covers(gift)
+      and gift != branch.prefix
+      and every earlier in gifts[..at] { not earlier.is_prefix_of(gift) }
+  }
+}
+
+spec fn is_left_after(kept: Branch, held: Branch, gifts: [Prefix]) -> Bool {
+  kept.prefix == held.prefix and every path: Prefix {
+    kept.covers(path) == (held.covers(path) and every gift in gifts { not gift.is_prefix_of(path) })
+  }
+}
+
 // Takes in a line from a worker's child. `report` is none if the line couldn't be read. After a
 // fault, whatever else that child says is ignored.
 pub fn Coordinator.hear(edit self, id: WorkerId, report: Report?, now: MonotonicTime) -> Fault? {
@@ -193,22 +213,42 @@ pub fn Coordinator.hear(edit self, id: WorkerId, report: Report?, now: Monotonic
     other == id or @workers.get(other) == (old @workers).get(other)
   }
 
-  // Only a branch's owner can add to the counts, by saying that it's done with that branch.
-  claim identical(@ledger.finished, old @ledger.finished)
-    or (report is some(:done(prefix, _)) and (old @ledger.assigned).get(id)?.prefix == prefix)
+  claim others_keep_theirs(old @ledger.assigned, @ledger.assigned, id)
 
-  // A `done` that's accepted adds just what it says, and a gift that's accepted leaves its giver.
+  // A `done` is accepted from the trusted owner of that branch, and nothing else adds to the
+  // counts.
+  spec owned = (old @ledger.assigned).get(id)
+  claim if report is some(:done(prefix, _)) {
+    is_accepted == ((old self).is_trusted(id) and owned?.prefix == prefix)
+  }
+
+  claim (is_accepted and report is some(:done(_, _)))
+    or identical(@ledger.finished, old @ledger.finished)
+
+  // It adds just what it says, and marks just its sender's paths as counted.
   claim if is_accepted and report is some(:done(_, counts)) {
-    every name: Text {
-      total_of(@ledger.finished, name) == total_of(old @ledger.finished, name) + counts.of(name)
-    }
+    owned is some(held)
+      and not @ledger.assigned.has(id)
+      and (every name: Text {
+        total_of(@ledger.finished, name) == total_of(old @ledger.finished, name) + counts.of(name)
+      })
+      and (every path: Prefix {
+        times_counted(@ledger.finished, path)
+          == times_counted(old @ledger.finished, path) + Int(held.covers(path))
+      })
+      and stays_exact(old @ledger.finished, @ledger.finished, Finished { branch: held, counts })
   }
 
-  claim if is_accepted and report is some(:give(gifts)) {
-    every gift in gifts {
-      @ledger.assigned.get(id) is some(kept) and not kept.covers(gift)
-    }
+  // Gifts are accepted if each is still its giver's, and then just those leave its branch.
+  claim if report is some(:give(gifts)) and (old self).is_trusted(id) {
+    is_accepted == (gifts.is_empty() or (owned is some(held) and can_give(held, gifts)))
   }
+
+  claim if is_accepted and report is some(:give(gifts)) and owned is some(held) {
+    @ledger.assigned.get(id) is some(kept) and is_left_after(kept, held, gifts)
+  }
+
+  claim report is some(:give(_) | :done(_, _)) or @ledger.assigned.get(id) == owned
 
   if @workers[id].stage is :condemned { return none }
   fault: Fault? = if report is some(readable) { @accept(id, readable, now) } else { :unreadable }
@@ -227,7 +267,16 @@ fn Coordinator.accept(edit self, id: WorkerId, report: Report, now: MonotonicTim
       worker.stage = :idle
     }
     :give(gifts) => {
-      for gift in gifts {
+      for at, gift in gifts {
+        invariant others_keep_theirs(old @ledger.assigned, @ledger.assigned, id)
+        invariant if (old @ledger.assigned).get(id) is some(held) {
+          @ledger.assigned.get(id) is some(kept)
+            and is_left_after(kept, held, gifts[..at])
+            and can_give(held, gifts[..at])
+        } else {
+          at == 0 and not @ledger.assigned.has(id)
+        }
+
         if not @ledger.hand_over(id, gift) { return :not_its_gift }
       }
 
@@ -252,6 +301,7 @@ fn Coordinator.accept(edit self, id: WorkerId, report: Report, now: MonotonicTim
 pub fn Coordinator.bury(edit self, id: WorkerId) -> Loss {
   claim not @ledger.assigned.has(id) and not @is_trusted(id)
   claim if (old @ledger.assigned).get(id) is some(held) { @ledger.waiting.has(held) }
+  claim others_keep_theirs(old @ledger.assigned, @ledger.assigned, id)
 
   edit worker = @workers[id]
   worker.stage = :vacant

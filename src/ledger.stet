@@ -19,12 +19,39 @@ pub type Ledger {
       == 1
   }
 
+  // Nothing else adds to the counts. In particular, a death doesn't.
+  claim every method except [finish] { identical(@finished, old @finished) }
+
 pub spec fn times_counted(finished: [Finished], path: Prefix) -> Int {
   finished.count(part => part.branch.covers(path))
 }
 
 pub spec fn total_of(finished: [Finished], name: Text) -> Int {
   finished.sum(part => part.counts.of(name))
+}
+
+// In the claims about exact totals, `solutions` stands for the paths that a single unbroken search
+// would count under `name`. It may be any list at all.
+pub data Solution { path: Prefix }
+
+pub spec fn Finished.is_true(self, name: Text, solutions: [Solution]) -> Bool {
+  @counts.of(name) == solutions.count(solution => @branch.covers(solution.path))
+}
+
+// The total so far is the number of solutions in finished branches.
+pub spec fn is_exact(finished: [Finished], name: Text, solutions: [Solution]) -> Bool {
+  total_of(finished, name) == solutions.sum(solution => times_counted(finished, solution.path))
+}
+
+// If the total was exact and the report is true of its branch, the total is still exact.
+pub spec fn stays_exact(before: [Finished], after: [Finished], report: Finished) -> Bool {
+  every name: Text {
+    every solutions: List<Solution> {
+      if is_exact(before, name, solutions) and report.is_true(name, solutions) {
+        is_exact(after, name, solutions)
+      }
+    }
+  }
 }
 
 pub spec fn others_keep_theirs(
@@ -37,6 +64,9 @@ pub spec fn others_keep_theirs(
 
 pub fn Ledger.new() -> Ledger {
   claim result.finished.is_empty() and result.assigned.is_empty()
+  claim every name: Text {
+    every solutions: List<Solution> { is_exact(result.finished, name, solutions) }
+  }
 
   Ledger { waiting: [Branch.whole_search()], assigned: Map(), finished: [] }
 }
@@ -47,7 +77,6 @@ pub fn Ledger.assign(edit self, worker: WorkerId, set_aside: Set<Prefix>) -> Bra
   claim (result is none) == every branch in old @waiting { set_aside.has(branch.prefix) }
   claim @assigned.get(worker) == result
   claim others_keep_theirs(old @assigned, @assigned, worker)
-  claim identical(@finished, old @finished)
 
   // Taking the deepest keeps the list short, as it does in any depth-first search.
   at = try @waiting.find_max_by(branch => {
@@ -67,7 +96,6 @@ pub fn Ledger.hand_over(edit self, worker: WorkerId, gift: Prefix) -> Bool {
     == ((old @assigned).get(worker) is some(held) and held.covers(gift) and gift != held.prefix)
   claim others_keep_theirs(old @assigned, @assigned, worker)
   claim result or identical(self, old self)
-  claim identical(@finished, old @finished)
 
   // The worker keeps just the rest, so the gift isn't searched again if it dies.
   claim if result {
@@ -93,9 +121,6 @@ pub fn Ledger.recover(edit self, worker: WorkerId) -> Prefix? {
     @waiting == old @waiting and result is none
   }
 
-  // A death adds nothing to the counts.
-  claim identical(@finished, old @finished)
-
   branch = try @assigned.swap_remove(worker)
   @waiting.push(branch)
   branch.prefix
@@ -117,6 +142,10 @@ pub fn Ledger.finish(edit self, worker: WorkerId, counts: Counts) -> Bool {
     every name: Text {
       total_of(@finished, name) == total_of(old @finished, name) + counts.of(name)
     }
+  }
+
+  claim if (old @assigned).get(worker) is some(held) {
+    stays_exact(old @finished, @finished, Finished { branch: held, counts })
   }
 
   branch = @assigned.swap_remove(worker) else return false
@@ -191,44 +220,15 @@ pub fn Ledger.is_final(self) -> Bool {
 pub fn Ledger.totals(self) -> Counts {
   claim every name: Text { result.of(name) == total_of(@finished, name) }
 
+  // An exact total that's final is the number of all the solutions.
+  claim every name: Text {
+    every solutions: List<Solution> {
+      if @is_final() and is_exact(@finished, name, solutions) { result.of(name) == solutions.size }
+    }
+  }
+
   var totals = Counts {}
   for part in @finished { totals.add(part.counts) }
 
   totals
-}
-
-// The rest shows that a final total is the true one. `solutions` stands for the paths that a single
-// unbroken search would count under `name`, and may be any list at all.
-pub data Solution { path: Prefix }
-
-// The total so far is the number of solutions in finished branches. Only `finish` changes those.
-pub spec fn is_exact(finished: [Finished], name: Text, solutions: [Solution]) -> Bool {
-  total_of(finished, name) == solutions.sum(solution => times_counted(finished, solution.path))
-}
-
-pub proof fn starts_exact(name: Text, solutions: [Solution]) {
-  claim is_exact(Ledger.new().finished, name, solutions)
-}
-
-// The first two conditions are what `Ledger.finish` claims.
-pub proof fn true_report_keeps_it_exact(
-  before: [Finished],
-  after: [Finished],
-  report: Finished,
-  name: Text,
-  solutions: [Solution],
-) {
-  require every path: Prefix {
-    times_counted(after, path) == times_counted(before, path) + Int(report.branch.covers(path))
-  }
-
-  require total_of(after, name) == total_of(before, name) + report.counts.of(name)
-  require report.counts.of(name) == solutions.count(solution => report.branch.covers(solution.path))
-  require is_exact(before, name, solutions)
-  claim is_exact(after, name, solutions)
-}
-
-pub proof fn final_total_is_true(ledger: Ledger, name: Text, solutions: [Solution]) {
-  require ledger.is_final(), is_exact(ledger.finished, name, solutions)
-  claim ledger.totals().of(name) == solutions.size
 }
