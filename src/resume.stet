@@ -48,6 +48,9 @@ pub fn Snapshot.restore(self) -> Ledger {
   for id in 0..@branches.size {
     branch = ledger.assign(id, Set()) else fail Damage.bad_tree
     saved = unused.swap_remove(branch.prefix) else fail Damage.bad_tree
+
+    // It only skips something already if its parent listed a skip inside it, which is an overlap.
+    if not branch.skipped.is_empty() { fail Damage.bad_tree }
     for gift in saved.skipped {
       if not ledger.hand_over(id, gift) { fail Damage.bad_tree }
     }

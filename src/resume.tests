@@ -44,6 +44,23 @@ test "a missing, repeated or stray branch is noticed" (seed: u32, position: u8) 
   expect snapshot.restore() fails :bad_tree
 }
 
+test "branches that overlap are noticed, in whatever order their skips are listed" {
+  counted = State.finished(["a=1"])
+  skipped: List<Prefix> = if each(true, false) { [[1, 2], [1]] } else { [[1], [1, 2]] }
+  branches: List<Entry> = [
+    Entry { prefix: [], skipped, state: counted },
+    Entry { prefix: [1], skipped: [], state: counted },
+    Entry { prefix: [1, 2], skipped: [], state: counted },
+  ]
+  expect Snapshot { command: [], search_name: "s", branches }.restore() fails :bad_tree
+}
+
+test "a count that can't be read is noticed" {
+  state = State.finished(["a=1", each("a=1", "b=-1", "b")])
+  branches: List<Entry> = [Entry { prefix: [], skipped: [], state }]
+  expect Snapshot { command: [], search_name: "s", branches }.restore() fails :bad_format
+}
+
 test "a changed or truncated file is noticed" (seed: u32, position: u16, new_byte: u8?) {
   var contents = Snapshot.of(random_ledger(seed), ["prog"], "s").encode().into_bytes()
   at = Int(position) % contents.size
