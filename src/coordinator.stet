@@ -1,6 +1,7 @@
 // Decides what each worker does next, and what to make of what it says. It uses no ports: the
 // runner tells it what happened and when, and carries out its actions.
 import ./branch { Branch, Prefix }
+import ./counts { Name }
 import ./ledger {
   Finished, Ledger, WorkerId, others_keep_theirs, stays_exact, times_counted, total_of,
 }
@@ -229,7 +230,7 @@ pub fn Coordinator.hear(edit self, id: WorkerId, report: Report?, now: Monotonic
   claim if is_accepted and report is some(:done(_, counts)) {
     owned is some(held)
       and not @ledger.assigned.has(id)
-      and (every name: Text {
+      and (every name: Name {
         total_of(@ledger.finished, name) == total_of(old @ledger.finished, name) + counts.of(name)
       })
       and (every path: Prefix {

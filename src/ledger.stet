@@ -1,6 +1,6 @@
 // The tree of who owns what. Every change to it goes through this module.
 import ./branch { Branch, Prefix }
-import ./counts { Counts }
+import ./counts { Counts, Name }
 
 pub type WorkerId = Int
 
@@ -26,7 +26,7 @@ pub spec fn times_counted(finished: [Finished], path: Prefix) -> Int {
   finished.count(part => part.branch.covers(path))
 }
 
-pub spec fn total_of(finished: [Finished], name: Text) -> Int {
+pub spec fn total_of(finished: [Finished], name: Name) -> Int {
   finished.sum(part => part.counts.of(name))
 }
 
@@ -34,18 +34,18 @@ pub spec fn total_of(finished: [Finished], name: Text) -> Int {
 // would count under `name`. It may be any list at all.
 pub data Solution { path: Prefix }
 
-pub spec fn Finished.is_true(self, name: Text, solutions: [Solution]) -> Bool {
+pub spec fn Finished.is_true(self, name: Name, solutions: [Solution]) -> Bool {
   @counts.of(name) == solutions.count(solution => @branch.covers(solution.path))
 }
 
 // The total so far is the number of solutions in finished branches.
-pub spec fn is_exact(finished: [Finished], name: Text, solutions: [Solution]) -> Bool {
+pub spec fn is_exact(finished: [Finished], name: Name, solutions: [Solution]) -> Bool {
   total_of(finished, name) == solutions.sum(solution => times_counted(finished, solution.path))
 }
 
 // If the total was exact and the report is true of its branch, the total is still exact.
 pub spec fn stays_exact(before: [Finished], after: [Finished], report: Finished) -> Bool {
-  every name: Text {
+  every name: Name {
     every solutions: List<Solution> {
       if is_exact(before, name, solutions) and report.is_true(name, solutions) {
         is_exact(after, name, solutions)
@@ -64,7 +64,7 @@ pub spec fn others_keep_theirs(
 
 pub fn Ledger.new() -> Ledger {
   claim result.finished.is_empty() and result.assigned.is_empty()
-  claim every name: Text {
+  claim every name: Name {
     every solutions: List<Solution> { is_exact(result.finished, name, solutions) }
   }
 
@@ -139,7 +139,7 @@ pub fn Ledger.finish(edit self, worker: WorkerId, counts: Counts) -> Bool {
   }
 
   claim if result {
-    every name: Text {
+    every name: Name {
       total_of(@finished, name) == total_of(old @finished, name) + counts.of(name)
     }
   }
@@ -161,7 +161,7 @@ fn add_finished(edit finished: List<Finished>, added: Finished) {
       == times_counted(old finished, path) + Int(added.branch.covers(path))
   }
 
-  claim every name: Text {
+  claim every name: Name {
     total_of(finished, name) == total_of(old finished, name) + added.counts.of(name)
   }
 
@@ -172,7 +172,7 @@ fn add_finished(edit finished: List<Finished>, added: Finished) {
         == times_counted(old finished, path) + Int(added.branch.covers(path))
     }
 
-    invariant every name: Text {
+    invariant every name: Name {
       total_of(finished, name) + joined.counts.of(name)
         == total_of(old finished, name) + added.counts.of(name)
     }
@@ -198,7 +198,7 @@ fn Finished.absorb(edit self, child: Finished) -> Bool {
   }
 
   claim if result {
-    every name: Text {
+    every name: Name {
       @counts.of(name) == (old @counts).of(name) + child.counts.of(name)
     }
   }
@@ -218,10 +218,10 @@ pub fn Ledger.is_final(self) -> Bool {
 }
 
 pub fn Ledger.totals(self) -> Counts {
-  claim every name: Text { result.of(name) == total_of(@finished, name) }
+  claim every name: Name { result.of(name) == total_of(@finished, name) }
 
   // An exact total that's final is the number of all the solutions.
-  claim every name: Text {
+  claim every name: Name {
     every solutions: List<Solution> {
       if @is_final() and is_exact(@finished, name, solutions) { result.of(name) == solutions.size }
     }

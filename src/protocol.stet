@@ -1,7 +1,7 @@
 // The lines that the coordinator and a search program send each other. README.md describes them.
 import big { Nat }
 import ./branch { Prefix }
-import ./counts { Counts }
+import ./counts { Counts, Name, stated_in }
 
 pub type Order =
   | search(prefix: Prefix, skipped: List<Prefix>)
@@ -38,6 +38,10 @@ fn is_name(word: Str) -> Bool {
 
 // The reverse of `Counts.words`.
 pub fn parse_counts(words: [Str]) -> Counts? {
+  claim if result is some(counts) {
+    every name: Name { counts.of(name) == stated_in(words, name) }
+  }
+
   var counts = Counts {}
   for word in words {
     (name, some(digits)) = word.cut('=') else return none

@@ -8,10 +8,10 @@ import ./resume { Snapshot }
 // line that's copied by itself can't pass for a total.
 pub fn counts_lines(ledger: Ledger) -> List<Text> {
   claim result.size > 0 and (result[0] == "final") == ledger.is_final()
+  claim ledger.totals().are_spelled_by(result[1..], if ledger.is_final() { "=" } else { ">=" })
 
-  words = ledger.totals().words()
-  if ledger.is_final() { return ["final"] + words }
-  ["partial"] + words.map(word => word.replace("=", ">="))
+  totals = ledger.totals()
+  if ledger.is_final() { ["final"] + totals.words() } else { ["partial"] + totals.words_with(">=") }
 }
 
 // Draws the tree of who owns what, with each branch indented below the one it was cut out of.
