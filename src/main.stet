@@ -1,6 +1,7 @@
 // The command line, and the exit codes.
 import cli
 import error
+import exec
 import io
 import sockets
 import unix
@@ -50,7 +51,25 @@ const exit_unfinished: u8 = 1
 const exit_cannot_start: u8 = 2
 const exit_not_saved: u8 = 3
 
+// Every save goes through `Runner.save`. What the children do with files is up to them.
+claim never uses files except [files.read, StateFolder.lock, Runner.save, exec.start]
+
 fn run(options: Run) -> u8 {
+  claim before StateFolder.load(folder) { StateFolder.lock(folder) returned _ }
+
+  // A saved search goes on from what was saved, and under its saved name.
+  claim before Coordinator.new(_, start, search_name) {
+    last StateFolder.load returned loaded
+      and if loaded is some(saved) {
+        saved.describes(start) and search_name == saved.search_name
+      } else {
+        start.finished.is_empty()
+      }
+  }
+
+  // It only exits with 0 if every branch is finished.
+  claim before conclude(search, ending) { ending != :final or search.coordinator.ledger.is_final() }
+
   command = [Text(options.program.text())] + options.arguments.texts()
   policy = Policy {
     jobs: options.jobs else Process.cpu_count(),
@@ -86,17 +105,33 @@ fn run(options: Run) -> u8 {
 // The save comes first, since a closed pipe ends the program. The counts are printed even if it
 // fails.
 fn conclude(edit search: Runner, ending: Ending) -> u8 {
+  claim (result == 0) == (ending == :final and Runner.save returned _)
+  claim io.printed()
+    == if old search.coordinator.is_confirmed {
+      printout(summary.counts_lines(old search.coordinator.ledger))
+    } else {
+      ""
+    }
+
   var save_code: u8? = none
   search.save() catch e {
     save_code = io.report(exit_not_saved, "tilesplit: the resume file wasn't saved: {e}")
   }
 
   if search.coordinator.is_confirmed {
-    for line in summary.counts_lines(search.coordinator.ledger) { Console.print(line) }
+    print_lines(summary.counts_lines(search.coordinator.ledger))
   }
 
   ending_code = report_ending(ending)
   save_code else ending_code
+}
+
+spec fn printout(lines: [Text]) -> [u8] { lines.flat_map(line => "{line}\n".bytes) }
+
+fn print_lines(lines: [Text]) {
+  claim io.printed() == printout(lines)
+
+  for line in lines { Console.print(line) }
 }
 
 fn report_ending(ending: Ending) -> u8 {
@@ -112,12 +147,18 @@ fn report_ending(ending: Ending) -> u8 {
 
 // It takes no lock, since a save replaces the whole file at once.
 fn status(folder: StateFolder, options: Status) -> u8 {
+  claim if succeeds {
+    last StateFolder.load returned some(saved)
+      and saved.restore() returns restored
+      and (result == 0) == restored.is_final()
+      and io.printed() is some(output)
+      and printout(summary.counts_lines(restored)).is_prefix_of(output)
+  }
+
   saved = folder.load() else fail error.other("no search is saved in {folder.path.display()}")
   restored = saved.restore()
-  for line in summary.counts_lines(restored) { Console.print(line) }
-  if options.tree {
-    for line in summary.tree_lines(saved) { Console.print(line) }
-  }
+  print_lines(summary.counts_lines(restored))
+  if options.tree { print_lines(summary.tree_lines(saved)) }
 
   if restored.is_final() { 0 } else { exit_unfinished }
 }

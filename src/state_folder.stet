@@ -15,8 +15,24 @@ pub fn StateFolder.lock(self) -> io.Lock {
 
 // Returns none if nothing has been saved yet.
 pub fn StateFolder.load(self) -> Snapshot? {
+  claim if succeeds {
+    if result is some(saved) {
+      any io.read(from, _) returned contents {
+        from == @file() and Snapshot.decode(contents) == saved
+      }
+    } else {
+      io.read failed io.Error { reason: :missing, .. }
+    }
+  }
+
   contents = io.read(@file()) catch io.Error { reason: :missing, .. } { return none }
   Snapshot.decode(contents)
 }
 
-pub fn StateFolder.save(self, snapshot: Snapshot) { io.save(@file(), snapshot.encode()) }
+pub fn StateFolder.save(self, snapshot: Snapshot) {
+  claim if succeeds {
+    any io.save(to, contents, _) returned _ { to == @file() and contents == snapshot.encode() }
+  }
+
+  io.save(@file(), snapshot.encode())
+}
