@@ -33,6 +33,8 @@ pub type Runner {
 }
 
 pub fn Runner.new(take coordinator: Coordinator, options: Options) -> Runner {
+  claim identical(result.coordinator, coordinator)
+
   Runner { coordinator, options, children: Children<WorkerId>.new(system.no_limit) }
 }
 
@@ -113,6 +115,13 @@ fn Runner.save_or_warn(edit self) {
 }
 
 fn Runner.perform(edit self, action: Action) {
+  claim identical(@coordinator, old @coordinator)
+  claim if action is :send(id, order) {
+    any Children<WorkerId>.send(_, to, bytes) returned _ {
+      to == id and bytes == order.line() + "\n"
+    }
+  }
+
   match action {
     :start(id) => @start(id)
     :send(id, order) => {
@@ -146,6 +155,8 @@ fn Runner.start(edit self, id: WorkerId) {
 }
 
 fn Runner.read(edit self, id: WorkerId, take bytes: List<u8>) {
+  claim before Coordinator.hear(_, speaker, _, _) { speaker == id }
+
   edit lines = @readers.get(id) else panic("every child has a reader")
 
   // A last line with no newline is never read. Its writer died, so a number may have been cut
@@ -175,6 +186,9 @@ fn describe(status: exec.ExitStatus) -> LogLine {
 }
 
 fn Runner.bury(edit self, id: WorkerId, status: exec.ExitStatus) {
+  claim not @coordinator.ledger.assigned.has(id) and not @readers.has(id)
+  claim identical(@coordinator.ledger.finished, old @coordinator.ledger.finished)
+
   _ = @readers.swap_remove(id)
   consequence: LogLine = match @coordinator.bury(id) {
     :nothing => ""
