@@ -1,3 +1,5 @@
+import random
+
 fn tiler_for(rows: Size, columns: Size, tiles: Str) -> Tiler {
   Tiler.new(puzzle.parse("board\n" + "{".".repeat(columns)}\n".repeat(rows) + tiles))
 }
@@ -51,4 +53,75 @@ test "a prefix that isn't in the search is refused" {
   var tiler = tiler_for(2, 2, "tile once\n##")
   prefixes: List<Prefix> = [[-1], [2], [0, 0], [0, 0, 0]]
   for prefix in prefixes { expect tiler.obey(:search(prefix, [])) fails :no_such_prefix }
+
+  // This one goes on from a board that's already full.
+  var strip = tiler_for(1, 2, "tile\n##")
+  expect strip.obey(:search([0, 0], [])) fails :no_such_prefix
+}
+
+type Cell = (Int, Int)
+data ModelTile { cells: List<Cell>, is_once: Bool }
+
+// Every set of cells on the board that a tile can cover, turned or flipped in any way.
+fn model_positions(tile: [Cell], board: [Cell]) -> Set<List<Cell>> {
+  var positions = Set<List<Cell>>()
+  for (up, across) in [(1, 1), (1, -1), (-1, 1), (-1, -1)] {
+    flipped = tile.map(((row, column)) => (row * up, column * across))
+    for shape in [flipped, flipped.map(((row, column)) => (column, row))] {
+      for (row, column) in board {
+        moved = shape.map(cell => (cell.0 - shape[0].0 + row, cell.1 - shape[0].1 + column))
+        if moved.all(cell => board.has(cell)) { positions.add(moved.sorted()) }
+      }
+    }
+  }
+
+  positions
+}
+
+// It shares no code with the real search, and fills the board from the other end.
+fn model_tilings(board: [Cell], tiles: [ModelTile]) -> Int {
+  last = board.last() else return 1
+  var tilings = 0
+  for at, tile in tiles {
+    var left = copy tiles
+    if tile.is_once { _ = left.remove(at) }
+    for position in model_positions(tile.cells, board) {
+      if position.has(last) {
+        tilings += model_tilings(board.filter(cell => not position.has(cell)), left)
+      }
+    }
+  }
+
+  tilings
+}
+
+// Draws rows of uneven lengths, and returns the drawing with the cells that have `mark`.
+fn random_drawing(edit rng: random.Rng, size: Size, mark: Str, blank: Str) -> (Text, List<Cell>) {
+  var drawing = "", cells = List<Cell>()
+  for row in 0..=rng.below(size) {
+    for column in 0..=max(rng.below(size), rng.below(size)) {
+      is_marked = rng.below(5) > 0
+      drawing.add(if is_marked { mark } else { blank })
+      if is_marked { cells.push((row, column)) }
+    }
+
+    drawing.add("\n")
+  }
+
+  (drawing, cells)
+}
+
+test "any small puzzle has as many tilings as a plain count finds" (seed: u32) {
+  var rng = random.new(seed), tiles = List<ModelTile>()
+  (rows, board) = random_drawing(edit rng, 4, ".", "#")
+  var text = "board\n{rows}"
+  for _ in 0..3 {
+    (drawing, cells) = random_drawing(edit rng, 1 + rng.below(3), "#", ".")
+    if cells.is_empty() { continue }
+    is_once = cells.size == 1 or rng.below(3) == 0
+    text.add("{if is_once { "tile once" } else { "tile" }}\n{drawing}")
+    tiles.push(ModelTile { cells, is_once })
+  }
+
+  expect tilings(Tiler.new(puzzle.parse(text))) == "{model_tilings(board, tiles)}"
 }
