@@ -1,5 +1,7 @@
 import random
+import ./counts { Counts }
 import ./puzzle { Puzzle }
+import ./resume { Snapshot }
 import ./tiler { Tiler }
 
 // A coordinator and a clock, driven by the protocol's own lines.
@@ -89,6 +91,30 @@ test "a program for another search gets no work, and isn't started for ever" {
   expect bench.after(1h).is_empty() and bench.coordinator.ending() == :no_workers
 }
 
+test "a child can't report before it's ready, or for another's branch" {
+  line = each("give", "give /1", "done / a=1")
+  var bench = Bench.new(2)
+  _ = bench.after(0s)
+  expect bench.says(0, "ready s") is none and bench.after(0s) == ["0: search /"]
+  expect bench.says(1, line) == :out_of_turn
+
+  bench = two_workers()
+  expect bench.says(1, "give /1") == :not_its_gift
+  bench = two_workers()
+  expect bench.says(1, "done / a=1") == :not_its_branch
+  expect bench.coordinator.ledger.waiting.is_empty()
+    and bench.coordinator.ledger.finished.is_empty()
+}
+
+test "finishing a branch forgives a worker's false starts" {
+  var bench = Bench.new(1)
+  expect bench.after(0s) == ["start 0"] and bench.coordinator.bury(0) == :nothing
+  expect bench.after(0s) == ["start 0"] and bench.says(0, "ready s") is none
+  expect bench.after(0s) == ["0: search /"] and bench.says(0, "give /1") is none
+  expect bench.says(0, "done / a=1") is none and bench.coordinator.bury(0) == :nothing
+  expect bench.after(0s) == ["start 0"] and bench.coordinator.bury(0) == :worker_retired
+}
+
 test "a long search is asked to wrap up, once" {
   var bench = two_workers()
   expect bench.after(1m) == ["0: wrap-up"] and bench.after(1h).is_empty()
@@ -134,36 +160,83 @@ fn Child.run(edit self, edit rng: random.Rng, may_die: Bool) {
   for report in reports { @reports.push_back(report) }
 }
 
-test "however children race and die, the counts are those of one unbroken search" (seed: u32) {
+// A coordinator and its children, which take their steps in a random order.
+type Race {
+  board: Puzzle,
+  rng: random.Rng,
+  now: MonotonicTime,
+  coordinator: Coordinator,
+  children: Map<WorkerId, Child> = Map(),
+}
+
+fn random_policy(edit rng: random.Rng) -> Policy {
+  Policy { jobs: 1 + rng.below(5), attempts: 1000, wrap_up_after: 1ms * rng.below(1000) }
+}
+
+fn Race.new(seed: u32) -> Race {
+  var rng = random.new(seed)
+  coordinator = Coordinator.new(random_policy(edit rng), Ledger.new(), none)
   board = puzzle.parse("board\n#...\n....\n....\ntile\n##\ntile\n#")
-  var alone = Tiler.new(board)
+  Race { board, rng, now: Clock.monotonic(), coordinator }
+}
+
+fn Race.unbroken_counts(self) -> Counts {
+  var alone = Tiler.new(@board)
   _ = alone.obey(:search([], []))
-  some(:done(_, expected)) = alone.work(100_000) else panic("the puzzle is small")
+  some(:done(_, counts)) = alone.work(100_000) else panic("the puzzle is small")
+  counts
+}
 
-  var rng = random.new(seed), now = Clock.monotonic(), children = Map<WorkerId, Child>()
-  policy = Policy { jobs: 1 + rng.below(5), attempts: 1000, wrap_up_after: 1ms * rng.below(1000) }
-  var coordinator = Coordinator.new(policy, Ledger.new(), none)
-  for step in 0..100_000 {
-    if coordinator.ending() is not none { break }
-    now += 2ms
-    for action in coordinator.plan(now) {
-      match action {
-        :start(id) => children[id] = Child.new(board)
-        :send(id, order) => children[id].orders.push_back(order)
-      }
-    }
-
-    id = rng.below(policy.jobs)
-    edit child = children[id]
-    if not child.is_dead and rng.below(2) == 0 {
-      child.run(edit rng, may_die: step < 2000)
-    } else if child.reports.pop_front() is some(report) {
-      expect coordinator.hear(id, report, now) is none
-    } else if child.is_dead {
-      _ = coordinator.bury(id)
+fn Race.step(edit self, may_die: Bool) {
+  @now += 2ms
+  for action in @coordinator.plan(@now) {
+    match action {
+      :start(id) => @children[id] = Child.new(@board)
+      :send(id, order) => @children[id].orders.push_back(order)
     }
   }
 
-  expect coordinator.ending() == :final
-  expect coordinator.ledger.totals() == expected and coordinator.ledger.finished.size == 1
+  id = @rng.below(@coordinator.policy.jobs)
+  edit child = @children[id]
+  if not child.is_dead and @rng.below(2) == 0 {
+    child.run(edit @rng, may_die)
+  } else if child.reports.pop_front() is some(report) {
+    expect @coordinator.hear(id, report, @now) is none
+  } else if child.is_dead {
+    _ = @coordinator.bury(id)
+  }
+}
+
+fn Race.expect_unbroken_counts(edit self) {
+  for step in 0..100_000 {
+    if @coordinator.ending() is not none { break }
+    @step(may_die: step < 2000)
+  }
+
+  expect @coordinator.ending() == :final
+  expect @coordinator.ledger.totals() == @unbroken_counts()
+    and @coordinator.ledger.finished.size == 1
+}
+
+test "however children race and die, the counts are those of one unbroken search" (seed: u32) {
+  var race = Race.new(seed)
+  race.expect_unbroken_counts()
+}
+
+test "they're the same if the run is stopped or killed, and resumed with other options" (
+  seed: u32,
+) {
+  var race = Race.new(seed)
+  for _ in 0..4 {
+    for _ in 0..=race.rng.below(150) { race.step(may_die: true) }
+    if race.rng.below(2) == 0 {
+      race.coordinator.stop()
+      while race.coordinator.ending() is none { race.step(may_die: true) }
+    }
+
+    saved = Snapshot.decode(Snapshot.of(race.coordinator.ledger, [], "s").encode())
+    race.coordinator = Coordinator.new(random_policy(edit race.rng), saved.restore(), "s")
+  }
+
+  race.expect_unbroken_counts()
 }
