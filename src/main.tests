@@ -143,6 +143,73 @@ test "an interrupted search resumes where it stopped, and a finished one isn't s
   })
 }
 
+test "counts stay exact past 64 bits, through a save and a resume" {
+  with_tool(() => {
+    nines = "9".repeat(40)
+    next_child(["ready s\n", "< search /", "give /1\ndone / a={nines} b=0\n", "< search /1"])
+    expect run_command("run -s d -j 1 --attempts 1 prog").stdout == "partial\na>={nines}\nb>=0\n"
+
+    // The branch that was set aside gets new attempts.
+    next_child(["ready s\n", "< search /1", "done /1 a=2\n", "..."])
+    total = CommandResult { stdout: "final\na=1{"0".repeat(39)}1\nb=0\n" }
+    expect run_command("run -s d -j 1 --attempts 1 prog") == total
+    expect run_command("status d") == total
+  })
+}
+
+test "nothing is saved or printed until a child has named the search" {
+  with_tool(() => {
+    next_child(["..."])
+    process = start_command("run -s d -j 1 prog")
+    _ = tasks.sleep(3s)
+    process.signal(:int)
+    expect process.wait_for_exit(1s) == 1 and process.stdout() == ""
+    expect read_file("d/resume.jsonl") is none
+  })
+}
+
+test "a finished search isn't passed off as another's, even with --new-command" {
+  with_tool(() => {
+    next_child(["ready s\n", "< search /", "done / a=1\n", "..."])
+    expect run_command("run -s d -j 1 prog").exit_code == 0
+    before = read_file("d/resume.jsonl")
+    next_child(["ready other\n", "..."])
+    result = run_command("run -s d -j 1 --attempts 1 --new-command prog x")
+    expect result.exit_code == 1 and result.stdout == ""
+    expect read_file("d/resume.jsonl") == before
+  })
+}
+
+test "a kill costs only the last second's reports" {
+  with_tool(() => {
+    steps: List<ScriptStep> = [
+      :stdout("ready s\n"),
+      :sleep(30100ms),
+      :stdout("give /1\ndone / a=2\n"),
+      :read_to_end,
+    ]
+    Exec.register_once("prog", Script { steps })
+    process = start_command("run -s d -j 1 prog")
+    _ = tasks.sleep(31200ms)
+    process.signal(:kill)
+    expect run_command("status d").stdout == "partial\na>=2\n"
+  })
+}
+
+test "a child that won't exit doesn't hold up a finished run" {
+  with_tool(() => {
+    steps: List<ScriptStep> = [
+      :stdout("ready s\n"),
+      :read_until("search /\n"),
+      :stdout("done / a=1\n"),
+      :sleep(1h),
+    ]
+    Exec.register_once("prog", Script { steps })
+    process = start_command("run -s d -j 1 prog")
+    expect process.wait_for_exit(10s) == 0 and process.stdout() == "final\na=1\n"
+  })
+}
+
 test "another search can't use the saved counts" {
   with_tool(() => {
     interrupted_run()

@@ -12,6 +12,7 @@ import time
 PROGRAM = os.environ["PROGRAM"]
 shutil.copy(os.path.join(os.path.dirname(__file__), "../puzzles/dominoes.txt"), "puzzle")
 TILER = [PROGRAM, "tile", "puzzle"]
+QUEENS = os.path.join(os.path.dirname(__file__), "../examples/queens.py")
 TOTAL = "final\nnodes=75690367\ntilings=12988816\n"
 random.seed(1)
 
@@ -40,8 +41,8 @@ def is_running(pid):
         return False
 
 
-def children_are_killed():
-    run = start("children", "-v", "-j", "4", "--attempts", "100", "--wrap-up", "30ms", *TILER)
+def children_are_killed(folder, program, total):
+    run = start(folder, "-v", "-j", "4", "--attempts", "100", "--wrap-up", "30ms", *program)
     pids, kills = {}, 0
     for line in run.stderr:
         if started := re.match(r"worker (\d+) is process (\d+)", line):
@@ -50,7 +51,8 @@ def children_are_killed():
         if gave and gave[1] in pids and kills < 15:
             os.kill(pids.pop(gave[1]), signal.SIGKILL)
             kills += 1
-    assert (run.stdout.read(), run.wait(), kills) == (TOTAL, 0, 15)
+    outcome = (run.stdout.read(), run.wait(), kills)
+    assert outcome == (total, 0, 15), outcome
 
 
 def the_coordinator_is_killed():
@@ -121,7 +123,8 @@ def nothing_outlives_the_coordinator():
     wait_until(lambda: not any(map(is_running, pids)))
 
 
-children_are_killed()
+children_are_killed("tiler", TILER, TOTAL)
+children_are_killed("queens", ["python3", QUEENS, "11"], "final\nsolutions=2680\n")
 the_coordinator_is_killed()
 an_edited_puzzle_is_noticed()
 work_is_saved_though_nobody_reads_the_output()

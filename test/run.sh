@@ -21,3 +21,9 @@ done
 
 expect_output "final solutions=724" \
   run -s queens -j 3 --wrap-up 100ms python3 "$project/examples/queens.py" 10
+
+# An earlier version saved this unfinished search, which has to resume to the same total.
+mkdir earlier
+cp "$project/test/earlier/resume.jsonl" earlier
+expect_output "final nodes=75690367 tilings=12988816" \
+  run -s earlier --new-command "$PROGRAM" tile "$project/puzzles/dominoes.txt"
