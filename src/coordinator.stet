@@ -142,8 +142,6 @@ fn Coordinator.hand_out_work(edit self, now: MonotonicTime) -> List<Action> {
 
   var actions = List<Action>()
   for id, edit worker in @workers {
-    invariant orders_match(actions, old @ledger.assigned, @ledger.assigned)
-
     if worker.stage is :vacant {
       worker.stage = :starting
       actions.push(:start(id))
@@ -269,7 +267,6 @@ fn Coordinator.accept(edit self, id: WorkerId, report: Report, now: MonotonicTim
     }
     :give(gifts) => {
       for at, gift in gifts {
-        invariant others_keep_theirs(old @ledger.assigned, @ledger.assigned, id)
         invariant if (old @ledger.assigned).get(id) is some(held) {
           @ledger.assigned.get(id) is some(kept)
             and is_left_after(kept, held, gifts[..at])

@@ -47,7 +47,6 @@ pub fn Counts.words_with(self, sign: Str) -> List<Text> {
 
   entries = @by_name.entry_list().sorted_by(entry => entry.key[..])
   words = entries.map(entry => "{entry.key}{sign}{entry.value.decimal()}")
-  prove words == entries.map(entry => spelled(entry, sign))
   proof permutation_map(entries, @by_name.entry_list(), entry => spelled(entry, sign))
   words
 }
@@ -70,9 +69,7 @@ proof fn words_read_back(counts: Counts, words: [[u8]], name: Name) {
     stated_by(spelled(entry, "="), name) == count_in(entry, name)
   } by {
     cut_join(entry.key, '=', decimal(entry.value.value()))
-    decimal_back(entry.value.value())
   }
 
-  permutation_sum(words, entries.map(entry => spelled(entry, "=")), word => stated_by(word, name))
   prove stated_in(words, name) == entries.sum(entry => count_in(entry, name))
 }

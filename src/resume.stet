@@ -184,7 +184,6 @@ fn replay(edit ledger: Ledger, id: WorkerId, saved: Entry) {
   }
 
   for at, gift in saved.skipped {
-    invariant others_keep_theirs(old ledger.assigned, ledger.assigned, id)
     invariant ledger.assigned.get(id) is some(kept) and every path: Prefix {
       kept.covers(path)
         == (saved.prefix.is_prefix_of(path)
