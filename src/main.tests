@@ -26,6 +26,13 @@ test "the built-in search program answers orders" {
   })
 }
 
+test "it takes an order of any length" {
+  with_tool(() => {
+    result = run_command("tile square", input: "search / skip{" /0".repeat(40_000)}\nwrap-up\n")
+    expect result.stdout.lines()[1..] == ["give /1", "done / nodes=1 tilings=0"]
+  })
+}
+
 test "it says what's wrong with a puzzle or an order" {
   with_tool(() => {
     expect run_command("tile absent")
@@ -122,6 +129,20 @@ test "a child that won't wrap up is killed after ten seconds, or at a second sig
   })
 }
 
+test "a second signal counts from 200 ms after the first" {
+  with_tool(() => {
+    next_child(["ready s\n", "..."])
+    process = start_command("run -s d -j 1 prog")
+    _ = tasks.sleep(1s)
+    process.signal(:hup)
+    gap = each(190ms, 210ms)
+    _ = tasks.sleep(gap)
+    process.signal(:hup)
+    expect (process.wait_for_exit(1s) is not none) == (gap > 200ms)
+    expect process.wait_for_exit(10s) == 1
+  })
+}
+
 // Leaves a search in d that has counted 2, and has /1 still to do.
 fn interrupted_run(signal: unix.SignalKind = :int) {
   next_child(["ready s\n", "< wrap-up", "give /1\ndone / a=2\n", "..."])
@@ -182,15 +203,16 @@ test "a finished search isn't passed off as another's, even with --new-command" 
 
 test "a kill costs only the last second's reports" {
   with_tool(() => {
+    report_at = 30s + 250ms * each(0..4)
     steps: List<ScriptStep> = [
       :stdout("ready s\n"),
-      :sleep(30100ms),
+      :sleep(report_at),
       :stdout("give /1\ndone / a=2\n"),
       :read_to_end,
     ]
     Exec.register_once("prog", Script { steps })
     process = start_command("run -s d -j 1 prog")
-    _ = tasks.sleep(31200ms)
+    _ = tasks.sleep(report_at + 1100ms)
     process.signal(:kill)
     expect run_command("status d").stdout == "partial\na>=2\n"
   })

@@ -6,7 +6,7 @@ project=$(dirname "$0")/..
 expect_output() {
   expected=$1
   shift
-  "$PROGRAM" "$@" > out
+  timeout 120 "$PROGRAM" "$@" > out
   [ "$(xargs < out)" = "$expected" ] || { echo "$*: expected $expected, but got $(cat out)"; exit 1; }
 }
 
@@ -27,3 +27,17 @@ mkdir earlier
 cp "$project/test/earlier/resume.jsonl" earlier
 expect_output "final nodes=75690367 tilings=12988816" \
   run -s earlier --new-command "$PROGRAM" tile "$project/puzzles/dominoes.txt"
+
+# These lines are longer than a pipe holds, and a wrap-up is sent while one is still being written.
+cat > deep.py <<'END'
+import sys, time
+deep = "/7" * 200_000
+print("ready deep", flush=True)
+assert input() == "search /" and input() == "wrap-up"
+print(f"give {deep}\ndone / a=1", flush=True)
+time.sleep(0.5)
+assert input() == f"search {deep}" and input() == "wrap-up"
+print(f"give\ndone {deep} a=2", flush=True)
+sys.stdin.read()
+END
+expect_output "final a=3" run -s deep -j 1 --attempts 1 --wrap-up 10ms python3 deep.py
