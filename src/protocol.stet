@@ -36,14 +36,33 @@ fn is_name(word: Str) -> Bool {
   not word.is_empty() and not word.chars.any(c => c.is_unsafe_to_print())
 }
 
+spec fn is_new_count(word: Str, earlier: [Str]) -> Bool {
+  word.cut('=') is (name, some(digits))
+    and is_name(name)
+    and (every other in earlier { other.cut('=').0 != name })
+    and digits.size > 0
+    and every c in digits { '0' <= c <= '9' }
+}
+
 // The reverse of `Counts.words`.
 pub fn parse_counts(words: [Str]) -> Counts? {
+  // No count is too large to be read.
+  claim (result is not none) == every at in 0..words.size { is_new_count(words[at], words[..at]) }
   claim if result is some(counts) {
     every name: Name { counts.of(name) == stated_in(words, name) }
   }
 
   var counts = Counts {}
-  for word in words {
+  for at, word in words {
+    invariant every done in 0..at { is_new_count(words[done], words[..done]) }
+    invariant every other in words[..at] {
+      any key, _ in counts.by_name { other.cut('=').0 == key }
+    }
+
+    invariant every key, _ in counts.by_name {
+      any other in words[..at] { other.cut('=').0 == key }
+    }
+
     (name, some(digits)) = word.cut('=') else return none
     if not is_name(name) or counts.by_name.has(name) { return none }
     counts.by_name[name] = try Nat.parse_decimal(digits, max_digits: digits.size)
