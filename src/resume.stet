@@ -71,32 +71,22 @@ pub fn Snapshot.of(ledger: Ledger, command: List<Text>, search_name: Text) -> Sn
   waiting = ledger.waiting.map(branch => entry(branch, :waiting))
   assigned = ledger.assigned.entry_list().map(held => entry(held.value, :assigned(held.key)))
   finished = ledger.finished.map(part => entry(part.branch, :finished(part.counts.words())))
+
+  // Each list stands for its own part of the ledger.
   prove every path: Prefix {
     times_saved(waiting, path) == ledger.waiting.count(branch => branch.covers(path))
-  }
-
-  prove every path: Prefix {
-    times_saved(assigned, path) == ledger.assigned.values().count(branch => branch.covers(path))
-  }
-
-  prove every path: Prefix {
-    times_saved(finished, path) == times_counted(ledger.finished, path)
-  }
-
-  prove every path: Prefix {
-    times_saved_as_counted(finished, path) == times_counted(ledger.finished, path)
+      and times_saved(assigned, path)
+        == ledger.assigned.values().count(branch => branch.covers(path))
+      and times_saved(finished, path) == times_counted(ledger.finished, path)
+      and times_saved_as_counted(waiting, path) == 0
+      and times_saved_as_counted(assigned, path) == 0
+      and times_saved_as_counted(finished, path) == times_counted(ledger.finished, path)
   }
 
   prove every name: Name {
-    saved_total(finished, name) == total_of(ledger.finished, name)
-  }
-
-  prove every path: Prefix {
-    times_saved_as_counted(waiting, path) == 0 and times_saved_as_counted(assigned, path) == 0
-  }
-
-  prove every name: Name {
-    saved_total(waiting, name) == 0 and saved_total(assigned, name) == 0
+    saved_total(waiting, name) == 0
+      and saved_total(assigned, name) == 0
+      and saved_total(finished, name) == total_of(ledger.finished, name)
   }
 
   var branches = waiting + assigned + finished
@@ -205,7 +195,7 @@ fn replay(edit ledger: Ledger, id: WorkerId, saved: Entry) {
   }
 }
 
-// A search that's saved and restored has the same totals, for the same paths.
+// A total that was exact when it was saved is exact when it's restored.
 pub proof fn resumes_exactly(before: Ledger, saved: Snapshot, after: Ledger) {
   require saved.describes(before), saved.describes(after)
   claim every name: Name {
