@@ -204,6 +204,10 @@ pub fn Coordinator.hear(edit self, id: WorkerId, report: Report?, now: Monotonic
       and if is_accepted { @search_name == name and @is_confirmed and @is_trusted(id) }
   }
 
+  claim if is_accepted {
+    report is not none and (report is some(:ready(_))) == (old @workers[id].stage is :starting)
+  }
+
   claim if not (is_accepted and report is some(:ready(_))) {
     @is_confirmed == old @is_confirmed and ((old self).is_trusted(id) or not @is_trusted(id))
   }
