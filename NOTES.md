@@ -24,6 +24,7 @@
 - A child's own processes are killed when it dies, and all of them are when the coordinator does.
 - A changed tree is saved about once a second, or less often if saving is slow. A save that fails is logged and tried again, and the search goes on.
 - `run` saves nothing and prints no counts until a child has given the search's name, even if the saved search is finished.
+- A resume file whose branches overlap or leave a gap is refused, even if its checksum is right.
 - Only one run at a time can use a folder.
 - Finished branches that adjoin are merged, so `status --tree` shows their counts together.
 - `tile` counts rotated and reflected tilings separately, and takes a shape that's listed twice for two different tiles. Its `nodes` is the number of partial tilings that it visited.

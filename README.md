@@ -67,18 +67,39 @@ Ignore a `split` or a `wrap-up` that arrives between searches.
 A child that breaks the protocol is killed, and treated like any other that died.
 
 ## What's proved
-These are proved of the coordinator's tree of branches:
+**The tree of branches**
 - Every path of the search is always in exactly one finished, assigned or waiting branch.
-- A report changes the counts only if it's a `done` from the owner of that branch.
-- A death adds nothing to the counts. What the child still owned goes back to waiting, and that excludes whatever it had handed over.
-- The summary begins with `final` exactly when no branch is waiting or assigned.
-- Finishing a branch adds exactly its counts to the totals. So if each `done` is true of its branch, the final total is the true number of solutions.
+- Each time a branch is assigned, one `search` order is made for that child, with the branch's prefix and all that it skips. No other `search` orders are made.
+- From a child that has kept to the protocol, a `give` is accepted exactly when each prefix is still its giver's to give, and then just those subtrees leave its branch.
+- A `done` is accepted exactly when it comes from the branch's owner, unless that child has broken the protocol. It adds just its counts, and marks just that branch's paths as counted. Nothing else changes the counts.
+- When a child dies, what it still owned goes back to waiting, and that excludes whatever it had handed over.
+- So if each `done` is true of its branch, the total stays exact, and a final total is the true number of solutions.
 
-**Only tested:** reading and writing the protocol's lines and the printed counts, keeping workers busy, processes and signals, the built-in search, and that a resumed search has the branches and counts that were saved. Tests simulate children that race and die, power cuts and failing disks. Scripts kill real processes, and compare with published counts.
+**Who is listened to**
+- A child gets no orders and adds no counts until it has given the search's name, and that name never changes.
+- Once a child has broken the protocol, nothing more that it says has any effect.
+
+**Saving and resuming**
+- A save writes the whole tree, and only after a child has given the search's name. From then on it's only skipped if the last attempt succeeded and wrote the same.
+- If the resume file is accepted, its branches cover the search without overlap, and the run goes on with the saved name, the saved counts and the same paths left to search. That a file which `run` wrote is always accepted is only tested.
+
+**What's printed**
+- The summary begins with `final` exactly when no branch is waiting or assigned.
+- The lines after that are the totals of the finished branches, one for each name, digit for digit. They have `>=` exactly when the summary isn't final.
+- A count is read exactly, whatever its size.
+
+**Where the proofs stop.** They're about each step: planning, hearing a report, burying a child, saving, loading and printing. The event loop that takes those steps in turn is only tested, and so is all of this:
+- The text of orders and prefixes, and cutting a child's output into lines and words.
+- Keeping workers busy, attempts, and that a run comes to an end.
+- Processes, signals, the folder's lock, when saves are made, and that a save survives a power cut.
+- The command line, exit codes and `status --tree`.
+- The built-in search, and that its name changes with the puzzle.
+
+Tests simulate children that race and die, runs that are stopped and resumed, power cuts and failing disks, and compare the built-in search with a plain count on generated puzzles. Scripts kill real processes, close a real terminal, resume a file that an earlier version saved, and compare with published counts.
 
 **Checked at run time:** the resume file's checksum and tree, and that the command and the search's name are the saved ones.
 
-**Trusted:** that a search program counts its own branch correctly.
+**Trusted:** that a search program counts its own branch correctly, and changes its name whenever its search changes.
 
 ## Speed
 On four cores, the 1,031,151,241 domino tilings of an 8 by 10 board take 20 s, with all four busy throughout. The coordinator's own work grows with the square of the number of unfinished branches, which is at most about jobs × depth × choices per node. That only shows on a vast search: on a 40 by 40 board, resuming took 3 s with 25,000 branches, and 74 s with about 100,000.
