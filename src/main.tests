@@ -143,6 +143,34 @@ test "a second signal counts from 200 ms after the first" {
   })
 }
 
+// The child changes the tree at 510 ms, so there's something to save at 1 s.
+fn expect_wrap_up_on_slow_disk(sync_time: Duration, signal_at: Duration, echo_after: Duration) {
+  with_tool(() => {
+    steps: List<ScriptStep> = [
+      :stdout("ready s\n"),
+      :sleep(510ms),
+      :stdout("give /1\n"),
+      :read_until("wrap-up\n"),
+      :sleep(1s),
+      :stdout("give /2\ndone / a=2\n"),
+      :read_to_end,
+    ]
+    Exec.register_once("prog", Script { steps })
+    process = start_command("run -s d -j 1 prog")
+    _ = tasks.sleep(500ms)
+    set_disk_fault(:slow(sync_time))
+    _ = tasks.sleep(signal_at - 500ms)
+    process.signal(:hup)
+    _ = tasks.sleep(echo_after)
+    process.signal(:hup)
+    expect process.wait_for_exit(5m) == 1 and process.stdout() == "partial\na>=2\n"
+  })
+}
+
+test "a closing terminal's two signals are one request, even when a save is due" {
+  expect_wrap_up_on_slow_disk(sync_time: 300ms, signal_at: 1015ms, echo_after: 5ms)
+}
+
 // Leaves a search in d that has counted 2, and has /1 still to do.
 fn interrupted_run(signal: unix.SignalKind = :int) {
   next_child(["ready s\n", "< wrap-up", "give /1\ndone / a=2\n", "..."])
