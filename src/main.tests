@@ -171,6 +171,14 @@ test "a closing terminal's two signals are one request, even when a save is due"
   expect_wrap_up_on_slow_disk(sync_time: 300ms, signal_at: 1015ms, echo_after: 5ms)
 }
 
+test "one request to stop keeps the work in hand, whenever it comes and however slow the disk" {
+  expect_wrap_up_on_slow_disk(
+    sync_time: each(1ms, 300ms, 15s),
+    signal_at: 600ms + 15ms * each(0..40),
+    echo_after: each(5ms, 180ms),
+  )
+}
+
 // Leaves a search in d that has counted 2, and has /1 still to do.
 fn interrupted_run(signal: unix.SignalKind = :int) {
   next_child(["ready s\n", "< wrap-up", "give /1\ndone / a=2\n", "..."])
