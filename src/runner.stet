@@ -28,6 +28,7 @@ pub type Runner {
   children: Children<WorkerId>,
   readers: Map<WorkerId, LineReader> = Map(),
   signaled_at: MonotonicTime? = none,
+  save_at: MonotonicTime,
   last_saved: Snapshot? = none,
   is_save_failing: Bool = false,
 }
@@ -35,13 +36,17 @@ pub type Runner {
 pub fn Runner.new(take coordinator: Coordinator, options: Options) -> Runner {
   claim identical(result.coordinator, coordinator)
 
-  Runner { coordinator, options, children: Children<WorkerId>.new(system.no_limit) }
+  Runner {
+    coordinator,
+    options,
+    children: Children<WorkerId>.new(system.no_limit),
+    save_at: Clock.monotonic(),
+  }
 }
 
 pub fn Runner.run(edit self, signals: SignalQueue) -> Ending {
   claim if succeeds and result is :final { @coordinator.ledger.is_final() }
 
-  var save_at = Clock.monotonic()
   loop {
     if @coordinator.ending() is some(ending) {
       @dismiss_children()
@@ -61,11 +66,11 @@ pub fn Runner.run(edit self, signals: SignalQueue) -> Ending {
     }
 
     now = Clock.monotonic()
-    if @coordinator.is_confirmed and save_at <= now {
+    if @coordinator.is_confirmed and @save_at <= now {
       @save_or_warn()
 
       // Idle children wait during a save, so a huge tree gets at most a tenth of the time.
-      save_at = now + max(save_interval, (Clock.monotonic() - now) * 10)
+      @save_at = now + max(save_interval, (Clock.monotonic() - now) * 10)
     }
   }
 }
@@ -213,6 +218,9 @@ fn Runner.stop(edit self) {
   Log.line("tilesplit: stopping once the workers have wrapped up")
   @signaled_at = now
   @coordinator.stop()
+
+  // A slow save would hold up the orders to wrap up, and make the echo look late.
+  @save_at = max(@save_at, now + signal_echo)
   for id, _ in @readers { @children.set_time_limit(id, wrap_up_grace) }
 }
 
