@@ -68,11 +68,18 @@ pub fn Runner.run(edit self, signals: SignalQueue) -> Ending {
     now = Clock.monotonic()
     if @coordinator.is_confirmed and @save_at <= now {
       @save_or_warn()
-
-      // Idle children wait during a save, so a huge tree gets at most a tenth of the time.
-      @save_at = now + max(save_interval, (Clock.monotonic() - now) * 10)
+      ended = Clock.monotonic()
+      @save_at = ended + pause_after_save(took: ended - now)
     }
   }
+}
+
+// Idle children wait during a save, so a huge tree gets at most a tenth of the time.
+fn pause_after_save(took: Duration) -> Duration {
+  // However long a save took, the next one is never far off.
+  claim result <= 1m
+
+  max(save_interval - took, took * 9)
 }
 
 spec fn Runner.is_current(self, snapshot: Snapshot) -> Bool {
