@@ -22,7 +22,7 @@
 - A worker whose children die `--attempts` times without a branch, and finish none in between, isn't started again. The run ends when no worker is left.
 - At SIGINT, SIGTERM or SIGHUP, children get 10 s to wrap up. Another signal, 200 ms or more after the first, kills them at once. The search is saved either way.
 - A child's own processes are killed when it dies, and all of them are when the coordinator does.
-- A changed tree is saved about once a second, or less often if saving is slow. A save that fails is logged and tried again, and the search goes on.
+- A changed tree is saved about once a second, or less often if saving is slow, but with at most a minute between saves. A save that fails is logged and tried again, and the search goes on.
 - `run` saves nothing and prints no counts until a child has given the search's name, even if the saved search is finished.
 - A resume file whose branches overlap or leave a gap is refused, even if its checksum is right.
 - Only one run at a time can use a folder.

@@ -254,30 +254,25 @@ test "a kill costs only the last second's reports" {
   })
 }
 
-// The first save's two syncs take `stall` between them. The child reports `delay` after that.
-fn expect_save_after_stall(stall: Duration, delay: Duration) {
+test "a disk that stalls for ten minutes doesn't put off the next save for an hour" {
   with_tool(() => {
     steps: List<ScriptStep> = [
       :sleep(1s),
       :stdout("ready s\n"),
-      :sleep(stall + delay),
+      :sleep(10m + 1s),
       :stdout("give /1\ndone / a=2\n"),
       :read_to_end,
     ]
     Exec.register_once("prog", Script { steps })
     process = start_command("run -s d -j 1 prog")
     _ = tasks.sleep(500ms)
-    set_disk_fault(:slow(stall / 2))
-    _ = tasks.sleep(stall)
+    set_disk_fault(:slow(5m))  // The first save syncs twice.
+    _ = tasks.sleep(10m)
     set_disk_fault(:ok)
-    _ = tasks.sleep(delay + 62s)
+    _ = tasks.sleep(63s)
     process.signal(:kill)
     expect run_command("status d").stdout == "partial\na>=2\n"
   })
-}
-
-test "a disk that stalls for ten minutes doesn't put off the next save for an hour" {
-  expect_save_after_stall(stall: 10m, delay: 1s)
 }
 
 test "a child that won't exit doesn't hold up a finished run" {

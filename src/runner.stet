@@ -12,6 +12,7 @@ import ./resume { Snapshot }
 import ./state_folder { StateFolder }
 
 const save_interval = 1s
+const longest_save_pause = 1m
 
 // How long children have to wrap up after a signal, and to exit once their input is closed.
 const wrap_up_grace = 10s
@@ -74,12 +75,13 @@ pub fn Runner.run(edit self, signals: SignalQueue) -> Ending {
   }
 }
 
-// Idle children wait during a save, so a huge tree gets at most a tenth of the time.
+// Idle children wait during a save, so a huge tree gets only a tenth of the time. But a save may
+// also be slow because the disk stalled or the run was suspended, which says nothing of the next.
 fn pause_after_save(took: Duration) -> Duration {
   // However long a save took, the next one is never far off.
   claim result <= 1m
 
-  max(save_interval - took, took * 9)
+  min(max(save_interval - took, took * 9), longest_save_pause)
 }
 
 spec fn Runner.is_current(self, snapshot: Snapshot) -> Bool {
