@@ -4,6 +4,7 @@ import os
 import pty
 import random
 import re
+import resource
 import shutil
 import signal
 import subprocess
@@ -123,6 +124,22 @@ def nothing_outlives_the_coordinator():
     wait_until(lambda: not any(map(is_running, pids)))
 
 
+def work_is_saved_though_open_files_are_scarce(max_files, jobs):
+    """The child that gets / reports it, and the one that gets /0 keeps the run going."""
+    child = """echo ready s
+        while read order; do [ "$order" = "search /" ] && echo give /0 && echo done / a=7; done"""
+    folder = f"files-{max_files}-{jobs}"
+    run = subprocess.Popen(
+        [PROGRAM, "run", "-s", folder, "-j", str(jobs), "sh", "-c", child],
+        stderr=subprocess.DEVNULL,
+        preexec_fn=lambda: resource.setrlimit(resource.RLIMIT_NOFILE, (max_files, max_files)))
+    try:
+        wait_until(lambda: status(folder) == "partial\na>=7\n")
+    finally:
+        run.kill()
+        run.wait()
+
+
 children_are_killed("tiler", TILER, TOTAL)
 children_are_killed("queens", ["python3", QUEENS, "11"], "final\nsolutions=2680\n")
 the_coordinator_is_killed()
@@ -131,3 +148,4 @@ work_is_saved_though_nobody_reads_the_output()
 work_is_saved_when_the_terminal_closes()
 a_childs_own_processes_die_with_it()
 nothing_outlives_the_coordinator()
+work_is_saved_though_open_files_are_scarce(max_files=1024, jobs=256)
