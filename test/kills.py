@@ -149,3 +149,6 @@ work_is_saved_when_the_terminal_closes()
 a_childs_own_processes_die_with_it()
 nothing_outlives_the_coordinator()
 work_is_saved_though_open_files_are_scarce(max_files=1024, jobs=256)
+for max_files in [32, 100, 101, 102, 103, 104, 600]:
+    for jobs in [max_files // 5, max_files]:
+        work_is_saved_though_open_files_are_scarce(max_files, jobs)
