@@ -20,6 +20,7 @@
 - While a worker is idle and nothing can be assigned, every child that has had its branch for 20 ms is asked to split, with one request outstanding at a time.
 - A child that hangs is waited for, since it can't be told from a slow one. Kill it, and its branch is recovered.
 - A worker whose children die `--attempts` times without a branch, and finish none in between, isn't started again. The run ends when no worker is left.
+- If the limit on open files has no room for `-j` children, at five files each and 64 to spare, fewer are run, and the run says so.
 - At SIGINT, SIGTERM or SIGHUP, children get 10 s to wrap up. Another signal, 200 ms or more after the first, kills them at once. The search is saved either way.
 - A child's own processes are killed when it dies, and all of them are when the coordinator does.
 - A changed tree is saved about once a second, or less often if saving is slow, but with at most a minute between saves. A save that fails is logged and tried again, and the search goes on.

@@ -72,7 +72,7 @@ fn run(options: Run) -> u8 {
 
   command = [Text(options.program.text())] + options.arguments.texts()
   policy = Policy {
-    jobs: options.jobs else Process.cpu_count(),
+    jobs: runner.affordable_jobs(options.jobs else Process.cpu_count()),
     attempts: options.attempts,
     wrap_up_after: options.wrap_up,
   }

@@ -5,7 +5,8 @@ import sockets { SignalQueue }
 import streams { LineReader }
 import system
 import tasks
-import ./coordinator { Action, Coordinator, Ending }
+import unix
+import ./coordinator { Action, Coordinator, Ending, Positive }
 import ./ledger { WorkerId }
 import ./protocol { Report, prefix_text }
 import ./resume { Snapshot }
@@ -20,6 +21,20 @@ const exit_grace = 1s
 
 // A closing terminal sends its signal twice, and so does timeout(1). That isn't a second request.
 const signal_echo = 200ms
+
+// A child takes two pipes, and three descriptors that watch it. The spare ones are for saves, the
+// runtime and any that were inherited.
+const files_per_child = 5
+const spare_files = 64
+
+// Children that took every descriptor would keep the search from being saved.
+pub fn affordable_jobs(wanted: Positive) -> Positive {
+  :ok(max_files, _) = Process.resource_limit(:files) else return wanted
+  room = max((max_files - spare_files) / files_per_child, 1)
+  if wanted <= room { return wanted }
+  Log.line("tilesplit: using {room} of {wanted} jobs, as only {max_files} files can be open")
+  room
+}
 
 pub data Options { command: List<Text>, folder: StateFolder, is_verbose: Bool }
 
