@@ -43,7 +43,7 @@ def is_running(pid):
 
 
 def children_are_killed(folder, program, total):
-    run = start(folder, "-v", "-j", "4", "--attempts", "100", "--wrap-up", "30ms", *program)
+    run = start(folder, "-v", "-j", "4", "--attempts", "100", "--wrap-up", "10ms", *program)
     pids, kills = {}, 0
     for line in run.stderr:
         if started := re.match(r"worker (\d+) is process (\d+)", line):
@@ -141,7 +141,7 @@ def work_is_saved_though_open_files_are_scarce(max_files, jobs):
 
 
 children_are_killed("tiler", TILER, TOTAL)
-children_are_killed("queens", ["python3", QUEENS, "11"], "final\nsolutions=2680\n")
+children_are_killed("queens", ["python3", QUEENS, "12"], "final\nsolutions=14200\n")
 the_coordinator_is_killed()
 an_edited_puzzle_is_noticed()
 work_is_saved_though_nobody_reads_the_output()
