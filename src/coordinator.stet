@@ -122,7 +122,9 @@ spec fn orders_match(
     })
     and every action in actions {
       if action is :send(id, :search(prefix, skipped)) {
-        after.get(id) is some(branch) and prefix == branch.prefix and skipped == branch.skipped
+        after.get(id) is some(branch)
+          and prefix == branch.prefix
+          and every hole: Prefix { skipped.has(hole) == branch.skips(hole) }
       }
     }
 }
@@ -148,7 +150,7 @@ fn Coordinator.hand_out_work(edit self, now: MonotonicTime) -> List<Action> {
     } else if worker.stage is :idle and @ledger.assign(id, @set_aside) is some(branch) {
       worker.stage =
         :busy(Job { split_at: now + split_delay, wrap_up_at: now + @policy.wrap_up_after })
-      actions.push(:send(id, :search(branch.prefix, branch.skipped)))
+      actions.push(:send(id, :search(branch.prefix, branch.skipped())))
     }
   }
 

@@ -12,7 +12,7 @@ test "a dead worker's branch is searched again without what it handed over" {
   expect ledger.recover(1) == []
   expect not ledger.finish(1, tilings(99))
   expect ledger.finish(2, tilings(5)) and not ledger.is_final()
-  expect ledger.assign(2, Set())?.skipped == [[4]]
+  expect ledger.assign(2, Set())?.skipped() == [[4]]
   expect ledger.finish(2, tilings(7)) and ledger.is_final()
   expect ledger.totals() == tilings(12)
 }

@@ -61,7 +61,7 @@ fn entry(branch: Branch, take state: State) -> Entry {
   claim every path: Prefix { result.covers(path) == branch.covers(path) }
   claim result.state == state
 
-  Entry { prefix: branch.prefix, skipped: branch.skipped.sorted(), state }
+  Entry { prefix: branch.prefix, skipped: branch.skipped(), state }
 }
 
 pub fn Snapshot.of(ledger: Ledger, command: List<Text>, search_name: Text) -> Snapshot {
@@ -129,7 +129,7 @@ pub fn Snapshot.restore(self) -> Ledger {
     saved = unused.swap_remove(branch.prefix) else fail Damage.bad_tree
 
     // It only skips something already if its parent listed a skip inside it, which is an overlap.
-    if not branch.skipped.is_empty() { fail Damage.bad_tree }
+    if not branch.skipped().is_empty() { fail Damage.bad_tree }
     replay(edit ledger, id, saved)
   }
 
@@ -147,7 +147,7 @@ pub fn Snapshot.restore(self) -> Ledger {
 fn replay(edit ledger: Ledger, id: WorkerId, saved: Entry) {
   proved require ledger.assigned.get(id) is some(held)
     and held.prefix == saved.prefix
-    and held.skipped.is_empty()
+    and every hole: Prefix { not held.skips(hole) }
   claim others_keep_theirs(old ledger.assigned, ledger.assigned, id)
   claim if succeeds {
     every path: Prefix {
