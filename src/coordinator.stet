@@ -56,7 +56,6 @@ pub type Coordinator {
   policy: Policy,
   workers: List<Worker>,
   deaths: Map<Prefix, Int> = Map(),
-  set_aside: Set<Prefix> = Set(),
 }
   claim not @is_confirmed or @search_name is not none
 
@@ -147,7 +146,7 @@ fn Coordinator.hand_out_work(edit self, now: MonotonicTime) -> List<Action> {
     if worker.stage is :vacant {
       worker.stage = :starting
       actions.push(:start(id))
-    } else if worker.stage is :idle and @ledger.assign(id, @set_aside) is some(branch) {
+    } else if worker.stage is :idle and @ledger.assign(id) is some(branch) {
       worker.stage =
         :busy(Job { split_at: now + split_delay, wrap_up_at: now + @policy.wrap_up_after })
       actions.push(:send(id, :search(branch.prefix, branch.skipped())))
@@ -304,16 +303,19 @@ fn Coordinator.accept(edit self, id: WorkerId, report: Report, now: MonotonicTim
 // Notes that a worker's child has ended, or never started.
 pub fn Coordinator.bury(edit self, id: WorkerId) -> Loss {
   claim not @ledger.assigned.has(id) and not @is_trusted(id)
-  claim if (old @ledger.assigned).get(id) is some(held) { @ledger.waiting.has(held) }
+  claim if (old @ledger.assigned).get(id) is some(held) {
+    @ledger.waiting.items().has(held) or @ledger.set_aside.has(held)
+  }
+
   claim others_keep_theirs(old @ledger.assigned, @ledger.assigned, id)
 
   edit worker = @workers[id]
   worker.stage = :vacant
-  if @ledger.recover(id) is some(prefix) {
+  if @ledger.assigned.get(id)?.prefix is some(prefix) {
     @deaths.increment(prefix)
-    if @deaths[prefix] < @policy.attempts { return :retry(prefix) }
-    @set_aside.add(prefix)
-    return :set_aside(prefix)
+    may_retry = @deaths[prefix] < @policy.attempts
+    @ledger.recover(id, may_retry)
+    return if may_retry { :retry(prefix) } else { :set_aside(prefix) }
   }
 
   worker.false_starts += 1
@@ -330,9 +332,7 @@ pub fn Coordinator.ending(self) -> Ending? {
   if @is_confirmed and @ledger.is_final() { return :final }
   if @is_stopping { return :stopped }
   if @workers.all(worker => worker.stage is :retired) { return :no_workers }
-  if @is_confirmed and @ledger.waiting.all(branch => @set_aside.has(branch.prefix)) {
-    return :stuck
-  }
+  if @is_confirmed and @ledger.waiting.is_empty() { return :stuck }
 
   none
 }

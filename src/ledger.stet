@@ -7,13 +7,16 @@ pub type WorkerId = Int
 pub data Finished { branch: Branch, counts: Counts }
 
 pub type Ledger {
-  pub readonly waiting: List<Branch>,
+  pub readonly waiting: Heap<Branch>,
+  // These wait too, but for the next run.
+  pub readonly set_aside: List<Branch>,
   pub readonly assigned: Map<WorkerId, Branch>,
   pub readonly finished: List<Finished>,
 }
   // The branches cover the search without overlap.
   claim every path: Prefix {
-    @waiting.count(branch => branch.covers(path))
+    @waiting.items().count(branch => branch.covers(path))
+        + @set_aside.count(branch => branch.covers(path))
         + @assigned.values().count(branch => branch.covers(path))
         + @finished.count(part => part.branch.covers(path))
       == 1
@@ -21,6 +24,9 @@ pub type Ledger {
 
   // Nothing else adds to the counts. In particular, a death doesn't.
   claim every method except [finish] { identical(@finished, old @finished) }
+
+// Taking the deepest first keeps the waiting branches few, as it does in any depth-first search.
+fn is_deeper(a: Branch, b: Branch) -> Bool { a.prefix.size > b.prefix.size }
 
 pub spec fn times_counted(finished: [Finished], path: Prefix) -> Int {
   finished.count(part => part.branch.covers(path))
@@ -68,23 +74,22 @@ pub fn Ledger.new() -> Ledger {
     every solutions: List<Solution> { is_exact(result.finished, name, solutions) }
   }
 
-  Ledger { waiting: [Branch.whole_search()], assigned: Map(), finished: [] }
+  waiting = Heap.of([Branch.whole_search()], is_deeper)
+  Ledger { waiting, set_aside: [], assigned: Map(), finished: [] }
 }
 
-// Gives an idle worker a waiting branch whose prefix isn't in `set_aside`, if there is one.
-pub fn Ledger.assign(edit self, worker: WorkerId, set_aside: Set<Prefix>) -> Branch? {
+// Gives an idle worker the deepest waiting branch, if there is one.
+pub fn Ledger.assign(edit self, worker: WorkerId) -> Branch? {
   require not @assigned.has(worker)
-  claim (result is none) == every branch in old @waiting { set_aside.has(branch.prefix) }
+  claim (result is none) == (old @waiting).is_empty()
   claim @assigned.get(worker) == result
+  claim if result is some(taken) {
+    is_permutation(@waiting.items() + [taken], (old @waiting).items())
+  }
+
   claim others_keep_theirs(old @assigned, @assigned, worker)
 
-  // Taking the deepest keeps the list short, as it does in any depth-first search.
-  at = try @waiting.find_max_by(branch => {
-    if set_aside.has(branch.prefix) { -1 } else { branch.prefix.size }
-  })
-
-  if set_aside.has(@waiting[at].prefix) { return none }
-  branch = @waiting.swap_remove(at)
+  branch = try @waiting.pop(is_deeper)
   @assigned[worker] = branch
   branch
 }
@@ -107,30 +112,35 @@ pub fn Ledger.hand_over(edit self, worker: WorkerId, gift: Prefix) -> Bool {
 
   edit branch = @assigned.get(worker) else return false
   given = branch.split_off(gift) else return false
-  @waiting.push(given)
+  @waiting.push(given, is_deeper)
   true
 }
 
-// Puts what a dead worker still owned back among the waiting branches, and returns its prefix.
-pub fn Ledger.recover(edit self, worker: WorkerId) -> Prefix? {
+// Puts what a dead worker still owned back among the waiting branches, or sets it aside.
+pub fn Ledger.recover(edit self, worker: WorkerId, may_retry: Bool = true) {
   claim not @assigned.has(worker)
   claim others_keep_theirs(old @assigned, @assigned, worker)
   claim if (old @assigned).get(worker) is some(held) {
-    @waiting == old @waiting + [held] and result == held.prefix
+    if may_retry {
+      is_permutation(@waiting.items(), (old @waiting).items() + [held])
+        and identical(@set_aside, old @set_aside)
+    } else {
+      identical(@waiting, old @waiting) and identical(@set_aside, old @set_aside + [held])
+    }
   } else {
-    @waiting == old @waiting and result is none
+    identical(self, old self)
   }
 
-  branch = try @assigned.swap_remove(worker)
-  @waiting.push(branch)
-  branch.prefix
+  branch = @assigned.swap_remove(worker) else return
+  if may_retry { @waiting.push(branch, is_deeper) } else { @set_aside.push(branch) }
 }
 
 // Records the counts of a worker's branch. Returns false if it has none.
 pub fn Ledger.finish(edit self, worker: WorkerId, counts: Counts) -> Bool {
   claim result == (old @assigned).has(worker)
   claim result or identical(self, old self)
-  claim not @assigned.has(worker) and @waiting == old @waiting
+  claim not @assigned.has(worker)
+  claim identical(@waiting, old @waiting) and identical(@set_aside, old @set_aside)
   claim others_keep_theirs(old @assigned, @assigned, worker)
   claim if (old @assigned).get(worker) is some(held) {
     every path: Prefix {
@@ -209,12 +219,12 @@ fn Finished.absorb(edit self, child: Finished) -> Bool {
 }
 
 pub fn Ledger.is_final(self) -> Bool {
-  claim result == (@waiting.is_empty() and @assigned.is_empty())
+  claim result == (@waiting.is_empty() and @set_aside.is_empty() and @assigned.is_empty())
   claim if result {
     every path: Prefix { times_counted(@finished, path) == 1 }
   }
 
-  @waiting.is_empty() and @assigned.is_empty()
+  @waiting.is_empty() and @set_aside.is_empty() and @assigned.is_empty()
 }
 
 pub fn Ledger.totals(self) -> Counts {

@@ -6,13 +6,14 @@ fn tilings(count: u64) -> Counts {
 
 test "a dead worker's branch is searched again without what it handed over" {
   var ledger = Ledger.new()
-  expect ledger.assign(1, Set()) == Branch.whole_search()
+  expect ledger.assign(1) == Branch.whole_search()
   expect ledger.hand_over(1, [4])
-  expect ledger.assign(2, Set())?.prefix == [4]
-  expect ledger.recover(1) == []
+  expect ledger.assign(2)?.prefix == [4]
+  ledger.recover(1)
+  expect ledger.waiting.unordered().map(branch => branch.prefix) == [[]]
   expect not ledger.finish(1, tilings(99))
   expect ledger.finish(2, tilings(5)) and not ledger.is_final()
-  expect ledger.assign(2, Set())?.skipped() == [[4]]
+  expect ledger.assign(2)?.skipped() == [[4]]
   expect ledger.finish(2, tilings(7)) and ledger.is_final()
   expect ledger.totals() == tilings(12)
 }
@@ -20,9 +21,9 @@ test "a dead worker's branch is searched again without what it handed over" {
 test "finished branches join up, whichever is last" {
   last = each(1..=3)
   var ledger = Ledger.new()
-  expect ledger.assign(1, Set()) is not none and ledger.hand_over(1, [0])
-  expect ledger.assign(2, Set()) is not none and ledger.hand_over(2, [0, 0])
-  expect ledger.assign(3, Set()) is not none
+  expect ledger.assign(1) is not none and ledger.hand_over(1, [0])
+  expect ledger.assign(2) is not none and ledger.hand_over(2, [0, 0])
+  expect ledger.assign(3) is not none
   for worker in 1..=3 {
     if worker != last { expect ledger.finish(worker, tilings(1)) }
   }
@@ -32,12 +33,15 @@ test "finished branches join up, whichever is last" {
 }
 
 test "the deepest branch goes first, unless it's set aside" {
-  var ledger = Ledger.new(), set_aside = Set<Prefix>()
-  _ = ledger.assign(1, set_aside)
+  var ledger = Ledger.new()
+  _ = ledger.assign(1)
   gifts: List<Prefix> = [[0], [1, 1, 1], [2, 2]]
   for gift in gifts { expect ledger.hand_over(1, gift) }
-  set_aside.add(gifts[1])
-  expect ledger.assign(2, set_aside)?.prefix == [2, 2]
-  expect ledger.assign(3, set_aside)?.prefix == [0]
-  expect ledger.assign(4, set_aside) is none
+  expect ledger.assign(2)?.prefix == [1, 1, 1]
+  ledger.recover(2, may_retry: false)
+  expect ledger.assign(2)?.prefix == [2, 2]
+  expect ledger.assign(3)?.prefix == [0]
+  expect ledger.assign(4) is none
+  for worker in 1..=3 { expect ledger.finish(worker, tilings(1)) }
+  expect not ledger.is_final()
 }

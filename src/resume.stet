@@ -68,13 +68,16 @@ pub fn Snapshot.of(ledger: Ledger, command: List<Text>, search_name: Text) -> Sn
   claim result.describes(ledger)
   claim result.command == command and result.search_name == search_name
 
-  waiting = ledger.waiting.map(branch => entry(branch, :waiting))
+  waiting = ledger.waiting.unordered().map(branch => entry(branch, :waiting))
+    + ledger.set_aside.map(branch => entry(branch, :waiting))
   assigned = ledger.assigned.entry_list().map(held => entry(held.value, :assigned(held.key)))
   finished = ledger.finished.map(part => entry(part.branch, :finished(part.counts.words())))
 
   // Each list stands for its own part of the ledger.
   prove every path: Prefix {
-    times_saved(waiting, path) == ledger.waiting.count(branch => branch.covers(path))
+    times_saved(waiting, path)
+        == ledger.waiting.items().count(branch => branch.covers(path))
+          + ledger.set_aside.count(branch => branch.covers(path))
       and times_saved(assigned, path)
         == ledger.assigned.values().count(branch => branch.covers(path))
       and times_saved(finished, path) == times_counted(ledger.finished, path)
@@ -111,7 +114,7 @@ pub fn Snapshot.restore(self) -> Ledger {
     invariant every prefix, saved in unused { saved.prefix == prefix }
     invariant every worker, _ in ledger.assigned { 0 <= worker < id }
     invariant every path: Prefix {
-      times_saved(@branches, path) + ledger.waiting.count(branch => branch.covers(path))
+      times_saved(@branches, path) + ledger.waiting.items().count(branch => branch.covers(path))
         == times_saved(unused.values(), path) + 1
     }
 
@@ -125,7 +128,7 @@ pub fn Snapshot.restore(self) -> Ledger {
         == saved_total(unused.values(), name) + total_of(ledger.finished, name)
     }
 
-    branch = ledger.assign(id, Set()) else fail Damage.bad_tree
+    branch = ledger.assign(id) else fail Damage.bad_tree
     saved = unused.swap_remove(branch.prefix) else fail Damage.bad_tree
 
     // It only skips something already if its parent listed a skip inside it, which is an overlap.
@@ -137,7 +140,7 @@ pub fn Snapshot.restore(self) -> Ledger {
   for id in 0..@branches.size {
     invariant every worker, _ in ledger.assigned { id <= worker < @branches.size }
 
-    _ = ledger.recover(id)
+    ledger.recover(id)
   }
 
   ledger
@@ -151,8 +154,8 @@ fn replay(edit ledger: Ledger, id: WorkerId, saved: Entry) {
   claim others_keep_theirs(old ledger.assigned, ledger.assigned, id)
   claim if succeeds {
     every path: Prefix {
-      ledger.waiting.count(branch => branch.covers(path)) + Int(saved.covers(path))
-        == (old ledger.waiting).count(branch => branch.covers(path))
+      ledger.waiting.items().count(branch => branch.covers(path)) + Int(saved.covers(path))
+        == (old ledger.waiting).items().count(branch => branch.covers(path))
           + Int(saved.prefix.is_prefix_of(path))
     }
   }
@@ -181,8 +184,9 @@ fn replay(edit ledger: Ledger, id: WorkerId, saved: Entry) {
     }
 
     invariant every path: Prefix {
-      ledger.waiting.count(branch => branch.covers(path)) + Int(ledger.assigned[id].covers(path))
-        == (old ledger.waiting).count(branch => branch.covers(path))
+      ledger.waiting.items().count(branch => branch.covers(path))
+          + Int(ledger.assigned[id].covers(path))
+        == (old ledger.waiting).items().count(branch => branch.covers(path))
           + Int(saved.prefix.is_prefix_of(path))
     }
 

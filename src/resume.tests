@@ -5,7 +5,9 @@ fn random_ledger(seed: u32) -> Ledger {
   for _ in 0..rng.below(80) {
     id = rng.below(3)
     if not ledger.assigned.has(id) {
-      _ = ledger.assign(id, Set())
+      _ = ledger.assign(id)
+    } else if rng.below(10) == 0 {
+      ledger.recover(id, may_retry: rng.below(2) == 0)
     } else if rng.below(3) > 0 {
       gift = ledger.assigned[id].prefix + List.filled_by(1 + rng.below(2), _ => rng.below(3))
       _ = ledger.hand_over(id, gift)
@@ -23,7 +25,7 @@ test "a ledger comes back the same, but with its assigned branches waiting" (see
   var snapshot = Snapshot.of(ledger, ["prog", "a\nb"], "s")
   restored = Snapshot.decode(snapshot.encode()).restore()
   expect restored.totals() == ledger.totals() and restored.assigned.is_empty()
-  expect restored.waiting.size == ledger.waiting.size + ledger.assigned.size
+  expect restored.waiting.size == ledger.waiting.size + ledger.set_aside.size + ledger.assigned.size
 
   for edit saved in snapshot.branches {
     if saved.state is :assigned(_) { saved.state = :waiting }
