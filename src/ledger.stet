@@ -1,26 +1,30 @@
 // The tree of who owns what. Every change to it goes through this module.
-import ./branch { Branch, Prefix }
+import sorted { SortedMap }
+import ./branch { Branch, Prefix, leads_to }
 import ./counts { Counts, Name }
 
 pub type WorkerId = Int
 
 pub data Finished { branch: Branch, counts: Counts }
+pub type FinishedByPrefix = SortedMap<Prefix, Finished>
 
 pub type Ledger {
   pub readonly waiting: Heap<Branch>,
   // These wait too, but for the next run.
   pub readonly set_aside: List<Branch>,
   pub readonly assigned: Map<WorkerId, Branch>,
-  pub readonly finished: List<Finished>,
+  pub readonly finished: FinishedByPrefix,
 }
   // The branches cover the search without overlap.
   claim every path: Prefix {
     @waiting.items().count(branch => branch.covers(path))
         + @set_aside.count(branch => branch.covers(path))
         + @assigned.values().count(branch => branch.covers(path))
-        + @finished.count(part => part.branch.covers(path))
+        + times_counted(@finished, path)
       == 1
   }
+
+  claim is_well_kept(@finished)
 
   // Nothing else adds to the counts. In particular, a death doesn't.
   claim every method except [finish] { identical(@finished, old @finished) }
@@ -28,12 +32,17 @@ pub type Ledger {
 // Taking the deepest first keeps the waiting branches few, as it does in any depth-first search.
 fn is_deeper(a: Branch, b: Branch) -> Bool { a.prefix.size > b.prefix.size }
 
-pub spec fn times_counted(finished: [Finished], path: Prefix) -> Int {
-  finished.count(part => part.branch.covers(path))
+spec fn is_well_kept(finished: FinishedByPrefix) -> Bool {
+  finished.is_valid()
+    and every entry in finished.entries() { entry.key == entry.value.branch.prefix }
 }
 
-pub spec fn total_of(finished: [Finished], name: Name) -> Int {
-  finished.sum(part => part.counts.of(name))
+pub spec fn times_counted(finished: FinishedByPrefix, path: Prefix) -> Int {
+  finished.entries().count(entry => entry.value.branch.covers(path))
+}
+
+pub spec fn total_of(finished: FinishedByPrefix, name: Name) -> Int {
+  finished.entries().sum(entry => entry.value.counts.of(name))
 }
 
 // In the claims about exact totals, `solutions` stands for the paths that a single unbroken search
@@ -45,12 +54,16 @@ pub spec fn Finished.is_true(self, name: Name, solutions: [Solution]) -> Bool {
 }
 
 // The total so far is the number of solutions in finished branches.
-pub spec fn is_exact(finished: [Finished], name: Name, solutions: [Solution]) -> Bool {
+pub spec fn is_exact(finished: FinishedByPrefix, name: Name, solutions: [Solution]) -> Bool {
   total_of(finished, name) == solutions.sum(solution => times_counted(finished, solution.path))
 }
 
 // If the total was exact and the report is true of its branch, the total is still exact.
-pub spec fn stays_exact(before: [Finished], after: [Finished], report: Finished) -> Bool {
+pub spec fn stays_exact(
+  before: FinishedByPrefix,
+  after: FinishedByPrefix,
+  report: Finished,
+) -> Bool {
   every name: Name {
     every solutions: List<Solution> {
       if is_exact(before, name, solutions) and report.is_true(name, solutions) {
@@ -75,7 +88,7 @@ pub fn Ledger.new() -> Ledger {
   }
 
   waiting = Heap.of([Branch.whole_search()], is_deeper)
-  Ledger { waiting, set_aside: [], assigned: Map(), finished: [] }
+  Ledger { waiting, set_aside: [], assigned: Map(), finished: SortedMap.new() }
 }
 
 // Gives an idle worker the deepest waiting branch, if there is one.
@@ -165,7 +178,9 @@ pub fn Ledger.finish(edit self, worker: WorkerId, counts: Counts) -> Bool {
 
 // Adds a finished branch, and joins it to its finished parent and children, so that the tree grows
 // with the work that's left and not with the work that's done.
-fn add_finished(edit finished: List<Finished>, added: Finished) {
+fn add_finished(edit finished: FinishedByPrefix, added: Finished) {
+  proved require is_well_kept(finished) and not finished.has(added.branch.prefix)
+  claim is_well_kept(finished)
   claim every path: Prefix {
     times_counted(finished, path)
       == times_counted(old finished, path) + Int(added.branch.covers(path))
@@ -175,8 +190,10 @@ fn add_finished(edit finished: List<Finished>, added: Finished) {
     total_of(finished, name) == total_of(old finished, name) + added.counts.of(name)
   }
 
-  var joined = added, at = 0
-  while at < finished.size {
+  prefix = added.branch.prefix
+  var joined = added
+  for hole in added.branch.skipped() {
+    invariant is_well_kept(finished) and not finished.has(prefix) and joined.branch.prefix == prefix
     invariant every path: Prefix {
       times_counted(finished, path) + Int(joined.branch.covers(path))
         == times_counted(old finished, path) + Int(added.branch.covers(path))
@@ -187,20 +204,35 @@ fn add_finished(edit finished: List<Finished>, added: Finished) {
         == total_of(old finished, name) + added.counts.of(name)
     }
 
-    if joined.absorb(finished[at]) {
-      _ = finished.swap_remove(at)
-    } else if finished[at].absorb(joined) {
-      joined = finished.swap_remove(at)
-    } else {
-      at += 1
-    }
+    if finished.get(hole) is some(child) and joined.absorb(child) { _ = finished.remove(hole) }
   }
 
-  finished.push(joined)
+  if nearest_above(finished, prefix) is some(above)
+      and edit finished.get(above) is some(parent)
+      and parent.absorb(joined) {
+    return
+  }
+
+  _ = finished.put(prefix, joined)
+}
+
+// Returns the longest prefix in `finished` that leads to `path`. If the branch that `path` was cut
+// out of is finished, it's that one's.
+fn nearest_above(finished: FinishedByPrefix, path: Prefix) -> Prefix? {
+  var depth = path.size
+  loop {
+    earlier = (try finished.iter().at_most(copy path[..depth]).descending().first()).key
+    if leads_to(earlier, path) { return earlier }
+
+    // Whatever leads to `path` comes before `earlier`, so it leads to that too.
+    depth = 0
+    while earlier[depth] == path[depth] { depth += 1 }
+  }
 }
 
 fn Finished.absorb(edit self, child: Finished) -> Bool {
   claim result or identical(self, old self)
+  claim @branch.prefix == old @branch.prefix
   claim if result {
     every path: Prefix {
       Int(@branch.covers(path)) == Int((old @branch).covers(path)) + Int(child.branch.covers(path))
@@ -238,7 +270,7 @@ pub fn Ledger.totals(self) -> Counts {
   }
 
   var totals = Counts {}
-  for part in @finished { totals.add(part.counts) }
+  for part in @finished.values() { totals.add(part.counts) }
 
   totals
 }

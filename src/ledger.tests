@@ -29,7 +29,8 @@ test "finished branches join up, whichever is last" {
   }
 
   expect ledger.finish(last, tilings(1))
-  expect ledger.finished == [Finished { branch: Branch.whole_search(), counts: tilings(3) }]
+  expect ledger.finished.values()
+    == [Finished { branch: Branch.whole_search(), counts: tilings(3) }]
 }
 
 test "the deepest branch goes first, unless it's set aside" {

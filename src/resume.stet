@@ -71,7 +71,8 @@ pub fn Snapshot.of(ledger: Ledger, command: List<Text>, search_name: Text) -> Sn
   waiting = ledger.waiting.unordered().map(branch => entry(branch, :waiting))
     + ledger.set_aside.map(branch => entry(branch, :waiting))
   assigned = ledger.assigned.entry_list().map(held => entry(held.value, :assigned(held.key)))
-  finished = ledger.finished.map(part => entry(part.branch, :finished(part.counts.words())))
+  finished =
+    ledger.finished.values().map(part => entry(part.branch, :finished(part.counts.words())))
 
   // Each list stands for its own part of the ledger.
   prove every path: Prefix {

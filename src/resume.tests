@@ -34,6 +34,13 @@ test "a ledger comes back the same, but with its assigned branches waiting" (see
   expect Snapshot.of(restored, ["prog", "a\nb"], "s") == snapshot
 }
 
+test "no two finished branches that adjoin are left unmerged" (seed: u32) {
+  finished = random_ledger(seed).finished
+  for part in finished.values() {
+    expect not part.branch.skipped().any(hole => finished.has(hole))
+  }
+}
+
 test "a missing, repeated or stray branch is noticed" (seed: u32, position: u8) {
   var snapshot = Snapshot.of(random_ledger(seed), [], "s")
   at = Int(position) % snapshot.branches.size
