@@ -68,12 +68,16 @@ A child that breaks the protocol is killed, and treated like any other that died
 
 ## What's proved
 **The tree of branches**
-- Every path of the search is always in exactly one finished, assigned or waiting branch.
+- Every path of the search is always in exactly one finished, assigned or waiting branch. One that's set aside counts as waiting, for the next run.
 - Each time a branch is assigned, one `search` order is made for that child, with the branch's prefix and all that it skips. No other `search` orders are made.
 - From a child that has kept to the protocol, a `give` is accepted exactly when each prefix is still its giver's to give, and then just those subtrees leave its branch.
 - A `done` is accepted exactly when it comes from the branch's owner, unless that child has broken the protocol. It adds just its counts, and marks just that branch's paths as counted. Nothing else changes the counts.
 - When a child dies, what it still owned goes back to waiting, and that excludes whatever it had handed over.
 - So if each `done` is true of its branch, the total stays exact, and a final total is the true number of solutions.
+
+**Keeping workers busy**
+- Until a run is told to stop, planning leaves no worker idle while there's a branch for it. If one is still idle, every worker that's due to be asked for work is asked. When a worker is due is only tested.
+- A run never ends while a branch is assigned. Unless it's told to stop or has no workers left, it doesn't end while a branch could be.
 
 **Who is listened to**
 - A child gets no orders and adds no counts until it has given the search's name, and that name never changes.
@@ -90,7 +94,8 @@ A child that breaks the protocol is killed, and treated like any other that died
 
 **Where the proofs stop.** They're about each step: planning, hearing a report, burying a child, saving, loading and printing. The event loop that takes those steps in turn is only tested, and so is all of this:
 - The text of orders and prefixes, and cutting a child's output into lines and words.
-- Keeping workers busy, attempts, and that a run comes to an end.
+- Attempts, restarting children, asking them to wrap up, and that a run comes to an end.
+- That finished branches which adjoin are merged.
 - Processes, signals, the folder's lock, when saves are made, and that a save survives a power cut.
 - The command line, exit codes and `status --tree`.
 - The built-in search, and that its name changes with the puzzle.

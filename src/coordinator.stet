@@ -91,6 +91,10 @@ spec fn Coordinator.is_condemned(self, id: WorkerId) -> Bool {
   @workers.get(id)?.stage is some(:condemned)
 }
 
+spec fn Coordinator.is_anyone_idle(self) -> Bool {
+  any worker in @workers { worker.stage is :idle }
+}
+
 // `search_name` is none for a new search, which is named by the first child that's ready.
 pub fn Coordinator.new(policy: Policy, take ledger: Ledger, search_name: Text?) -> Coordinator {
   require ledger.assigned.is_empty()
@@ -102,7 +106,7 @@ pub fn Coordinator.new(policy: Policy, take ledger: Ledger, search_name: Text?) 
 
 // From now on no work is begun, and busy workers are asked to wrap up.
 pub fn Coordinator.stop(edit self) {
-  claim identical(@ledger, old @ledger)
+  claim @is_stopping and identical(@ledger, old @ledger)
 
   @is_stopping = true
 }
@@ -128,11 +132,24 @@ spec fn orders_match(
     }
 }
 
+// Each worker that's due to be asked for work, and isn't wrapping up already, is asked.
+spec fn asks_the_loaded(actions: [Action], workers: [Worker], now: MonotonicTime) -> Bool {
+  every id, worker in workers {
+    if worker.stage is :busy(job) and job.wrap_up_at is not none and job.split_at is some(time) {
+      now < time or actions.has(:send(id, :split)) or actions.has(:send(id, :wrap_up))
+    }
+  }
+}
+
 pub fn Coordinator.plan(edit self, now: MonotonicTime) -> List<Action> {
   claim orders_match(result, old @ledger.assigned, @ledger.assigned)
   claim every action in result {
     if action is :send(id, _) { (old self).is_trusted(id) }
   }
+
+  // No worker is left idle while there's a branch for it, or a loaded worker that could be asked.
+  claim @is_stopping or @ledger.waiting.is_empty() or not @is_anyone_idle()
+  claim if @is_anyone_idle() { asks_the_loaded(result, old @workers, now) }
 
   starts = if @is_stopping { List<Action>() } else { @hand_out_work(now) }
   starts + @ask_for_work(now)
@@ -140,9 +157,16 @@ pub fn Coordinator.plan(edit self, now: MonotonicTime) -> List<Action> {
 
 fn Coordinator.hand_out_work(edit self, now: MonotonicTime) -> List<Action> {
   claim orders_match(result, old @ledger.assigned, @ledger.assigned)
+  claim @ledger.waiting.is_empty() or not @is_anyone_idle()
+  claim every id, worker in old @workers {
+    if worker.stage is :busy(_) { @workers.get(id) == worker }
+  }
 
   var actions = List<Action>()
   for id, edit worker in @workers {
+    invariant @ledger.waiting.is_empty()
+      or every earlier in @workers[..id] { earlier.stage is not :idle }
+
     if worker.stage is :vacant {
       worker.stage = :starting
       actions.push(:start(id))
@@ -159,6 +183,7 @@ fn Coordinator.hand_out_work(edit self, now: MonotonicTime) -> List<Action> {
 // Every loaded worker is asked, so one that's slow to answer holds nobody up.
 fn Coordinator.ask_for_work(edit self, now: MonotonicTime) -> List<Action> {
   claim every action in result { action is :send(_, :split | :wrap_up) }
+  claim if @is_anyone_idle() { asks_the_loaded(result, old @workers, now) }
 
   var actions = List<Action>()
   is_anyone_idle = @workers.any(worker => worker.stage is :idle)
@@ -308,6 +333,9 @@ pub fn Coordinator.bury(edit self, id: WorkerId) -> Loss {
   }
 
   claim others_keep_theirs(old @ledger.assigned, @ledger.assigned, id)
+  claim every other: WorkerId {
+    other == id or @workers.get(other) == (old @workers).get(other)
+  }
 
   edit worker = @workers[id]
   worker.stage = :vacant
@@ -327,6 +355,12 @@ pub fn Coordinator.bury(edit self, id: WorkerId) -> Loss {
 // Returns none while the run should go on.
 pub fn Coordinator.ending(self) -> Ending? {
   claim (result == :final) == (@is_confirmed and @ledger.is_final())
+
+  // A run never ends with work in hand, and never gives up on a branch that a worker could take.
+  claim result is none or @ledger.assigned.is_empty()
+  claim if result is not none and not @is_stopping {
+    @ledger.waiting.is_empty() or every worker in @workers { worker.stage is :retired }
+  }
 
   if not @ledger.assigned.is_empty() { return none }
   if @is_confirmed and @ledger.is_final() { return :final }
