@@ -5,6 +5,10 @@
 - **What is a choice?** It's taken to be a 64-bit integer, whose meaning is up to the search program.
 - **Why "counts", in the plural?** A search may report several named counts, such as one for each size of patch. Each is added up separately, and may be of any size.
 - **What about a branch that kills every child?** It's set aside after a few attempts. The rest is still searched, and the run ends without a final total.
+- **What about a child that hangs?** It can't be told from a slow one, so it's waited for without a word, even if it never says `ready` or answers `wrap-up`. Kill it (`-v` logs its process id), and its branch is recovered. The alternative is a warning, or a time limit that would also kill an honest child that's slow to answer.
+- **How long may a child's line be?** There's no limit, since counts and gifts may be of any size. So a child that prints without end and without a newline fills the coordinator's memory. The alternative is a limit, past which the child is killed.
+- **Should a restart wait?** A dead child is replaced at once. So a passing failure, such as a program that's being rebuilt, can use up a worker's attempts in a moment, and the run goes on without that worker. The alternative is to wait longer before each restart.
+- **Should a blank line end a drawing?** It doesn't, so two shapes under one `tile` heading are counted as a single tile. The alternative is to refuse such a puzzle.
 
 ## Rules that must always hold
 1. No part of my search is lost or searched for the total twice: every path is in exactly one finished, assigned or waiting branch.
@@ -18,7 +22,6 @@
 - A child reports counts only when it's done, so its partial count dies with it. A last line that has no newline is ignored.
 - The deepest waiting branch is assigned first.
 - While a worker is idle and nothing can be assigned, every child that has had its branch for 20 ms is asked to split, with one request outstanding at a time.
-- A child that hangs is waited for, since it can't be told from a slow one. Kill it, and its branch is recovered.
 - A worker whose children die `--attempts` times without a branch, and finish none in between, isn't started again. The run ends when no worker is left.
 - If the limit on open files has no room for `-j` children, at five files each and 64 to spare, fewer are run, and the run says so.
 - At SIGINT, SIGTERM or SIGHUP, children get 10 s to wrap up. Another signal, 200 ms or more after the first, kills them at once. The search is saved either way.

@@ -23,10 +23,10 @@ Stop it with Ctrl-C, and give the same command to resume. Until every branch is 
 
 `status FOLDER` prints the saved counts, even during a run. With `--tree` it shows who owns each branch.
 
-Both exit with 0 if the counts are final, 1 if they aren't, and 2 for a wrong command line or a folder that can't be used. `run` exits with 3 if its last save failed.
+Both exit with 0 if the counts are final, 1 if they aren't, and 2 for a wrong command line or a folder that can't be used. `run` exits with 3 if its last save failed. If the counts can't be printed, the exit is 101, or by SIGPIPE for a closed pipe, and `status` will still show them.
 
 ## Puzzles
-`tile PUZZLE` counts the ways to extend a patch to the whole of a board with polyominoes. On the board, `.` is a cell to fill and `#` is the patch. Tiles may be rotated and reflected. A `tile` can be used any number of times, and a `tile once` at most once.
+`tile PUZZLE` counts the ways to extend a patch to the whole of a board with polyominoes. On the board, `.` is a cell to fill and `#` is the patch. Tiles may be rotated and reflected. A `tile` can be used any number of times, and a `tile once` at most once. Blank lines are ignored, so each tile needs its own heading.
 
     // This has 18 tilings.
     board
@@ -86,6 +86,7 @@ A child that breaks the protocol is killed, and treated like any other that died
 **Saving and resuming**
 - A save writes the whole tree, and only after a child has given the search's name. From then on it's only skipped if the last attempt succeeded and wrote the same.
 - If the resume file is accepted, its branches cover the search without overlap, and the run goes on with the saved name, the saved counts and the same paths left to search. That a file which `run` wrote is always accepted is only tested.
+- The pause that's chosen after a save is at most a minute.
 
 **What's printed**
 - The summary begins with `final` exactly when no branch is waiting or assigned.
@@ -96,15 +97,15 @@ A child that breaks the protocol is killed, and treated like any other that died
 - The text of orders and prefixes, and cutting a child's output into lines and words.
 - Attempts, restarting children, asking them to wrap up, and that a run comes to an end.
 - That finished branches which adjoin are merged.
-- Processes, signals, the folder's lock, when saves are made, and that a save survives a power cut.
+- Processes, signals, open files, the folder's lock, that a save is made when it's due, and that a save survives a power cut.
 - The command line, exit codes and `status --tree`.
 - The built-in search, and that its name changes with the puzzle.
 
-Tests simulate children that race and die, runs that are stopped and resumed, power cuts and failing disks, and compare the built-in search with a plain count on generated puzzles. Scripts kill real processes, close a real terminal, resume a file that an earlier version saved, and compare with published counts.
+Tests simulate children that race and die, runs that are stopped and resumed, power cuts and slow or failing disks, and compare the built-in search with a plain count on generated puzzles. Scripts kill real processes, close a real terminal, limit the open files, time searches with 300,000 branches, resume a file that an earlier version saved, and compare with published counts.
 
 **Checked at run time:** the resume file's checksum and tree, and that the command and the search's name are the saved ones.
 
 **Trusted:** that a search program counts its own branch correctly, and changes its name whenever its search changes.
 
 ## Speed
-On four cores, the 1,031,151,241 domino tilings of an 8 by 10 board take 20 s, with all four busy throughout. The coordinator's own work grows with the square of the number of unfinished branches, which is at most about jobs × depth × choices per node. That only shows on a vast search: on a 40 by 40 board, resuming took 3 s with 25,000 branches, and 74 s with about 100,000.
+On four cores, the 1,031,151,241 domino tilings of an 8 by 10 board take 16 s, with all four busy throughout. The coordinator's own work grows about in step with the size of the tree. A search that hands over 300,000 branches at once takes 3 s, and so does loading a 40 by 40 board's file of about 100,000 deep branches (160 MB).
