@@ -70,6 +70,9 @@ pub type Coordinator {
   // A search never changes its name.
   claim every method { old @search_name is none or @search_name == old @search_name }
 
+  // A run only stops when it's told to.
+  claim every method except [stop] { @is_stopping == old @is_stopping }
+
   // Only what a child says can add to the counts, confirm the search or earn that child work.
   claim every method except [hear, accept] {
     identical(@ledger.finished, old @ledger.finished)
@@ -99,7 +102,7 @@ spec fn Coordinator.is_anyone_idle(self) -> Bool {
 pub fn Coordinator.new(policy: Policy, take ledger: Ledger, search_name: Text?) -> Coordinator {
   require ledger.assigned.is_empty()
   claim identical(result.ledger, ledger) and result.search_name == search_name
-  claim not result.is_confirmed
+  claim not result.is_confirmed and not result.is_stopping
 
   Coordinator { ledger, search_name, policy, workers: List.filled(policy.jobs, Worker {}) }
 }
