@@ -16,3 +16,8 @@ expect parse("board\n..\nboard") fails Invalid { line_number: 3, problem: :bad_l
 expect parse("board\n .") fails Invalid { line_number: 2, problem: :bad_line }
 expect parse("board\ntile\n#") fails Invalid { line_number: 1, problem: :empty_board }
 expect parse("board\n.\ntile\n..") fails Invalid { line_number: 3, problem: :empty_tile }
+
+test "a shape whose heading was forgotten isn't joined to the tile above" {
+  text = "board\n....\n....\n....\n....\n\ntile\n##\n\n#\n"
+  expect parse(text) fails Invalid { line_number: 10, .. }
+}

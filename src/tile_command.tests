@@ -37,3 +37,8 @@ test "comments, blank lines and line endings don't change the name" {
   expect name_of("// A strip.\r\nboard\r\n... \r\n\r\ntile\r\n##\r\n")
     == name_of("board\n...\ntile\n##")
 }
+
+test "a puzzle with blank lines and comments wherever they're allowed has the name it always had" {
+  text = "\nboard\n\n....\n// the second row\n....\n  \n\n// an L\ntile\n\n##\n// its foot\n#.\ntile once\n##\n\n\n"
+  expect name_of(text) == "polyominoes-dbba51c030e4273e73ab72d4abfce4a7"
+}
