@@ -8,7 +8,6 @@
 - **What about a child that hangs?** It can't be told from a slow one, so it's waited for without a word, even if it never says `ready` or answers `wrap-up`. Kill it (`-v` logs its process id), and its branch is recovered. The alternative is a warning, or a time limit that would also kill an honest child that's slow to answer.
 - **How long may a child's line be?** There's no limit, since counts and gifts may be of any size. So a child that prints without end and without a newline fills the coordinator's memory. The alternative is a limit, past which the child is killed.
 - **Should a restart wait?** A dead child is replaced at once. So a passing failure, such as a program that's being rebuilt, can use up a worker's attempts in a moment, and the run goes on without that worker. The alternative is to wait longer before each restart.
-- **Should a blank line end a drawing?** It doesn't, so two shapes under one `tile` heading are counted as a single tile. The alternative is to refuse such a puzzle.
 
 ## Rules that must always hold
 1. No part of my search is lost or searched for the total twice: every path is in exactly one finished, assigned or waiting branch.

@@ -26,7 +26,7 @@ Stop it with Ctrl-C, and give the same command to resume. Until every branch is 
 Both exit with 0 if the counts are final, 1 if they aren't, and 2 for a wrong command line or a folder that can't be used. `run` exits with 3 if its last save failed. If the counts can't be printed, the exit is 101, or by SIGPIPE for a closed pipe, and `status` will still show them.
 
 ## Puzzles
-`tile PUZZLE` counts the ways to extend a patch to the whole of a board with polyominoes. On the board, `.` is a cell to fill and `#` is the patch. Tiles may be rotated and reflected. A `tile` can be used any number of times, and a `tile once` at most once. Blank lines are ignored, so each tile needs its own heading.
+`tile PUZZLE` counts the ways to extend a patch to the whole of a board with polyominoes. On the board, `.` is a cell to fill and `#` is the patch. Tiles may be rotated and reflected. A `tile` can be used any number of times, and a `tile once` at most once. Each tile needs its own heading. A blank line after a drawing's first row ends that drawing, and a further row before the next heading is refused. A comment never ends a drawing.
 
     // This has 18 tilings.
     board

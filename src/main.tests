@@ -42,6 +42,12 @@ test "it says what's wrong with a puzzle or an order" {
       stderr: "tilesplit: typo, line 3: expected `tile`, `tile once` or a row of . and #\n",
     }
 
+    write_file("joined", "board\n....\n....\n....\n....\n\ntile\n##\n\n#\n")
+    expect run_command("tile joined") == CommandResult {
+      exit_code: 2,
+      stderr: "tilesplit: joined, line 10: a blank line ended the last drawing, so this row needs a heading\n",
+    }
+
     expect run_command("tile square", input: "hello\n").stderr
       == "tilesplit: line 1 isn't an order\n"
     expect run_command("tile square", input: "search /7\n").stderr

@@ -13,6 +13,7 @@ pub data Puzzle {
 pub table Problem | message: LogLine {
   no_board        | "a puzzle begins with `board`"
   bad_line        | "expected `tile`, `tile once` or a row of . and #"
+  stray_row       | "a blank line ended the last drawing, so this row needs a heading"
   empty_board     | "the board has no rows"
   empty_tile      | "the tile has no #"
 }
@@ -21,7 +22,7 @@ pub data Invalid { line_number: Int, problem: Problem }
 
 type Cell = (Int, Int)
 type Kind = board | tile | tile_once
-data Drawing { kind: Kind, line_number: Int, rows: List<Text> = [] }
+data Drawing { kind: Kind, line_number: Int, rows: List<Text> = [], is_ended: Bool = false }
 
 table heading(line: Str) -> Kind? {
   "board"     => :board
@@ -35,14 +36,18 @@ fn read_drawings(text: Str) -> List<Drawing> {
   for index, raw_line in text.lines() {
     line = raw_line.trim_end()
     line_number = index + 1
-    if line.is_empty() or line.starts_with("//") { continue }
-    if drawings.is_empty() {
+    if line.starts_with("//") { continue }
+    if line.is_empty() {
+      if edit drawings.last() is some(drawing) { drawing.is_ended = not drawing.rows.is_empty() }
+    } else if drawings.is_empty() {
       if heading(line) != :board { fail Invalid { line_number, problem: :no_board } }
       drawings.push(Drawing { kind: :board, line_number })
     } else if heading(line) is some(kind) and kind != :board {
       drawings.push(Drawing { kind, line_number })
     } else if line.bytes.all(mark => mark is '.' | '#') {
-      drawings[drawings.size - 1].rows.push(line)
+      edit drawing = drawings[drawings.size - 1]
+      if drawing.is_ended { fail Invalid { line_number, problem: :stray_row } }
+      drawing.rows.push(line)
     } else {
       fail Invalid { line_number, problem: :bad_line }
     }
