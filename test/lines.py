@@ -1,0 +1,45 @@
+#!/usr/bin/env python3
+"""Runs real children whose lines are as long as the protocol allows, and longer."""
+import os
+import subprocess
+import tempfile
+
+PROGRAM = os.environ["PROGRAM"]
+LIMIT = 67_108_864
+
+
+def run(*arguments):
+    """Returns the exit code, the output, how many lines were too long, and the saved tree."""
+    folder = tempfile.mkdtemp(dir=".")
+    result = subprocess.run([PROGRAM, "run", "-s", folder, "-j", "1", *arguments],
+                            capture_output=True, text=True, timeout=60)
+    tree = subprocess.run([PROGRAM, "status", folder, "--tree"], capture_output=True, text=True)
+    return result.returncode, result.stdout, result.stderr.count("too long"), tree.stdout
+
+
+def padded(start, size):
+    """A shell command that prints `size` bytes, and no newline."""
+    return f"printf '{start}'; head -c {size - len(start)} /dev/zero | tr '\\0' ' '"
+
+
+def expect_child(expected, *commands):
+    outcome = run("--attempts", "1", "sh", "-c", "; ".join([*commands, "cat > /dev/null"]))
+    assert outcome == expected, (commands, outcome)
+
+
+def a_line_may_reach_the_limit_but_not_pass_it():
+    start = "echo ready pad; read order"
+    expect_child((0, "final\nn=7\n", 0, "final\nn=7\n/ finished n=7\n"),
+                 start, padded("done / n=7", LIMIT), "echo")
+    expect_child((1, "partial\n", 1, "partial\n/ waiting\n"),
+                 start, padded("done / n=7", LIMIT + 1), "echo")
+
+
+def an_endless_line_kills_its_child():
+    outcome = run("cat", "/dev/zero")
+    assert outcome == (1, "", 3, ""), outcome
+
+
+a_line_may_reach_the_limit_but_not_pass_it()
+# With no limit this would fill the memory, so it comes last.
+an_endless_line_kills_its_child()
