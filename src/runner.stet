@@ -186,6 +186,12 @@ fn Runner.start(edit self, id: WorkerId) {
 fn Runner.read(edit self, id: WorkerId, take bytes: List<u8>) {
   claim before Coordinator.hear(_, speaker, _, _) { speaker == id }
 
+  // Only a line of at most 64 MiB can be taken for a report.
+  claim before Report.parse(line) { line.size <= 67_108_864 }
+  claim before Coordinator.hear(_, _, report, _) {
+    report is none or last Report.parse returned parsed and parsed == report
+  }
+
   edit lines = @readers.get(id) else panic("every child has a reader")
 
   // A last line with no newline is never read. Its writer died, so a number may have been cut

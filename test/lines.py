@@ -35,11 +35,30 @@ def a_line_may_reach_the_limit_but_not_pass_it():
                  start, padded("done / n=7", LIMIT + 1), "echo")
 
 
+def no_part_of_a_long_line_counts_however_it_goes_on():
+    """What follows the first bytes is nothing at all, a CR LF, or more lines in the same write."""
+    for size, rest in [(LIMIT + 1, ""), (LIMIT, r"\r\n"), (LIMIT - 3, r"    \ndone /0 n=9\n")]:
+        ending = f"printf '{rest}'"
+        expect_child((1, "", 1, ""), padded("ready pad", size), ending)
+        for start in ["give /0/2", "done /0 n=7"]:
+            expect_child((1, "partial\nn>=1\n", 1, "partial\nn>=1\n/ finished n=1\n  /0 waiting\n"),
+                         "echo ready pad; read order; echo give /0; echo done / n=1; read order",
+                         padded(start, size), ending)
+
+
+def the_limit_is_for_each_line():
+    expect_child((0, "final\nn=7\n", 0, "final\nn=7\n/ finished n=7\n"),
+                 padded("ready pad", LIMIT), "echo; read order",
+                 padded("give", LIMIT - 1), r"printf '\r\ndone / n=7\n'")
+
+
 def an_endless_line_kills_its_child():
     outcome = run("cat", "/dev/zero")
     assert outcome == (1, "", 3, ""), outcome
 
 
 a_line_may_reach_the_limit_but_not_pass_it()
+no_part_of_a_long_line_counts_however_it_goes_on()
+the_limit_is_for_each_line()
 # With no limit this would fill the memory, so it comes last.
 an_endless_line_kills_its_child()
