@@ -3,6 +3,9 @@ import big { Nat }
 import ./branch { Prefix }
 import ./counts { Counts, Name, stated_in }
 
+// The most bytes that a child may print before a newline. Orders have no limit.
+pub const max_line_bytes = 67_108_864
+
 pub type Order =
   | search(prefix: Prefix, skipped: List<Prefix>)
   | split    // Give away some unexplored work.
@@ -96,12 +99,29 @@ pub fn Order.parse(line: [u8]) -> Order? {
   }
 }
 
-pub fn Report.line(self) -> Text {
+// Spreads the prefixes over as many `give` lines as they need.
+fn give_lines(prefixes: [Text], max_bytes: Size) -> List<Text> {
+  claim if max_bytes >= 4 and every prefix in prefixes { "give ".size + prefix.size <= max_bytes } {
+    every line in result { line.size <= max_bytes }
+  }
+
+  var lines = List<Text>(), line = "give"
+  for prefix in prefixes {
+    if line.size + 1 + prefix.size > max_bytes { lines.push(replace(edit line, "give")) }
+    line.add(" {prefix}")
+  }
+
+  lines.push(line)
+  lines
+}
+
+pub fn Report.lines(self, max_bytes: Size = max_line_bytes) -> List<Text> {
   match self {
-    :ready(search_name) => "ready {search_name}"
-    :give(gifts) => with_prefixes("give", gifts)
-    :done(prefix, counts) =>
-      "done {prefix_text(prefix)}" + counts.words().map(word => " {word}").join("")
+    :ready(search_name) => ["ready {search_name}"]
+    :give(gifts) => give_lines(gifts.map(gift => prefix_text(gift)), max_bytes)
+    :done(prefix, counts) => [
+      "done {prefix_text(prefix)}" + counts.words().map(word => " {word}").join(""),
+    ]
   }
 }
 

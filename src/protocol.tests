@@ -8,12 +8,31 @@ expect Report.parse("done /3") == :done([3], Counts {})
 test "an order reads back" (order: Order) { expect Order.parse(order.line()) == order }
 
 test "gifts read back" (gifts: List<Prefix>) {
-  expect Report.parse(Report.give(gifts).line()) == :give(gifts)
+  expect Report.give(gifts).lines().map(line => Report.parse(line)) == [some(:give(gifts))]
+}
+
+expect Report.give([]).lines() == ["give"]
+expect Report.give([[1], [2], [3]]).lines(max_bytes: 10) == ["give /1 /2", "give /3"]
+expect Report.give([[1], [2], [3]]).lines(max_bytes: 9) == ["give /1", "give /2", "give /3"]
+
+test "gifts that are spread over several lines fit on them, and all read back" (
+  gifts: List<Prefix>,
+  spare_bytes: u8,
+) {
+  max_bytes = "give ".size + (gifts.map(gift => prefix_text(gift).size).max() else 0) + spare_bytes
+  var heard = List<Prefix>()
+  for line in Report.give(gifts).lines(max_bytes) {
+    expect line.size <= max_bytes
+    some(:give(part)) = Report.parse(line) else panic("each line is a gift")
+    heard.append(part)
+  }
+
+  expect heard == gifts
 }
 
 test "a count may have any number of digits" {
   line = "done / a=0 b={"9".repeat(6000)}"
-  expect Report.parse(line)?.line() == line
+  expect Report.parse(line)?.lines() == [line]
 }
 
 test "a malformed report is refused" {
@@ -42,6 +61,6 @@ test "a malformed report is refused" {
 
 test "any bytes are either refused or read as a report that reads back" (line: List<u8>) {
   if Report.parse(concat([each("", "ready ", "give /", "done / a="), line])) is some(report) {
-    expect Report.parse(report.line()) == report
+    expect report.lines().map(printed => Report.parse(printed)) == [some(report)]
   }
 }

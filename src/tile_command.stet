@@ -18,7 +18,9 @@ fn search_name(puzzle: Puzzle) -> Text {
   "polyominoes-{codec.hex(sha256.sha256("{puzzle.placements}")[..16])}"
 }
 
-fn send(report: Report) { io.write_stdout("{report.line()}\n") }
+fn send(report: Report) {
+  for line in report.lines() { io.write_stdout("{line}\n") }
+}
 
 // Searches until the branch is done or the task is canceled.
 fn work(edit tiler: Tiler) -> Report? {

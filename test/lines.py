@@ -3,6 +3,7 @@
 import os
 import subprocess
 import tempfile
+import time
 
 PROGRAM = os.environ["PROGRAM"]
 LIMIT = 67_108_864
@@ -52,11 +53,27 @@ def the_limit_is_for_each_line():
                  padded("give", LIMIT - 1), r"printf '\r\ndone / n=7\n'")
 
 
+def the_built_in_search_spreads_a_large_gift():
+    """Deep in an 80 by 80 board, the unexplored prefixes take more than a line holds."""
+    with open("large", "w") as puzzle:
+        puzzle.write("board\n" + ("." * 80 + "\n") * 80 + "tile\n##\ntile\n#\n")
+    tile = subprocess.Popen([PROGRAM, "tile", "large"], stdin=subprocess.PIPE, stdout=subprocess.PIPE)
+    assert tile.stdout.readline().startswith(b"ready ")
+    tile.stdin.write(b"search /\n")
+    tile.stdin.flush()
+    time.sleep(2)
+    *gifts, done = tile.communicate(b"wrap-up\n", timeout=60)[0].splitlines()
+    sizes = [len(line) for line in gifts]
+    assert max(sizes) <= LIMIT < sum(sizes), sizes
+    assert all(line.startswith(b"give /") for line in gifts) and done.startswith(b"done / ")
+
+
 def an_endless_line_kills_its_child():
     outcome = run("cat", "/dev/zero")
     assert outcome == (1, "", 3, ""), outcome
 
 
+the_built_in_search_spreads_a_large_gift()
 a_line_may_reach_the_limit_but_not_pass_it()
 no_part_of_a_long_line_counts_however_it_goes_on()
 the_limit_is_for_each_line()
