@@ -6,8 +6,8 @@
 - **Why "counts", in the plural?** A search may report several named counts, such as one for each size of patch. Each is added up separately, and may be of any size.
 - **What about a branch that kills every child?** It's set aside after a few attempts. The rest is still searched, and the run ends without a final total.
 - **What about a child that hangs?** It can't be told from a slow one, so it's waited for without a word, even if it never says `ready` or answers `wrap-up`. Kill it (`-v` logs its process id), and its branch is recovered. The alternative is a warning, or a time limit that would also kill an honest child that's slow to answer.
-- **How long may a child's line be?** There's no limit, since counts and gifts may be of any size. So a child that prints without end and without a newline fills the coordinator's memory. The alternative is a limit, past which the child is killed.
 - **Should a restart wait?** A dead child is replaced at once. So a passing failure, such as a program that's being rebuilt, can use up a worker's attempts in a moment, and the run goes on without that worker. The alternative is to wait longer before each restart.
+- **What if one prefix is too long for a line?** It can't be spread, so the child that prints it is killed like any other. The built-in search would have to be asked for its work while some 30 million tiles deep. The alternative is to refuse a board of that size.
 
 ## Rules that must always hold
 1. No part of my search is lost or searched for the total twice: every path is in exactly one finished, assigned or waiting branch.
@@ -16,9 +16,11 @@
 4. A total is called final only when every branch is finished.
 5. My counts are exact, however large they get.
 6. However a run is stopped, resuming it gives the total that an unbroken run would, and never mixes in another search.
+7. A child's over-long line never changes my counts or my tree, even in part.
 
 ## Other rules
 - A child reports counts only when it's done, so its partial count dies with it. A last line that has no newline is ignored.
+- A line may end in CR LF, and the CR counts toward its limit.
 - The deepest waiting branch is assigned first.
 - While a worker is idle and nothing can be assigned, every child that has had its branch for 20 ms is asked to split, with one request outstanding at a time.
 - A worker whose children die `--attempts` times without a branch, and finish none in between, isn't started again. The run ends when no worker is left.

@@ -64,6 +64,8 @@ Ignore a `split` or a `wrap-up` that arrives between searches.
 | `give [PREFIX...]` | I've counted nothing at or below these, and won't. Each is strictly below my prefix, and not in anything that I've given or was told to skip |
 | `done PREFIX [NAME=COUNT...]` | These are the counts for all of my branch that I didn't give away. Each is a natural number of any size |
 
+A child's line may have 67,108,864 bytes (64 MiB), not counting its newline, so spread a large gift over several `give` lines. One byte more breaks the protocol, and no part of that line has any effect. Orders have no limit.
+
 A child that breaks the protocol is killed, and treated like any other that died.
 
 ## What's proved
@@ -82,6 +84,7 @@ A child that breaks the protocol is killed, and treated like any other that died
 **Who is listened to**
 - A child gets no orders and adds no counts until it has given the search's name, and that name never changes.
 - Once a child has broken the protocol, nothing more that it says has any effect.
+- No line of more than 64 MiB is taken for a report, and no more than that is held of an unfinished one. The byte that takes it past the limit breaks the protocol, and leaves the tree as it was. That a line within the limit is read is only tested.
 
 **Saving and resuming**
 - A save writes the whole tree, and only after a child has given the search's name. From then on it's only skipped if the last attempt succeeded and wrote the same.
@@ -99,9 +102,9 @@ A child that breaks the protocol is killed, and treated like any other that died
 - That finished branches which adjoin are merged.
 - Processes, signals, open files, the folder's lock, that a save is made when it's due, and that a save survives a power cut.
 - The command line, exit codes and `status --tree`.
-- The built-in search, and that its name changes with the puzzle.
+- Reading a puzzle, the built-in search, that its name changes with the puzzle, and that its lines are within the limit.
 
-Tests simulate children that race and die, runs that are stopped and resumed, power cuts and slow or failing disks, and compare the built-in search with a plain count on generated puzzles. Scripts kill real processes, close a real terminal, limit the open files, time searches with 300,000 branches, resume a file that an earlier version saved, and compare with published counts.
+Tests simulate children that race and die, runs that are stopped and resumed, power cuts and slow or failing disks, and compare the built-in search with a plain count on generated puzzles. Scripts kill real processes, close a real terminal, limit the open files, print lines at and past the limit, time searches with 300,000 branches, resume a file that an earlier version saved, and compare with published counts.
 
 **Checked at run time:** the resume file's checksum and tree, and that the command and the search's name are the saved ones.
 

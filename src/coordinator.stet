@@ -90,7 +90,7 @@ spec fn Coordinator.is_trusted(self, id: WorkerId) -> Bool {
   @workers.get(id)?.stage is some(:idle | :busy(_))
 }
 
-spec fn Coordinator.is_condemned(self, id: WorkerId) -> Bool {
+pub spec fn Coordinator.is_condemned(self, id: WorkerId) -> Bool {
   @workers.get(id)?.stage is some(:condemned)
 }
 
@@ -225,6 +225,9 @@ pub fn Coordinator.hear(edit self, id: WorkerId, report: Report?, now: Monotonic
   // A fault condemns the child, and then nothing that it says has any effect.
   claim @is_condemned(id) == (result is not none or (old self).is_condemned(id))
   claim if (old self).is_condemned(id) { result is none and identical(self, old self) }
+
+  // A line that couldn't be read is a fault, and no part of it changes the tree.
+  claim if report is none { @is_condemned(id) and identical(@ledger, old @ledger) }
 
   // A child is trusted once its first line has named this search, and no other way.
   spec is_accepted = result is none and not (old self).is_condemned(id)

@@ -92,6 +92,27 @@ test "a dead child's gifts stand, but not the line that it died in" {
   })
 }
 
+test "lines are read the same wherever a child's output is cut, and may end in CR LF" {
+  with_tool(() => {
+    output = "give /1\r\ndone / a=12\noops\r\n"
+    cut = each(0..=output.size)
+    steps: List<ScriptStep> = [
+      :stdout("ready s\n"),
+      :read_until("search /\n"),
+      :stdout(output[..cut]),
+      :sleep(1ms),
+      :stdout(output[cut..]),
+      :read_to_end,
+    ]
+    Exec.register_once("prog", Script { steps })
+    result = run_command("run -s d -j 1 --attempts 1 prog")
+    expect result.stdout == "partial\na>=12\n"
+    expect result.stderr.starts_with(
+      "tilesplit: worker 0 printed a line that isn't a report: oops\n"
+    )
+  })
+}
+
 test "a branch that can't be finished leaves the total partial" {
   with_tool(() => {
     next_child([

@@ -2,13 +2,12 @@
 import children { Children }
 import exec
 import sockets { SignalQueue }
-import streams { LineReader }
 import system
 import tasks
 import unix
 import ./coordinator { Action, Coordinator, Ending, Positive }
 import ./ledger { WorkerId }
-import ./protocol { Report, prefix_text }
+import ./protocol { Report, max_line_bytes, prefix_text }
 import ./resume { Snapshot }
 import ./state_folder { StateFolder }
 
@@ -38,11 +37,18 @@ pub fn affordable_jobs(wanted: Positive) -> Positive {
 
 pub data Options { command: List<Text>, folder: StateFolder, is_verbose: Bool }
 
+// What's kept for each child that's still to be buried.
+type Reader {
+  // What it has printed since its last newline.
+  unfinished: List<u8> = [],
+}
+  claim @unfinished.size <= 67_108_864
+
 pub type Runner {
   pub readonly coordinator: Coordinator,
   options: Options,
   children: Children<WorkerId>,
-  readers: Map<WorkerId, LineReader> = Map(),
+  readers: Map<WorkerId, Reader> = Map(),
   signaled_at: MonotonicTime? = none,
   save_at: MonotonicTime,
   last_saved: Snapshot? = none,
@@ -180,10 +186,10 @@ fn Runner.start(edit self, id: WorkerId) {
   }
 
   if not @children.add(id, started) { panic("a worker is only started while it has no child") }
-  @readers[id] = LineReader.new(system.no_limit)
+  @readers[id] = Reader {}
 }
 
-fn Runner.read(edit self, id: WorkerId, take bytes: List<u8>) {
+fn Runner.read(edit self, id: WorkerId, bytes: [u8]) {
   claim before Coordinator.hear(_, speaker, _, _) { speaker == id }
 
   // Only a line of at most 64 MiB can be taken for a report.
@@ -192,12 +198,41 @@ fn Runner.read(edit self, id: WorkerId, take bytes: List<u8>) {
     report is none or last Report.parse returned parsed and parsed == report
   }
 
-  edit lines = @readers.get(id) else panic("every child has a reader")
+  // One byte more condemns the child, and nothing in that line or after it changes the tree.
+  spec bytes_held = (old @readers).get(id)?.unfinished.size else 0
+  spec is_refused =
+    bytes_held + bytes.cut('\n').0.size > 67_108_864 or (old @coordinator).is_condemned(id)
+  claim if is_refused {
+    @coordinator.is_condemned(id) and identical(@coordinator.ledger, old @coordinator.ledger)
+  }
 
-  // A last line with no newline is never read. Its writer died, so a number may have been cut
-  // short.
-  while lines.next_from_buffer(edit bytes, ended: false) catch _ { panic("lines have no limit") } {
-    line = lines.line()
+  edit reader = @readers.get(id) else panic("every child has a reader")
+  var rest = bytes[..]
+  loop {
+    invariant if is_refused {
+      identical(@coordinator.ledger, old @coordinator.ledger)
+        and (@coordinator.is_condemned(id)
+          or reader.unfinished.size + rest.cut('\n').0.size > max_line_bytes)
+    }
+
+    (piece, after_newline) = rest.cut('\n')
+    if reader.unfinished.size + piece.size > max_line_bytes {
+      if @coordinator.hear(id, none, Clock.monotonic()) is not none {
+        Log.line(
+          "tilesplit: worker {id} printed a line that's too long (over {max_line_bytes} bytes)"
+        )
+        @children.stop(id)
+      }
+
+      return
+    }
+
+    // A last line with no newline is never read. Its writer died, so a number may have been cut
+    // short.
+    reader.unfinished.extend(piece)
+    rest = after_newline else return
+    finished = replace(edit reader.unfinished, [])
+    line = finished.strip_suffix("\r") else finished
     if @options.is_verbose {
       Log.line("worker {id} > {system.unquoted_line(line.utf8_lossy())}")
     }
