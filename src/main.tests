@@ -142,6 +142,42 @@ test "a program that can't start gives no counts" {
   })
 }
 
+test "a program that can't start for two seconds is waited for, and the log gives the wait" {
+  with_tool(() => {
+    Exec.only_scripts = true
+    next_child(["ready s\n", "< search /"])
+    process = start_command("run -s d -j 1 prog")
+    _ = tasks.sleep(2s)
+    next_child(["ready s\n", "< search /", "done / n=5\n", "..."])
+    expect process.wait_for_exit(2s) == 0 and process.stdout() == "final\nn=5\n"
+    expect process.stderr().lines() == [
+      "tilesplit: worker 0 exited with code 9, so / is waiting again",
+      "tilesplit: worker 0 couldn't start (no such file or folder), and waits 1s to start again",
+      "tilesplit: worker 0 couldn't start (no such file or folder), and waits 2s to start again",
+    ]
+  })
+}
+
+// The second child dies before the search has its name, or after.
+test "a worker that has used up its attempts comes back to help" {
+  with_tool(() => {
+    steps: List<ScriptStep> = [
+      :sleep(200ms),
+      :stdout("ready s\n"),
+      :read_until("search /\n"),
+      :stdout("give /0\n"),
+      :sleep(3s),
+      :stdout("done / n=1\n"),
+      :read_to_end,
+    ]
+    Exec.register_once("prog", Script { steps })
+    Exec.register_once("prog", Script { steps: [:sleep(each(100ms, 300ms))], code: 1 })
+    next_child(["ready s\n", "< search /0", "done /0 n=2\n", "..."])
+    process = start_command("run -s d -j 2 --attempts 1 prog")
+    expect process.wait_for_exit(4s) == 0 and process.stdout() == "final\nn=3\n"
+  })
+}
+
 test "a child that won't wrap up is killed after ten seconds, or at a second signal" {
   with_tool(() => {
     next_child(["ready s\n", "..."])
