@@ -24,6 +24,8 @@ fn Bench.says(edit self, id: WorkerId, line: Str) -> Fault? {
   @coordinator.hear(id, Report.parse(line), @now)
 }
 
+fn Bench.dies(edit self, id: WorkerId) -> Loss { @coordinator.bury(id) }
+
 // Worker 0 has the whole search, and worker 1 is idle.
 fn two_workers() -> Bench {
   var bench = Bench.new(2)
@@ -60,7 +62,7 @@ test "a child that breaks the protocol isn't listened to again" {
   var bench = two_workers()
   expect bench.says(0, line) == fault
   expect bench.says(0, "done / a=1") is none and bench.coordinator.ledger.finished.is_empty()
-  expect bench.coordinator.bury(0) == :retry([])
+  expect bench.dies(0) == :retry([])
 }
 
 test "a repeated done isn't counted for the next branch" {
@@ -74,10 +76,10 @@ test "a repeated done isn't counted for the next branch" {
 test "a branch that keeps killing children is set aside, and the rest is finished" {
   var bench = two_workers()
   expect bench.says(0, "give /1") is none and bench.after(0s) == ["1: search /1"]
-  expect bench.coordinator.bury(0) == :retry([])
+  expect bench.dies(0) == :retry([])
   expect bench.after(0s) == ["start 0"] and bench.says(0, "ready s") is none
   expect bench.after(0s) == ["0: search / skip /1"]
-  expect bench.coordinator.bury(0) == :set_aside([]) and bench.coordinator.ending() is none
+  expect bench.dies(0) == :set_aside([]) and bench.coordinator.ending() is none
   expect bench.says(1, "done /1 a=1") is none and bench.coordinator.ending() == :stuck
 }
 
@@ -85,7 +87,7 @@ test "a program for another search gets no work, and isn't started for ever" {
   var bench = Bench.new(1, "s")
   for loss in [Loss.nothing, :worker_retired] {
     expect bench.after(0s) == ["start 0"] and bench.says(0, "ready t") == :other_search
-    expect bench.after(0s).is_empty() and bench.coordinator.bury(0) == loss
+    expect bench.after(0s).is_empty() and bench.dies(0) == loss
   }
 
   expect bench.after(1h).is_empty() and bench.coordinator.ending() == :no_workers
@@ -108,11 +110,11 @@ test "a child can't report before it's ready, or for another's branch" {
 
 test "finishing a branch forgives a worker's false starts" {
   var bench = Bench.new(1)
-  expect bench.after(0s) == ["start 0"] and bench.coordinator.bury(0) == :nothing
+  expect bench.after(0s) == ["start 0"] and bench.dies(0) == :nothing
   expect bench.after(0s) == ["start 0"] and bench.says(0, "ready s") is none
   expect bench.after(0s) == ["0: search /"] and bench.says(0, "give /1") is none
-  expect bench.says(0, "done / a=1") is none and bench.coordinator.bury(0) == :nothing
-  expect bench.after(0s) == ["start 0"] and bench.coordinator.bury(0) == :worker_retired
+  expect bench.says(0, "done / a=1") is none and bench.dies(0) == :nothing
+  expect bench.after(0s) == ["start 0"] and bench.dies(0) == :worker_retired
 }
 
 test "a long search is asked to wrap up, once" {
@@ -125,8 +127,70 @@ test "a stop keeps what was counted, and begins nothing new" {
   bench.coordinator.stop()
   expect bench.after(0s) == ["0: wrap-up"] and bench.coordinator.ending() is none
   expect bench.says(0, "give /1") is none and bench.says(0, "done / a=1") is none
-  expect bench.coordinator.bury(1) == :nothing and bench.after(0s).is_empty()
+  expect bench.dies(1) == :nothing and bench.after(0s).is_empty()
   expect bench.coordinator.ending() == :stopped
+}
+
+// What the rules for restarts say of one worker.
+data ModelWorker {
+  has_child: Bool = false,
+  is_ready: Bool = false,
+  // Its last child died with a branch, so the next one is to be given its chance.
+  is_replacing: Bool = false,
+  false_starts: Int = 0,
+  next_wait_ms: Int = 1000,
+  wait_left_ms: Int = 0,
+}
+
+test "whenever children die, workers start again on time and the run ends only when it should" (
+  seed: u32,
+) {
+  var rng = random.new(seed), is_named = false
+  var workers = List.filled(1 + rng.below(3), ModelWorker {}), bench = Bench.new(workers.size)
+  for _ in 0..300 {
+    ms = [0, 1, 999, 1000, 15_000, 59_999][rng.below(6)]
+    var starts = List<Text>()
+    for id, edit worker in workers {
+      worker.wait_left_ms -= ms
+      is_due = if is_named { worker.wait_left_ms <= 0 } else { worker.false_starts < 2 }
+      if is_due and not worker.has_child {
+        worker.has_child = true
+        starts.push("start {id}")
+      }
+    }
+
+    expect bench.after(1ms * ms).filter(action => action.starts_with("start")) == starts
+
+    // Worker 0 fails less often, so that the others' waits have time to grow.
+    id = rng.below(workers.size)
+    edit worker = workers[id]
+    if not worker.has_child { continue }
+    prefix = bench.coordinator.ledger.assigned.get(id)?.prefix
+    if rng.below(10) < if id == 0 { 1 } else { 7 } {
+      _ = bench.dies(id)
+      worker = ModelWorker { ..worker, has_child: false, is_ready: false }
+      worker.is_replacing = prefix is not none
+      if prefix is none { worker.false_starts += 1 }
+      if prefix is none and is_named {
+        worker.wait_left_ms = worker.next_wait_ms
+        worker.next_wait_ms = min(2 * worker.next_wait_ms, 60_000)
+      }
+    } else if not worker.is_ready {
+      expect bench.says(id, "ready s") is none
+      worker.is_ready = true
+      is_named = true
+    } else if prefix is some(held) {
+      expect bench.says(id, "give {protocol.prefix_text(held + [0])}") is none
+      expect bench.says(id, "done {protocol.prefix_text(held)}") is none
+      worker = ModelWorker { has_child: true, is_ready: true }
+    }
+
+    is_hopeless = workers.all(
+      other => other.false_starts >= 2 and not other.is_ready and not other.is_replacing
+    )
+    expect (bench.coordinator.ending() == :no_workers) == is_hopeless
+    if bench.coordinator.ending() is not none { break }
+  }
 }
 
 // A search program with its two pipes. One that has died can still have reports in its pipe.
