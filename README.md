@@ -17,9 +17,11 @@ Stop it with Ctrl-C, and give the same command to resume. Until every branch is 
 |-|-|-|
 | `-j N` | How many children to run | one for each CPU |
 | `--wrap-up TIME` | How long a child may search before it's asked for its counts. A death or a power cut costs about that much of its work | 1m |
-| `--attempts N` | How many children may die on a branch before it's set aside until the next run | 3 |
+| `--attempts N` | How many children may die on a branch before it's set aside until the next run. A worker has as many attempts (see below) | 3 |
 | `--new-command` | Resume though the command has changed, as when the program has moved | |
 | `-v` | Log each child's process id, and every line to and from it | |
+
+Each of the `-j` *workers* runs one child at a time, and replaces one that dies with a branch at once. A child that dies without a branch uses one of its worker's attempts. Until a child has given the search's name, such a child is replaced at once while attempts are left, so a mistyped command fails at once. From then on the worker waits first, for 1 s and then twice as long each time, up to a minute, and it goes on trying when its attempts are used up. Finishing a branch resets both the wait and the attempts. A run ends for want of workers when all have used up their attempts and no living child has been accepted as ready.
 
 `status FOLDER` prints the saved counts, even during a run. With `--tree` it shows who owns each branch.
 
@@ -80,6 +82,9 @@ A child that breaks the protocol is killed, and treated like any other that died
 **Keeping workers busy**
 - Until a run is told to stop, planning leaves no worker idle while there's a branch for it. If one is still idle, every worker that's due to be asked for work is asked. When a worker is due is only tested.
 - A run never ends while a branch is assigned. Unless it's told to stop or has no workers left, it doesn't end while a branch could be.
+- It only ends for want of workers when each has used up its attempts, and none has a child that's ready and has kept to the protocol. Counting the attempts is only tested.
+- Once the search has its name, and until the run is told to stop, planning starts a child for exactly the workers that have none and have no wait left. There's no wait after a death with a branch, and one of 1 s to a minute after any other. That it doubles and is reset is only tested.
+- Once no branch is assigned, waiting workers don't hold up a run that's told to stop or has nothing left to search.
 
 **Who is listened to**
 - A child gets no orders and adds no counts until it has given the search's name, and that name never changes.
@@ -98,13 +103,13 @@ A child that breaks the protocol is killed, and treated like any other that died
 
 **Where the proofs stop.** They're about each step: planning, hearing a report, burying a child, saving, loading and printing. The event loop that takes those steps in turn is only tested, and so is all of this:
 - The text of orders and prefixes, and cutting a child's output into lines and words.
-- Attempts, restarting children, asking them to wrap up, and that a run comes to an end.
+- Attempts, restarting children before the search has its name, asking them to wrap up, and that a run comes to an end.
 - That finished branches which adjoin are merged.
 - Processes, signals, open files, the folder's lock, that a save is made when it's due, and that a save survives a power cut.
 - The command line, exit codes and `status --tree`.
 - Reading a puzzle, the built-in search, that its name changes with the puzzle, and that its lines are within the limit.
 
-Tests simulate children that race and die, runs that are stopped and resumed, power cuts and slow or failing disks, and compare the built-in search with a plain count on generated puzzles. Scripts kill real processes, close a real terminal, limit the open files, print lines at and past the limit, time searches with 300,000 branches, resume a file that an earlier version saved, and compare with published counts.
+Tests simulate children that race, die and fail to start, runs that are stopped and resumed, power cuts and slow or failing disks, and compare the built-in search with a plain count on generated puzzles. Scripts kill real processes, close a real terminal, limit the open files, print lines at and past the limit, time searches with 300,000 branches, resume a file that an earlier version saved, and compare with published counts.
 
 **Checked at run time:** the resume file's checksum and tree, and that the command and the search's name are the saved ones.
 

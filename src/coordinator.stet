@@ -11,6 +11,12 @@ import ./protocol { Order, Report }
 // left alone for as long again.
 pub const split_delay = 20ms
 
+// Once the search is confirmed, a worker whose child dies without a branch waits before it starts
+// another, and twice as long each time.
+const first_wait = 1s
+const longest_wait = 1m
+type Wait = Duration where first_wait <= it <= longest_wait
+
 pub type Positive = Int where it >= 1, "has to be at least 1"
 pub data Policy { jobs: Positive, attempts: Positive, wrap_up_after: Duration }
 
@@ -26,7 +32,12 @@ pub table Fault  | message: LogLine {
 }
 
 // What came of a child's death.
-pub type Loss = nothing | retry(Prefix) | set_aside(Prefix) | worker_retired
+pub type Loss =
+  | nothing
+  | retry(Prefix)
+  | set_aside(Prefix)
+  | worker_waits(Duration)
+  | worker_retired
 
 pub type Ending = final | stopped | stuck | no_workers
 
@@ -39,12 +50,36 @@ data Job {
 }
 
 // A worker is a place for one child, and gets a new child when the last one dies.
-type Stage = vacant | starting | idle | busy(Job) | condemned | retired
+type Stage =
+  | vacant
+  | waiting(until: MonotonicTime)
+  | retired  // It used up its attempts before the search was confirmed, and waits for that.
+  | starting
+  | idle
+  | busy(Job)
+  | condemned
 
 data Worker {
   stage: Stage = :vacant,
   // How many children have died here without a branch, since one last finished a branch.
   false_starts: Int = 0,
+  next_wait: Wait = first_wait,
+}
+
+fn Worker.is_due_to_start(self, now: MonotonicTime, is_confirmed: Bool) -> Bool {
+  match @stage {
+    :vacant => true
+    :waiting(until) => until <= now
+    :retired => is_confirmed
+    :starting | :idle | :busy(_) | :condemned => false
+  }
+}
+
+// Such a worker goes on trying, but the run doesn't go on for its sake. That holds even while it
+// has a child that's yet to say `ready`, or children that fail in turn could keep a run going for
+// ever.
+fn Worker.is_spent(self, attempts: Positive) -> Bool {
+  @false_starts >= attempts and @stage is not (:idle | :busy(_) | :condemned)
 }
 
 pub type Coordinator {
@@ -144,6 +179,14 @@ spec fn asks_the_loaded(actions: [Action], workers: [Worker], now: MonotonicTime
   }
 }
 
+// A child is started for just the workers that have none, and have no wait left.
+spec fn starts_the_rested(actions: [Action], workers: [Worker], now: MonotonicTime) -> Bool {
+  every id, worker in workers {
+    actions.has(:start(id))
+      == (worker.stage is :vacant | :retired or (worker.stage is :waiting(until) and until <= now))
+  }
+}
+
 pub fn Coordinator.plan(edit self, now: MonotonicTime) -> List<Action> {
   claim orders_match(result, old @ledger.assigned, @ledger.assigned)
   claim every action in result {
@@ -154,6 +197,9 @@ pub fn Coordinator.plan(edit self, now: MonotonicTime) -> List<Action> {
   claim @is_stopping or @ledger.waiting.is_empty() or not @is_anyone_idle()
   claim if @is_anyone_idle() { asks_the_loaded(result, old @workers, now) }
 
+  // Once the search is confirmed, a worker is only without a child while its wait lasts.
+  claim if @is_confirmed and not @is_stopping { starts_the_rested(result, old @workers, now) }
+
   starts = if @is_stopping { List<Action>() } else { @hand_out_work(now) }
   starts + @ask_for_work(now)
 }
@@ -161,6 +207,7 @@ pub fn Coordinator.plan(edit self, now: MonotonicTime) -> List<Action> {
 fn Coordinator.hand_out_work(edit self, now: MonotonicTime) -> List<Action> {
   claim orders_match(result, old @ledger.assigned, @ledger.assigned)
   claim @ledger.waiting.is_empty() or not @is_anyone_idle()
+  claim if @is_confirmed { starts_the_rested(result, old @workers, now) }
   claim every id, worker in old @workers {
     if worker.stage is :busy(_) { @workers.get(id) == worker }
   }
@@ -170,7 +217,7 @@ fn Coordinator.hand_out_work(edit self, now: MonotonicTime) -> List<Action> {
     invariant @ledger.waiting.is_empty()
       or every earlier in @workers[..id] { earlier.stage is not :idle }
 
-    if worker.stage is :vacant {
+    if worker.is_due_to_start(now, @is_confirmed) {
       worker.stage = :starting
       actions.push(:start(id))
     } else if worker.stage is :idle and @ledger.assign(id) is some(branch) {
@@ -332,7 +379,7 @@ fn Coordinator.accept(edit self, id: WorkerId, report: Report, now: MonotonicTim
 }
 
 // Notes that a worker's child has ended, or never started.
-pub fn Coordinator.bury(edit self, id: WorkerId) -> Loss {
+pub fn Coordinator.bury(edit self, id: WorkerId, now: MonotonicTime) -> Loss {
   claim not @ledger.assigned.has(id) and not @is_trusted(id)
   claim if (old @ledger.assigned).get(id) is some(held) {
     @ledger.waiting.items().has(held) or @ledger.set_aside.has(held)
@@ -343,9 +390,21 @@ pub fn Coordinator.bury(edit self, id: WorkerId) -> Loss {
     other == id or @workers.get(other) == (old @workers).get(other)
   }
 
+  // A child that had a branch is replaced at once. Any other is too, or after at most a minute,
+  // once the search is confirmed.
+  claim if (old @ledger.assigned).has(id) {
+    @workers[id].stage is :vacant
+  } else if @is_confirmed and not @is_stopping {
+    result is :worker_waits(wait)
+      and 1s <= wait <= 1m
+      and @workers[id].stage == :waiting(now + wait)
+  }
+
   edit worker = @workers[id]
   worker.stage = :vacant
   if @ledger.assigned.get(id)?.prefix is some(prefix) {
+    // The run mustn't end before the replacement has had its chance.
+    worker.false_starts = min(worker.false_starts, @policy.attempts - 1)
     @deaths.increment(prefix)
     may_retry = @deaths[prefix] < @policy.attempts
     @ledger.recover(id, may_retry)
@@ -353,6 +412,14 @@ pub fn Coordinator.bury(edit self, id: WorkerId) -> Loss {
   }
 
   worker.false_starts += 1
+  if @is_confirmed {
+    if @is_stopping { return :nothing }
+    wait = worker.next_wait
+    worker.stage = :waiting(now + wait)
+    worker.next_wait = min(wait * 2, longest_wait)
+    return :worker_waits(wait)
+  }
+
   if worker.false_starts < @policy.attempts { return :nothing }
   worker.stage = :retired
   :worker_retired
@@ -365,13 +432,25 @@ pub fn Coordinator.ending(self) -> Ending? {
   // A run never ends with work in hand, and never gives up on a branch that a worker could take.
   claim result is none or @ledger.assigned.is_empty()
   claim if result is not none and not @is_stopping {
-    @ledger.waiting.is_empty() or every worker in @workers { worker.stage is :retired }
+    @ledger.waiting.is_empty() or result == :no_workers
+  }
+
+  claim if result == :no_workers {
+    every id, worker in @workers {
+      worker.false_starts >= @policy.attempts and not @is_trusted(id)
+    }
+  }
+
+  // Waiting workers don't hold up a run that's stopped, or that has nothing more to search.
+  claim if @ledger.assigned.is_empty()
+      and (@is_stopping or (@is_confirmed and @ledger.waiting.is_empty())) {
+    result is not none
   }
 
   if not @ledger.assigned.is_empty() { return none }
   if @is_confirmed and @ledger.is_final() { return :final }
   if @is_stopping { return :stopped }
-  if @workers.all(worker => worker.stage is :retired) { return :no_workers }
+  if @workers.all(worker => worker.is_spent(@policy.attempts)) { return :no_workers }
   if @is_confirmed and @ledger.waiting.is_empty() { return :stuck }
 
   none

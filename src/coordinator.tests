@@ -24,7 +24,7 @@ fn Bench.says(edit self, id: WorkerId, line: Str) -> Fault? {
   @coordinator.hear(id, Report.parse(line), @now)
 }
 
-fn Bench.dies(edit self, id: WorkerId) -> Loss { @coordinator.bury(id) }
+fn Bench.dies(edit self, id: WorkerId) -> Loss { @coordinator.bury(id, @now) }
 
 // Worker 0 has the whole search, and worker 1 is idle.
 fn two_workers() -> Bench {
@@ -113,8 +113,34 @@ test "finishing a branch forgives a worker's false starts" {
   expect bench.after(0s) == ["start 0"] and bench.dies(0) == :nothing
   expect bench.after(0s) == ["start 0"] and bench.says(0, "ready s") is none
   expect bench.after(0s) == ["0: search /"] and bench.says(0, "give /1") is none
-  expect bench.says(0, "done / a=1") is none and bench.dies(0) == :nothing
-  expect bench.after(0s) == ["start 0"] and bench.dies(0) == :worker_retired
+  expect bench.says(0, "done / a=1") is none and bench.dies(0) == :worker_waits(1s)
+  expect bench.coordinator.ending() is none
+  expect bench.after(1s) == ["start 0"] and bench.dies(0) == :worker_waits(2s)
+  expect bench.coordinator.ending() == :no_workers
+}
+
+test "a worker's wait doubles up to a minute, and finishing a branch resets it" {
+  var bench = two_workers()
+  expect bench.says(0, "give /1") is none
+  for wait in [1s, 2s, 4s, 8s, 16s, 32s, 1m, 1m] {
+    expect bench.dies(1) == :worker_waits(wait) and bench.coordinator.ending() is none
+    expect not bench.after(wait - 1ms).has("start 1") and bench.after(1ms).has("start 1")
+  }
+
+  expect bench.says(1, "ready s") is none and bench.after(0s) == ["1: search /1"]
+  expect bench.says(1, "done /1") is none and bench.dies(1) == :worker_waits(1s)
+}
+
+test "a ready child keeps a run going though its worker has no attempts left, as does its heir" {
+  var bench = two_workers()
+  expect bench.says(0, "give /1") is none and bench.says(0, "done /") is none
+  expect bench.dies(0) == :worker_waits(1s) and bench.dies(1) == :worker_waits(1s)
+  expect bench.after(1s) == ["start 0", "start 1"] and bench.dies(0) == :worker_waits(2s)
+  expect bench.after(2s) == ["start 0"] and bench.says(0, "ready s") is none
+  expect bench.dies(1) == :worker_waits(2s) and bench.coordinator.ending() is none
+  expect bench.after(0s) == ["0: search /1"] and bench.dies(0) == :retry([1])
+  expect bench.coordinator.ending() is none and bench.after(0s) == ["start 0"]
+  expect bench.dies(0) == :worker_waits(4s) and bench.coordinator.ending() == :no_workers
 }
 
 test "a long search is asked to wrap up, once" {
@@ -267,7 +293,7 @@ fn Race.step(edit self, may_die: Bool) {
   } else if child.reports.pop_front() is some(report) {
     expect @coordinator.hear(id, report, @now) is none
   } else if child.is_dead {
-    _ = @coordinator.bury(id)
+    _ = @coordinator.bury(id, @now)
   }
 }
 

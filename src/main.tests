@@ -136,9 +136,9 @@ test "a branch that can't be finished leaves the total partial" {
 test "a program that can't start gives no counts" {
   with_tool(() => {
     Exec.only_scripts = true
-    result = run_command("run -s d -j 1 prog")
-    expect result.exit_code == 1 and result.stdout == ""
-    expect result.stderr.count("couldn't start") == 3
+    process = start_command("run -s d -j 1 prog")
+    expect process.wait_for_exit(100ms) == 1 and process.stdout() == ""
+    expect process.stderr().count("couldn't start") == 3
   })
 }
 
@@ -175,6 +175,27 @@ test "a worker that has used up its attempts comes back to help" {
     next_child(["ready s\n", "< search /0", "done /0 n=2\n", "..."])
     process = start_command("run -s d -j 2 --attempts 1 prog")
     expect process.wait_for_exit(4s) == 0 and process.stdout() == "final\nn=3\n"
+  })
+}
+
+test "a waiting worker doesn't hold up another, a save, a stop or the end of the run" {
+  with_tool(() => {
+    steps: List<ScriptStep> = [
+      :stdout("ready s\n"),
+      :sleep(40s),
+      :stdout("give /1\ndone / a=2\n"),
+      :read_until("search /1\nwrap-up\n"),
+      :stdout("done /1 a=3\n"),
+      :read_to_end,
+    ]
+    Exec.only_scripts = true
+    Exec.register_once("prog", Script { steps })
+    process = start_command("run -s d -j 2 --wrap-up 5s prog")
+    _ = tasks.sleep(42s)
+    expect process.stderr().contains("waits 32s")
+    expect run_command("status d").stdout == "partial\na>=2\n"
+    if each(true, false) { process.signal(:int) } else { _ = tasks.sleep(3s) }
+    expect process.wait_for_exit(200ms) == 0 and process.stdout() == "final\na=5\n"
   })
 }
 

@@ -260,12 +260,13 @@ fn Runner.bury(edit self, id: WorkerId, status: exec.ExitStatus) {
   claim identical(@coordinator.ledger.finished, old @coordinator.ledger.finished)
 
   _ = @readers.swap_remove(id)
-  consequence: LogLine = match @coordinator.bury(id) {
+  consequence: LogLine = match @coordinator.bury(id, Clock.monotonic()) {
     :nothing => ""
     :retry(prefix) => ", so {system.unquoted_line(prefix_text(prefix))} is waiting again"
     :set_aside(prefix) =>
       ", and that was the last attempt at {system.unquoted_line(prefix_text(prefix))}"
-    :worker_retired => ", and won't be started again"
+    :worker_waits(wait) => ", and waits {wait} to start again"
+    :worker_retired => ", and won't be started again unless another is ready"
   }
 
   Log.line("tilesplit: worker {id} {describe(status)}{consequence}")
