@@ -199,6 +199,22 @@ test "a waiting worker doesn't hold up another, a save, a stop or the end of the
   })
 }
 
+test "a child that's slow to wrap up is warned about, and its late answer counts" {
+  with_tool(() => {
+    steps: List<ScriptStep> = [
+      :stdout("ready slow\n"),
+      :read_until("wrap-up\n"),
+      :sleep(6s),
+      :stdout("done / n=4\n"),
+      :read_to_end,
+    ]
+    Exec.register_once("prog", Script { steps })
+    result = run_command("run -s d -j 1 --attempts 1 --wrap-up 10ms prog")
+    expect result.exit_code == 0 and result.stdout == "final\nn=4\n"
+    expect result.stderr.contains("flush")
+  })
+}
+
 test "a child that won't wrap up is killed after ten seconds, or at a second signal" {
   with_tool(() => {
     next_child(["ready s\n", "..."])

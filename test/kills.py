@@ -5,6 +5,7 @@ import pty
 import random
 import re
 import resource
+import select
 import shutil
 import signal
 import subprocess
@@ -124,6 +125,21 @@ def nothing_outlives_the_coordinator():
     wait_until(lambda: not any(map(is_running, pids)))
 
 
+def a_child_that_does_not_flush_is_warned_about():
+    with open(QUEENS) as original, open("unflushed.py", "w") as edited:
+        edited.write(original.read().replace(", flush=True", ""))
+    run = start("mute", "-j", "1", "sh", "-c", "echo $$ >&2; exec python3 -E unflushed.py 8")
+    pid = run.stderr.readline().strip()
+    try:
+        assert select.select([run.stderr], [], [], 30)[0], "nothing was logged"
+        warning = run.stderr.readline()
+        assert f"(process {pid}) has owed `ready`" in warning and "flush" in warning, warning
+        assert is_running(pid)
+    finally:
+        run.kill()
+        run.wait()
+
+
 def work_is_saved_though_open_files_are_scarce(max_files, jobs):
     """The child that gets / reports it, and the one that gets /0 keeps the run going."""
     child = """echo ready s
@@ -148,6 +164,7 @@ work_is_saved_though_nobody_reads_the_output()
 work_is_saved_when_the_terminal_closes()
 a_childs_own_processes_die_with_it()
 nothing_outlives_the_coordinator()
+a_child_that_does_not_flush_is_warned_about()
 work_is_saved_though_open_files_are_scarce(max_files=1024, jobs=256)
 for max_files in [32, 100, 101, 102, 103, 104, 600]:
     for jobs in [max_files // 5, max_files]:
