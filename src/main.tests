@@ -215,6 +215,47 @@ test "a child that's slow to wrap up is warned about, and its late answer counts
   })
 }
 
+// Worker 1 is ready after 15 s, so that worker 0 is asked to split. It answers its own requests at
+// once.
+test "each answer that takes 5 s gets one warning, and the run goes on as if none had" {
+  with_tool(() => {
+    owed = ["`ready`", "`give` or `done` after `split` of /7", "`done` after `wrap-up` of /7"]
+    var delays = List<Duration>(), expected = List<Text>()
+    for answer in owed {
+      delay = each(4900ms, 5100ms, 11s)
+      delays.push(delay)
+      if delay > 5s {
+        expected.push("{answer} for 5s: remember to flush each line")
+      }
+    }
+
+    steps: List<ScriptStep> = [
+      :sleep(delays[0]),
+      :stdout("ready s\n"),
+      :read_until("search /\n"),
+      :stdout("give /7\ndone / a=1\n"),
+      :read_until("search /7\nsplit\n"),
+      :sleep(delays[1]),
+      :stdout("give /7/0\n"),
+      :read_until("wrap-up\n"),
+      :sleep(delays[2]),
+      :stdout("done /7 a=2\n"),
+      :read_to_end,
+    ]
+    Exec.register_once("prog", Script { steps })
+    helper = script(["ready s\n", "< search /7/0", "< ", "done /7/0 a=4\n", "..."])
+    Exec.register_once("prog", Script { steps: [ScriptStep.sleep(15s)] + helper.steps })
+
+    result = run_command("run -s d -j 2 --attempts 1 prog")
+    expect result.exit_code == 0 and result.stdout == "final\na=7\n" and Exec.calls.size == 2
+    warnings =
+      result.stderr.lines().filter(line => line.starts_with("tilesplit: worker 0 (process "))
+    expect warnings.filter_map(line => line.cut_text(") has owed ").1).join("\n")
+      == expected.join("\n")
+    expect result.stderr.lines().size == expected.size + 1
+  })
+}
+
 test "a child that won't wrap up is killed after ten seconds, or at a second signal" {
   with_tool(() => {
     next_child(["ready s\n", "..."])
