@@ -5,7 +5,6 @@
 - **What is a choice?** It's taken to be a 64-bit integer, whose meaning is up to the search program.
 - **Why "counts", in the plural?** A search may report several named counts, such as one for each size of patch. Each is added up separately, and may be of any size.
 - **What about a branch that kills every child?** It's set aside after a few attempts. The rest is still searched, and the run ends without a final total.
-- **What about a child that hangs?** It can't be told from a slow one, so it's waited for without a word, even if it never says `ready` or answers `wrap-up`. Kill it (`-v` logs its process id), and its branch is recovered. The alternative is a warning, or a time limit that would also kill an honest child that's slow to answer.
 - **Does a child that's yet to say `ready` keep a run going?** Not if every worker has used up its attempts. It can't take work yet, and children that hang or fail in turn could otherwise keep the run going for ever. The alternative is to wait for it.
 - **What if one prefix is too long for a line?** It can't be spread, so the child that prints it is killed like any other. The built-in search would have to be asked for its work while some 30 million tiles deep. The alternative is to refuse a board of that size.
 
@@ -18,6 +17,7 @@
 6. However a run is stopped, resuming it gives the total that an unbroken run would, and never mixes in another search.
 7. A child's over-long line never changes my counts or my tree, even in part.
 8. A run never gives up for want of workers while a living child could take the work.
+9. A warning changes nothing: no child is killed and no branch is moved because of it.
 
 ## Other rules
 - A child reports counts only when it's done, so its partial count dies with it. A last line that has no newline is ignored.
@@ -26,6 +26,7 @@
 - While a worker is idle and nothing can be assigned, every child that has had its branch for 20 ms is asked to split, with one request outstanding at a time.
 - A worker that used up its attempts before the search had its name starts a child again as soon as another gives the name. Its first wait after that is 1 s.
 - A worker that has used up its attempts gets one back when its child dies with a branch, so that the run doesn't end before the replacement has been tried.
+- A child that owes answers to both a `split` and a `wrap-up` gets a warning for each. A warning that falls due during a save comes after it, if the answer hasn't come by then.
 - If the limit on open files has no room for `-j` children, at five files each and 64 to spare, fewer are run, and the run says so.
 - At SIGINT, SIGTERM or SIGHUP, children get 10 s to wrap up. Another signal, 200 ms or more after the first, kills them at once. The search is saved either way.
 - A child's own processes are killed when it dies, and all of them are when the coordinator does.

@@ -66,6 +66,8 @@ Ignore a `split` or a `wrap-up` that arrives between searches.
 | `give [PREFIX...]` | I've counted nothing at or below these, and won't. Each is strictly below my prefix, and not in anything that I've given or was told to skip |
 | `done PREFIX [NAME=COUNT...]` | These are the counts for all of my branch that I didn't give away. Each is a natural number of any size |
 
+A child owes `ready` from its start, a `give` or `done` from each `split`, and `done` from a `wrap-up`. A `done` settles everything. When an answer has been owed for 5 s, the run logs one warning, with the child's process id. There's no time limit, and a late answer counts as usual. If you kill the child, its branch is recovered.
+
 A child's line may have 67,108,864 bytes (64 MiB), not counting its newline, so spread a large gift over several `give` lines. One byte more breaks the protocol, and no part of that line has any effect. Orders have no limit.
 
 A child that breaks the protocol is killed, and treated like any other that died.
@@ -91,6 +93,11 @@ A child that breaks the protocol is killed, and treated like any other that died
 - Once a child has broken the protocol, nothing more that it says has any effect.
 - No line of more than 64 MiB is taken for a report, and no more than that is held of an unfinished one. The byte that takes it past the limit breaks the protocol, and leaves the tree as it was. That a line within the limit is read is only tested.
 
+**Warnings**
+- An answer is owed from the start or the order that calls for it. A `give` settles just a `split`, and any other line settles all that's owed.
+- The answers that are found to be overdue in a stretch of time are exactly those that are still owed and turned 5 s old in it. That each is logged, and only once, is only tested.
+- Logging the warnings changes neither the tree nor the workers, and doesn't signal or write to any child.
+
 **Saving and resuming**
 - A save writes the whole tree, and only after a child has given the search's name. From then on it's only skipped if the last attempt succeeded and wrote the same.
 - If the resume file is accepted, its branches cover the search without overlap, and the run goes on with the saved name, the saved counts and the same paths left to search. That a file which `run` wrote is always accepted is only tested.
@@ -109,7 +116,7 @@ A child that breaks the protocol is killed, and treated like any other that died
 - The command line, exit codes and `status --tree`.
 - Reading a puzzle, the built-in search, that its name changes with the puzzle, and that its lines are within the limit.
 
-Tests simulate children that race, die and fail to start, runs that are stopped and resumed, power cuts and slow or failing disks, and compare the built-in search with a plain count on generated puzzles. Scripts kill real processes, close a real terminal, limit the open files, print lines at and past the limit, time searches with 300,000 branches, resume a file that an earlier version saved, and compare with published counts.
+Tests simulate children that race, die, fail to start and answer late, runs that are stopped and resumed, power cuts and slow or failing disks, and compare the built-in search with a plain count on generated puzzles. Scripts kill real processes, close a real terminal, limit the open files, print lines at and past the limit, time searches with 300,000 branches, resume a file that an earlier version saved, and compare with published counts.
 
 **Checked at run time:** the resume file's checksum and tree, and that the command and the search's name are the saved ones.
 

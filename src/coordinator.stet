@@ -11,6 +11,9 @@ import ./protocol { Order, Report }
 // left alone for as long again.
 pub const split_delay = 20ms
 
+// An answer that has been owed for this long is overdue.
+pub const patience = 5s
+
 // Once the search is confirmed, a worker whose child dies without a branch waits before it starts
 // another, and twice as long each time.
 const first_wait = 1s
@@ -31,6 +34,13 @@ pub table Fault  | message: LogLine {
   not_its_branch | "reported counts for a branch that isn't its own"
 }
 
+// What a child can owe.
+pub table Answer | description: LogLine {
+  ready          | "`ready`"
+  to_split       | "`give` or `done` after `split`"
+  to_wrap_up     | "`done` after `wrap-up`"
+}
+
 // What came of a child's death.
 pub type Loss =
   | nothing
@@ -41,12 +51,13 @@ pub type Loss =
 
 pub type Ending = final | stopped | stuck | no_workers
 
+// When a request may be made, or when it was made if it's still to be answered.
+type Request = due(MonotonicTime) | sent(MonotonicTime)
+
 data Job {
-  // When it may be asked to split. It's none while it owes an answer.
-  split_at: MonotonicTime?,
-  // When it's to be asked to wrap up, which limits what a death can cost. It's none once it has
-  // been.
-  wrap_up_at: MonotonicTime?,
+  split: Request,
+  // This limits what a death can cost.
+  wrap_up: Request,
 }
 
 // A worker is a place for one child, and gets a new child when the last one dies.
@@ -54,7 +65,7 @@ type Stage =
   | vacant
   | waiting(until: MonotonicTime)
   | retired  // It used up its attempts before the search was confirmed, and waits for that.
-  | starting
+  | starting(since: MonotonicTime)
   | idle
   | busy(Job)
   | condemned
@@ -71,7 +82,7 @@ fn Worker.is_due_to_start(self, now: MonotonicTime, is_confirmed: Bool) -> Bool 
     :vacant => true
     :waiting(until) => until <= now
     :retired => is_confirmed
-    :starting | :idle | :busy(_) | :condemned => false
+    :starting(_) | :idle | :busy(_) | :condemned => false
   }
 }
 
@@ -80,6 +91,15 @@ fn Worker.is_due_to_start(self, now: MonotonicTime, is_confirmed: Bool) -> Bool 
 // ever.
 fn Worker.is_spent(self, attempts: Positive) -> Bool {
   @false_starts >= attempts and @stage is not (:idle | :busy(_) | :condemned)
+}
+
+fn Worker.owed_since(self, answer: Answer) -> MonotonicTime? {
+  match (answer, @stage) {
+    (:ready, :starting(since)) => since
+    (:to_split, :busy(Job { split: :sent(since), .. })) => since
+    (:to_wrap_up, :busy(Job { wrap_up: :sent(since), .. })) => since
+    else => none
+  }
 }
 
 pub type Coordinator {
@@ -173,7 +193,7 @@ spec fn orders_match(
 // Each worker that's due to be asked for work, and isn't wrapping up already, is asked.
 spec fn asks_the_loaded(actions: [Action], workers: [Worker], now: MonotonicTime) -> Bool {
   every id, worker in workers {
-    if worker.stage is :busy(job) and job.wrap_up_at is not none and job.split_at is some(time) {
+    if worker.stage is :busy(job) and job.wrap_up is :due(_) and job.split is :due(time) {
       now < time or actions.has(:send(id, :split)) or actions.has(:send(id, :wrap_up))
     }
   }
@@ -187,8 +207,29 @@ spec fn starts_the_rested(actions: [Action], workers: [Worker], now: MonotonicTi
   }
 }
 
+// An answer is owed from the time of the action that calls for it. All else is owed as it was.
+spec fn notes_what_is_owed(
+  actions: [Action],
+  before: [Worker],
+  after: [Worker],
+  now: MonotonicTime,
+) -> Bool {
+  after.size == before.size and every id, worker in before {
+    every answer: Answer {
+      is_called_for = match answer {
+        :ready => actions.has(:start(id))
+        :to_split => actions.has(:send(id, :split))
+        :to_wrap_up => actions.has(:send(id, :wrap_up))
+      }
+
+      after[id].owed_since(answer) == if is_called_for { now } else { worker.owed_since(answer) }
+    }
+  }
+}
+
 pub fn Coordinator.plan(edit self, now: MonotonicTime) -> List<Action> {
   claim orders_match(result, old @ledger.assigned, @ledger.assigned)
+  claim notes_what_is_owed(result, old @workers, @workers, now)
   claim every action in result {
     if action is :send(id, _) { (old self).is_trusted(id) }
   }
@@ -207,6 +248,7 @@ pub fn Coordinator.plan(edit self, now: MonotonicTime) -> List<Action> {
 fn Coordinator.hand_out_work(edit self, now: MonotonicTime) -> List<Action> {
   claim orders_match(result, old @ledger.assigned, @ledger.assigned)
   claim @ledger.waiting.is_empty() or not @is_anyone_idle()
+  claim notes_what_is_owed(result, old @workers, @workers, now)
   claim if @is_confirmed { starts_the_rested(result, old @workers, now) }
   claim every id, worker in old @workers {
     if worker.stage is :busy(_) { @workers.get(id) == worker }
@@ -218,11 +260,11 @@ fn Coordinator.hand_out_work(edit self, now: MonotonicTime) -> List<Action> {
       or every earlier in @workers[..id] { earlier.stage is not :idle }
 
     if worker.is_due_to_start(now, @is_confirmed) {
-      worker.stage = :starting
+      worker.stage = :starting(now)
       actions.push(:start(id))
     } else if worker.stage is :idle and @ledger.assign(id) is some(branch) {
       worker.stage =
-        :busy(Job { split_at: now + split_delay, wrap_up_at: now + @policy.wrap_up_after })
+        :busy(Job { split: :due(now + split_delay), wrap_up: :due(now + @policy.wrap_up_after) })
       actions.push(:send(id, :search(branch.prefix, branch.skipped())))
     }
   }
@@ -233,18 +275,19 @@ fn Coordinator.hand_out_work(edit self, now: MonotonicTime) -> List<Action> {
 // Every loaded worker is asked, so one that's slow to answer holds nobody up.
 fn Coordinator.ask_for_work(edit self, now: MonotonicTime) -> List<Action> {
   claim every action in result { action is :send(_, :split | :wrap_up) }
+  claim notes_what_is_owed(result, old @workers, @workers, now)
   claim if @is_anyone_idle() { asks_the_loaded(result, old @workers, now) }
 
   var actions = List<Action>()
   is_anyone_idle = @workers.any(worker => worker.stage is :idle)
   for id, edit worker in @workers {
     :busy(job) = edit worker.stage else continue
-    wrap_up_at = job.wrap_up_at else continue
+    :due(wrap_up_at) = job.wrap_up else continue
     if @is_stopping or wrap_up_at <= now {
-      job.wrap_up_at = none
+      job.wrap_up = :sent(now)
       actions.push(:send(id, :wrap_up))
-    } else if is_anyone_idle and job.split_at is some(time) and time <= now {
-      job.split_at = none
+    } else if is_anyone_idle and job.split is :due(time) and time <= now {
+      job.split = :sent(now)
       actions.push(:send(id, :split))
     }
   }
@@ -279,12 +322,12 @@ pub fn Coordinator.hear(edit self, id: WorkerId, report: Report?, now: Monotonic
   // A child is trusted once its first line has named this search, and no other way.
   spec is_accepted = result is none and not (old self).is_condemned(id)
   claim if report is some(:ready(name)) {
-    is_accepted == (old @workers[id].stage is :starting and (old @search_name else name) == name)
+    is_accepted == (old @workers[id].stage is :starting(_) and (old @search_name else name) == name)
       and if is_accepted { @search_name == name and @is_confirmed and @is_trusted(id) }
   }
 
   claim if is_accepted {
-    report is not none and (report is some(:ready(_))) == (old @workers[id].stage is :starting)
+    report is not none and (report is some(:ready(_))) == (old @workers[id].stage is :starting(_))
   }
 
   claim if not (is_accepted and report is some(:ready(_))) {
@@ -330,6 +373,16 @@ pub fn Coordinator.hear(edit self, id: WorkerId, report: Report?, now: Monotonic
     @ledger.assigned.get(id) is some(kept) and is_left_after(kept, held, gifts)
   }
 
+  // A `give` answers a `split` and nothing else. Any other line settles all that's owed.
+  claim every answer: Answer {
+    @workers[id].owed_since(answer)
+      == if is_accepted and report is some(:give(_)) and answer is :to_wrap_up {
+        (old @workers)[id].owed_since(answer)
+      } else {
+        none
+      }
+  }
+
   claim report is some(:give(_) | :done(_, _)) or @ledger.assigned.get(id) == owned
 
   if @workers[id].stage is :condemned { return none }
@@ -340,7 +393,7 @@ pub fn Coordinator.hear(edit self, id: WorkerId, report: Report?, now: Monotonic
 
 fn Coordinator.accept(edit self, id: WorkerId, report: Report, now: MonotonicTime) -> Fault? {
   edit worker = @workers[id]
-  if (worker.stage is :starting) != (report is :ready(_)) { return :out_of_turn }
+  if (worker.stage is :starting(_)) != (report is :ready(_)) { return :out_of_turn }
   match report {
     :ready(name) => {
       if @search_name is some(expected) and name != expected { return :other_search }
@@ -362,7 +415,7 @@ fn Coordinator.accept(edit self, id: WorkerId, report: Report, now: MonotonicTim
       }
 
       if edit worker.stage is :busy(job) {
-        job.split_at = if gifts.is_empty() { now + split_delay } else { now }
+        job.split = :due(if gifts.is_empty() { now + split_delay } else { now })
       }
     }
     :done(prefix, counts) => {
@@ -376,6 +429,48 @@ fn Coordinator.accept(edit self, id: WorkerId, report: Report, now: MonotonicTim
   }
 
   none
+}
+
+spec fn Coordinator.fell_overdue(
+  self,
+  id: WorkerId,
+  answer: Answer,
+  after: MonotonicTime,
+  until: MonotonicTime,
+) -> Bool {
+  @workers.get(id) is some(worker)
+    and worker.owed_since(answer) is some(since)
+    and after < since + 5s <= until
+}
+
+// Returns the answers that are still owed, and became overdue after one time and by another.
+pub fn Coordinator.overdue(
+  self,
+  after: MonotonicTime,
+  until: MonotonicTime,
+) -> List<(WorkerId, Answer)> {
+  claim every id: WorkerId {
+    every answer: Answer {
+      result.has((id, answer)) == @fell_overdue(id, answer, after, until)
+    }
+  }
+
+  var late = List<(WorkerId, Answer)>()
+  for id, worker in @workers {
+    invariant every other: WorkerId {
+      every answer: Answer {
+        late.has((other, answer)) == (other < id and @fell_overdue(other, answer, after, until))
+      }
+    }
+
+    for answer in Answer.all {
+      if worker.owed_since(answer) is some(since) and after < since + patience <= until {
+        late.push((id, answer))
+      }
+    }
+  }
+
+  late
 }
 
 // Notes that a worker's child has ended, or never started.

@@ -157,6 +157,51 @@ test "a stop keeps what was counted, and begins nothing new" {
   expect bench.coordinator.ending() == :stopped
 }
 
+// Goes by the lines alone: what a child was sent, and what it has said since.
+test "however children answer, fail and die, what they've owed for 5 s is overdue just once" (
+  seed: u32,
+) {
+  var rng = random.new(seed), bench = Bench.new(3), has_child = Set<WorkerId>()
+  var owed = Map<(WorkerId, Answer), MonotonicTime>()
+  for step in 0..200 {
+    before = bench.now
+    for action in bench.after([1ms, 2500ms, 4999ms, 20s][rng.below(4)]) {
+      for id in 0..3 {
+        if action == "start {id}" { has_child.add(id) }
+        if action == "start {id}" { owed[(id, :ready)] = bench.now }
+        if action == "{id}: split" { owed[(id, :to_split)] = bench.now }
+        if action == "{id}: wrap-up" { owed[(id, :to_wrap_up)] = bench.now }
+      }
+    }
+
+    late = owed.keys().filter(debt => bench.now - owed[debt] >= 5s)
+    overdue = bench.coordinator.overdue(after: before, until: bench.now)
+    expect overdue.size == late.size and Set.of(overdue) == Set.of(late)
+    for debt in late { _ = owed.swap_remove(debt) }
+
+    id = rng.below(3)
+    if not has_child.has(id) { continue }
+    held = bench.coordinator.ledger.assigned.get(id)?.prefix else []
+    line = match rng.below(12) {
+      0 => "oops"
+      1..=3 => "give"
+      4..=5 => "give {protocol.prefix_text(held + [step])}"
+      6 => "done {protocol.prefix_text(held)}"
+      else => if bench.coordinator.workers[id].stage is :starting(_) { "ready s" } else { continue }
+    }
+
+    is_fault = bench.says(id, line) is not none
+    owed.retain(
+      (debt, _) => debt.0 != id
+        or (not is_fault and line.starts_with("give") and debt.1 != :to_split)
+    )
+    if is_fault {
+      _ = bench.dies(id)
+      _ = has_child.swap_remove(id)
+    }
+  }
+}
+
 // What the rules for restarts say of one worker.
 data ModelWorker {
   has_child: Bool = false,

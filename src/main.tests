@@ -256,6 +256,26 @@ test "each answer that takes 5 s gets one warning, and the run goes on as if non
   })
 }
 
+test "an answer that waits in its pipe during a slow save isn't warned about" {
+  with_tool(() => {
+    steps: List<ScriptStep> = [
+      :stdout("ready s\n"),
+      :read_until("wrap-up\n"),
+      :stdout("give /1\n"),
+      :sleep(2s),
+      :stdout("done / a=2\n"),
+      :read_until("search /1\n"),
+      :stdout("done /1 a=3\n"),
+      :read_to_end,
+    ]
+    Exec.register_once("prog", Script { steps })
+    process = start_command("run -s d -j 1 --wrap-up 3s prog")
+    _ = tasks.sleep(2s)
+    set_disk_fault(:slow(10s))
+    expect process.wait_for_exit(5m) == 0 and process.stderr() == ""
+  })
+}
+
 test "a child that won't wrap up is killed after ten seconds, or at a second signal" {
   with_tool(() => {
     next_child(["ready s\n", "..."])

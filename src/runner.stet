@@ -50,6 +50,8 @@ pub type Runner {
   children: Children<WorkerId>,
   readers: Map<WorkerId, Reader> = Map(),
   signaled_at: MonotonicTime? = none,
+  // Each answer that was overdue by then has had its warning.
+  warned_until: MonotonicTime,
   save_at: MonotonicTime,
   last_saved: Snapshot? = none,
   is_save_failing: Bool = false,
@@ -62,6 +64,7 @@ pub fn Runner.new(take coordinator: Coordinator, options: Options) -> Runner {
     coordinator,
     options,
     children: Children<WorkerId>.new(system.no_limit),
+    warned_until: Clock.monotonic(),
     save_at: Clock.monotonic(),
   }
 }
@@ -75,7 +78,8 @@ pub fn Runner.run(edit self, signals: SignalQueue) -> Ending {
       return ending
     }
 
-    for action in @coordinator.plan(Clock.monotonic()) { @perform(action) }
+    round_began = Clock.monotonic()
+    for action in @coordinator.plan(round_began) { @perform(action) }
     (_, signal) =
       tasks.race(() => @children.wait(), () => signals.next(wait: coordinator.split_delay))
     if signal is not none { @stop() }
@@ -86,6 +90,9 @@ pub fn Runner.run(edit self, signals: SignalQueue) -> Ending {
         :error(_, _) | :writable(_) => {}
       }
     }
+
+    // The pipes have been read since the round began, so a child isn't blamed for a slow save.
+    @warn_of_silence(until: round_began)
 
     now = Clock.monotonic()
     if @coordinator.is_confirmed and @save_at <= now {
@@ -242,6 +249,27 @@ fn Runner.read(edit self, id: WorkerId, bytes: [u8]) {
       @children.stop(id)
     }
   }
+}
+
+fn Runner.warn_of_silence(edit self, until: MonotonicTime) {
+  // A warning changes nothing: no branch is moved, and no child is killed or sent anything.
+  claim identical(self, Runner { ..old self, warned_until: until })
+  claim never uses programs except [Exec.pid]
+
+  for (id, answer) in @coordinator.overdue(after: @warned_until, until) {
+    child = @children.child(id) else continue  // It has died, and that's about to be logged.
+    branch: LogLine = if @coordinator.ledger.assigned.get(id)?.prefix is some(prefix) {
+      " of {system.unquoted_line(prefix_text(prefix))}"
+    } else {
+      ""
+    }
+
+    Log.line(
+      "tilesplit: worker {id} (process {Exec.pid(child)}) has owed {answer.description}{branch} for {coordinator.patience}: remember to flush each line"
+    )
+  }
+
+  @warned_until = until
 }
 
 fn describe(status: exec.ExitStatus) -> LogLine {
