@@ -64,7 +64,7 @@ Ignore a `split` or a `wrap-up` that arrives between searches.
 |-|-|
 | `ready NAME` | The first line. NAME is one word, which should change whenever the search does |
 | `give [PREFIX...]` | I've counted nothing at or below these, and won't. Each is strictly below my prefix, and not in anything that I've given or was told to skip |
-| `done PREFIX [NAME=COUNT...]` | These are the counts for all of my branch that I didn't give away. Each is a natural number of any size |
+| `done PREFIX [NAME=COUNT...]` | These are the counts for all of my branch that I didn't give away. Each is a natural number of any size that the line has room for |
 
 A child owes `ready` from its start, a `give` or `done` from each `split`, and `done` from a `wrap-up`. A `done` settles everything. When an answer has been owed for 5 s, the run logs one warning, with the child's process id. There's no time limit, and a late answer counts as usual. If you kill the child, its branch is recovered.
 

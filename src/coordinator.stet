@@ -485,8 +485,8 @@ pub fn Coordinator.bury(edit self, id: WorkerId, now: MonotonicTime) -> Loss {
     other == id or @workers.get(other) == (old @workers).get(other)
   }
 
-  // A child that had a branch is replaced at once. Any other is too, or after at most a minute,
-  // once the search is confirmed.
+  // A child that had a branch is replaced at once. Once the search is confirmed, any other is
+  // replaced after a wait of at most a minute.
   claim if (old @ledger.assigned).has(id) {
     @workers[id].stage is :vacant
   } else if @is_confirmed and not @is_stopping {
