@@ -5,8 +5,8 @@
 - **What is a choice?** It's taken to be a 64-bit integer, whose meaning is up to the search program.
 - **Why "counts", in the plural?** A search may report several named counts, such as one for each size of patch. Each is added up separately, and may be of any size.
 - **What about a branch that kills every child?** It's set aside after a few attempts. The rest is still searched, and the run ends without a final total.
-- **Does a child that's yet to say `ready` keep a run going?** Not if every worker has used up its attempts. It can't take work yet, and children that hang or fail in turn could otherwise keep the run going for ever. The alternative is to wait for it.
-- **What if one prefix is too long for a line?** It can't be spread, so the child that prints it is killed like any other. The built-in search would have to be asked for its work while some 30 million tiles deep. The alternative is to refuse a board of that size.
+- **Does a mistyped `join` fail at once?** Its workers have the same waits as the run's own in a named search, so with three attempts it takes 3 s. The alternative is to skip the waits until one of its children has been ready.
+- **What does a stopped `join` exit with if its wrap-up finishes the search?** With 0, as `run` does, since it's told that the search is final.
 
 ## Rules that must always hold
 1. No part of my search is lost or searched for the total twice: every path is in exactly one finished, assigned or waiting branch.
@@ -18,14 +18,19 @@
 7. A child's over-long line never changes my counts or my tree, even in part.
 8. A run never gives up for want of workers while a living child could take the work.
 9. A warning changes nothing: no child is killed and no branch is moved because of it.
+10. However guests come, go, freeze or return, my final total is what one machine would count. Nothing more is taken from a connection once it's lost.
+11. Without the key, nobody gets an order or changes my counts or my tree.
+12. No child outlives its `join`.
 
 ## Other rules
 - A child reports counts only when it's done, so its partial count dies with it. A last line that has no newline is ignored.
 - A line may end in CR LF, and the CR counts toward its limit.
+- A prefix that's too long for a line can't be spread, so the child that prints it is killed like any other.
 - The deepest waiting branch is assigned first.
 - While a worker is idle and nothing can be assigned, every child that has had its branch for 20 ms is asked to split, with one request outstanding at a time.
 - A worker that used up its attempts before the search had its name starts a child again as soon as another gives the name. Its first wait after that is 1 s.
 - A worker that has used up its attempts gets one back when its child dies with a branch, so that the run doesn't end before the replacement has been tried.
+- Once every worker has used up its attempts, a child that's yet to say `ready` doesn't keep the run going.
 - A child that owes answers to both a `split` and a `wrap-up` gets a warning for each. A warning that falls due during a save comes after it, if the answer hasn't come by then.
 - If the limit on open files has no room for `-j` children, at five files each and 64 to spare, fewer are run, and the run says so.
 - At SIGINT, SIGTERM or SIGHUP, children get 10 s to wrap up. Another signal, 200 ms or more after the first, kills them at once. The search is saved either way.
@@ -36,3 +41,13 @@
 - Only one run at a time can use a folder.
 - Finished branches that adjoin are merged, so `status --tree` shows their counts together.
 - `tile` counts rotated and reflected tilings separately, and takes a shape that's listed twice for two different tiles. Its `nodes` is the number of partial tilings that it visited.
+- A guest only has children while it has a run whose search is named. `--attempts`, `--wrap-up` and `--lost-after` are the run's.
+- A guest's workers get the lowest free numbers after the run's own, and fresh attempts and waits each time that it connects. Warnings about them go to the run's log.
+- Once any of its children has been ready, in any run, `join` never exits for want of attempts.
+- A child that dies while its guest is leaving uses no attempt of its branch.
+- A guest's children get `wrap-up` from the run. If that's frozen or saving for the whole 10 s, their work is searched again.
+- `join` tries to connect at once when it starts, and 1 s after it loses a run. Its last wait is cut short, for one more try when `--retry-for` is up. Something that answers but isn't a run counts as no run.
+- With `-j 0`, the child's input is closed once it has given the name, and it has 1 s to exit.
+- A listening run still ends when the only branches left have been set aside.
+- If HOST has several addresses, the run listens on the first that it can. FOLDER/port stays when the run ends, and a run that can't write it exits with 2.
+- Connections only get the open files that the run's children and saves leave, but at least 8. When those are taken, or 1,024 strangers are waiting, the oldest stranger makes way for the next. If guests have them all, a new one has to try again later.
