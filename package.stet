@@ -5,4 +5,4 @@ limits src/main.stet
   may read args
   may edit $--state
   may run anything
-  only src/runner may use programs
+  only src/processes, src/runner may use programs

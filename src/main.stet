@@ -7,6 +7,7 @@ import sockets
 import unix
 import ./coordinator { Coordinator, Ending, Policy, Positive }
 import ./ledger { Ledger }
+import ./processes
 import ./puzzle
 import ./runner { Runner }
 import ./state_folder { StateFolder }
@@ -72,7 +73,7 @@ fn run(options: Run) -> u8 {
 
   command = [Text(options.program.text())] + options.arguments.texts()
   policy = Policy {
-    jobs: runner.affordable_jobs(options.jobs else Process.cpu_count()),
+    jobs: processes.affordable_jobs(options.jobs else Process.cpu_count()),
     attempts: options.attempts,
     wrap_up_after: options.wrap_up,
   }

@@ -4,36 +4,15 @@ import exec
 import sockets { SignalQueue }
 import system
 import tasks
-import unix
-import ./coordinator { Action, Coordinator, Ending, Positive }
+import ./coordinator { Action, Coordinator, Ending }
 import ./ledger { WorkerId }
+import ./processes { describe, signal_echo, wrap_up_grace }
 import ./protocol { Report, max_line_bytes, prefix_text }
 import ./resume { Snapshot }
 import ./state_folder { StateFolder }
 
 const save_interval = 1s
 const longest_save_pause = 1m
-
-// How long children have to wrap up after a signal, and to exit once their input is closed.
-const wrap_up_grace = 10s
-const exit_grace = 1s
-
-// A closing terminal sends its signal twice, and so does timeout(1). That isn't a second request.
-const signal_echo = 200ms
-
-// A child takes two pipes, and three descriptors that watch it. The spare ones are for saves, the
-// runtime and any that were inherited.
-const files_per_child = 5
-const spare_files = 64
-
-// Children that took every descriptor would keep the search from being saved.
-pub fn affordable_jobs(wanted: Positive) -> Positive {
-  :ok(max_files, _) = Process.resource_limit(:files) else return wanted
-  room = max((max_files - spare_files) / files_per_child, 1)
-  if wanted <= room { return wanted }
-  Log.line("tilesplit: using {room} of {wanted} jobs, as only {max_files} files can be open")
-  room
-}
 
 pub data Options { command: List<Text>, folder: StateFolder, is_verbose: Bool }
 
@@ -74,7 +53,7 @@ pub fn Runner.run(edit self, signals: SignalQueue) -> Ending {
 
   loop {
     if @coordinator.ending() is some(ending) {
-      @dismiss_children()
+      processes.dismiss_all(edit @children, @readers.keys())
       return ending
     }
 
@@ -178,16 +157,7 @@ fn Runner.perform(edit self, action: Action) {
 }
 
 fn Runner.start(edit self, id: WorkerId) {
-  options = exec.Start {
-    input: :pipe,
-    output: :pipe,
-    error: :inherit,
-    // A tree doesn't get the terminal's Ctrl-C, so the child can still wrap up. All that it started
-    // is killed when it dies, or when this program does.
-    group: :tree(0s),
-  }
-
-  started = exec.start(exec.any_program(@options.command[0], @options.command[1..]), options)
+  started = processes.start(@options.command)
   if @options.is_verbose and started is :started(child) {
     Log.line("worker {id} is process {Exec.pid(child)}")
   }
@@ -272,17 +242,6 @@ fn Runner.warn_of_silence(edit self, until: MonotonicTime) {
   @warned_until = until
 }
 
-fn describe(status: exec.ExitStatus) -> LogLine {
-  match status {
-    :exited(code) => "exited with code {code}"
-    :killed(signal) => "was killed by signal {signal}"
-    :not_runnable => "couldn't start (not a program)"
-    :failed(cause) => "couldn't start ({cause})"
-    :needs_terminal => "needed the terminal"
-    :timed_out | :too_large | :canceled => "was stopped"
-  }
-}
-
 fn Runner.bury(edit self, id: WorkerId, status: exec.ExitStatus) {
   claim not @coordinator.ledger.assigned.has(id) and not @readers.has(id)
   claim identical(@coordinator.ledger.finished, old @coordinator.ledger.finished)
@@ -316,16 +275,4 @@ fn Runner.stop(edit self) {
   // A slow save would hold up the orders to wrap up, and make the echo look late.
   @save_at = max(@save_at, now + signal_echo)
   for id, _ in @readers { @children.set_time_limit(id, wrap_up_grace) }
-}
-
-fn Runner.dismiss_children(edit self) {
-  for id, _ in @readers {
-    @children.close(id)
-    @children.set_time_limit(id, exit_grace)
-  }
-
-  while not @children.is_empty() {
-    @children.wait()
-    _ = @children.next()
-  }
 }

@@ -1,0 +1,64 @@
+// How children are started and ended, and how many there's room for.
+import children { Children }
+import exec
+import unix
+import ./coordinator { Positive }
+import ./ledger { WorkerId }
+
+// How long children have to wrap up after a signal, and to exit once their input is closed.
+pub const wrap_up_grace = 10s
+const exit_grace = 1s
+
+// A closing terminal sends its signal twice, and so does timeout(1). That isn't a second request.
+pub const signal_echo = 200ms
+
+// A child takes two pipes, and three descriptors that watch it. The spare ones are for saves, the
+// runtime and any that were inherited.
+const files_per_child = 5
+const spare_files = 64
+
+// Children that took every descriptor would keep the search from being saved.
+pub fn affordable_jobs(wanted: Positive) -> Positive {
+  :ok(max_files, _) = Process.resource_limit(:files) else return wanted
+  room = max((max_files - spare_files) / files_per_child, 1)
+  if wanted <= room { return wanted }
+  Log.line("tilesplit: using {room} of {wanted} jobs, as only {max_files} files can be open")
+  room
+}
+
+pub fn start(command: [Text]) -> exec.StartResult {
+  options = exec.Start {
+    input: :pipe,
+    output: :pipe,
+    error: :inherit,
+    // A tree doesn't get the terminal's Ctrl-C, so the child can still wrap up. All that it started
+    // is killed when it dies, or when this program does.
+    group: :tree(0s),
+  }
+
+  exec.start(exec.any_program(command[0], command[1..]), options)
+}
+
+pub fn describe(status: exec.ExitStatus) -> LogLine {
+  match status {
+    :exited(code) => "exited with code {code}"
+    :killed(signal) => "was killed by signal {signal}"
+    :not_runnable => "couldn't start (not a program)"
+    :failed(cause) => "couldn't start ({cause})"
+    :needs_terminal => "needed the terminal"
+    :timed_out | :too_large | :canceled => "was stopped"
+  }
+}
+
+fn dismiss(edit children: Children<WorkerId>, id: WorkerId) {
+  children.close(id)
+  children.set_time_limit(id, exit_grace)
+}
+
+pub fn dismiss_all(edit children: Children<WorkerId>, ids: [WorkerId]) {
+  for id in ids { dismiss(edit children, id) }
+  while not children.is_empty() {
+    children.wait()
+    _ = children.next()
+  }
+}
