@@ -21,7 +21,13 @@ const longest_wait = 1m
 type Wait = Duration where first_wait <= it <= longest_wait
 
 pub type Positive = Int where it >= 1, "has to be at least 1"
-pub data Policy { jobs: Positive, attempts: Positive, wrap_up_after: Duration }
+
+pub data Policy {
+  jobs: Positive,
+  attempts: Positive,
+  wrap_up_after: Duration,
+  is_listening: Bool = false,
+}
 
 pub type Action = start(WorkerId) | send(WorkerId, Order)
 
@@ -70,14 +76,24 @@ type Stage =
   | busy(Job)
   | condemned
 
+type Role =
+  | own
+  | guest
+  | leaving  // It wraps up its branch, and gets no other.
+  | gone     // Its number is free for the next guest.
+
 data Worker {
+  role: Role = :own,
   stage: Stage = :vacant,
   // How many children have died here without a branch, since one last finished a branch.
   false_starts: Int = 0,
   next_wait: Wait = first_wait,
 }
 
+fn Worker.wants_work(self) -> Bool { @stage is :idle and @role is :own | :guest }
+
 fn Worker.is_due_to_start(self, now: MonotonicTime, is_confirmed: Bool) -> Bool {
+  if @role is :leaving | :gone or (@role is :guest and not is_confirmed) { return false }
   match @stage {
     :vacant => true
     :waiting(until) => until <= now
@@ -88,9 +104,9 @@ fn Worker.is_due_to_start(self, now: MonotonicTime, is_confirmed: Bool) -> Bool 
 
 // Such a worker goes on trying, but the run doesn't go on for its sake. That holds even while it
 // has a child that's yet to say `ready`, or children that fail in turn could keep a run going for
-// ever.
+// ever. A guest's attempts don't count, since it can't name the search.
 fn Worker.is_spent(self, attempts: Positive) -> Bool {
-  @false_starts >= attempts and @stage is not (:idle | :busy(_) | :condemned)
+  (@false_starts >= attempts or @role is not :own) and @stage is not (:idle | :busy(_) | :condemned)
 }
 
 fn Worker.owed_since(self, answer: Answer) -> MonotonicTime? {
@@ -122,6 +138,17 @@ pub type Coordinator {
     @is_condemned(id) or @ledger.assigned.has(id) == (@workers.get(id)?.stage is some(:busy(_)))
   }
 
+  // Until the search is confirmed, only the run's own children are started.
+  claim @is_confirmed
+    or every worker in @workers { worker.role is :own or worker.stage is not :starting(_) }
+
+  // A guest that has gone holds no branch, and has no child to be listened to.
+  claim every id, worker in @workers {
+    if worker.role is :gone {
+      not @ledger.assigned.has(id) and worker.stage is not (:starting(_) | :idle)
+    }
+  }
+
   // A search never changes its name.
   claim every method { old @search_name is none or @search_name == old @search_name }
 
@@ -136,7 +163,7 @@ pub type Coordinator {
   }
 
   // A child that has broken the protocol isn't forgiven. Its worker waits for it to die.
-  claim every method except [bury, accept] {
+  claim every method except [bury, accept, admit, release] {
     every id: WorkerId { @is_condemned(id) or not (old self).is_condemned(id) }
   }
 
@@ -150,7 +177,7 @@ pub spec fn Coordinator.is_condemned(self, id: WorkerId) -> Bool {
 }
 
 spec fn Coordinator.is_anyone_idle(self) -> Bool {
-  any worker in @workers { worker.stage is :idle }
+  any worker in @workers { worker.stage is :idle and worker.role is not :leaving }
 }
 
 // `search_name` is none for a new search, which is named by the first child that's ready.
@@ -167,6 +194,54 @@ pub fn Coordinator.stop(edit self) {
   claim @is_stopping and identical(@ledger, old @ledger)
 
   @is_stopping = true
+}
+
+// Makes a place for one of a guest's workers, and returns its number.
+pub fn Coordinator.admit(edit self) -> WorkerId {
+  claim identical(@ledger, old @ledger)
+  claim @workers.get(result) == Worker { role: :guest }
+
+  // It's never the number of a worker that's still here.
+  claim every id, worker in old @workers {
+    worker.role is :gone or (id != result and @workers.get(id) == worker)
+  }
+
+  if @workers.find_where(worker => worker.role is :gone) is some(free) {
+    @workers[free] = Worker { role: :guest }
+    return free
+  }
+
+  @workers.push(Worker { role: :guest })
+  @workers.size - 1
+}
+
+// Notes that a worker's guest has been told to stop.
+pub fn Coordinator.excuse(edit self, id: WorkerId) {
+  claim identical(@ledger, old @ledger)
+
+  if @workers[id].role is :guest { @workers[id].role = :leaving }
+}
+
+// Notes that a worker's guest has left or is lost. Returns the prefix of the branch that it had.
+pub fn Coordinator.release(edit self, id: WorkerId) -> Prefix? {
+  claim @workers[id].role is :gone
+  claim waits_again_for_free(old self, self, id)
+
+  prefix = @ledger.assigned.get(id)?.prefix
+  @workers[id] = Worker { role: :gone }
+  @ledger.recover(id)
+  prefix
+}
+
+// Just what the worker still owned goes back to waiting, and no branch uses up an attempt.
+spec fn waits_again_for_free(before: Coordinator, after: Coordinator, id: WorkerId) -> Bool {
+  not after.ledger.assigned.has(id)
+    and others_keep_theirs(before.ledger.assigned, after.ledger.assigned, id)
+    and identical(after.deaths, before.deaths)
+    and identical(after.ledger.set_aside, before.ledger.set_aside)
+    and if before.ledger.assigned.get(id) is some(held) {
+      is_permutation(after.ledger.waiting.items(), before.ledger.waiting.items() + [held])
+    }
 }
 
 // The actions tell each worker that has gained a branch to search just that branch, once, and tell
@@ -199,11 +274,13 @@ spec fn asks_the_loaded(actions: [Action], workers: [Worker], now: MonotonicTime
   }
 }
 
-// A child is started for just the workers that have none, and have no wait left.
+// A child is started for just the workers that are staying, have none, and have no wait left.
 spec fn starts_the_rested(actions: [Action], workers: [Worker], now: MonotonicTime) -> Bool {
   every id, worker in workers {
     actions.has(:start(id))
-      == (worker.stage is :vacant | :retired or (worker.stage is :waiting(until) and until <= now))
+      == (worker.role is :own | :guest
+        and (worker.stage is :vacant | :retired
+          or (worker.stage is :waiting(until) and until <= now)))
   }
 }
 
@@ -241,6 +318,13 @@ pub fn Coordinator.plan(edit self, now: MonotonicTime) -> List<Action> {
   // Once the search is confirmed, a worker is only without a child while its wait lasts.
   claim if @is_confirmed and not @is_stopping { starts_the_rested(result, old @workers, now) }
 
+  // A guest that's leaving or gone gets no new branch.
+  claim every id, worker in old @workers {
+    if worker.role is :leaving | :gone {
+      @ledger.assigned.has(id) == (old @ledger.assigned).has(id)
+    }
+  }
+
   starts = if @is_stopping { List<Action>() } else { @hand_out_work(now) }
   starts + @ask_for_work(now)
 }
@@ -257,12 +341,12 @@ fn Coordinator.hand_out_work(edit self, now: MonotonicTime) -> List<Action> {
   var actions = List<Action>()
   for id, edit worker in @workers {
     invariant @ledger.waiting.is_empty()
-      or every earlier in @workers[..id] { earlier.stage is not :idle }
+      or every earlier in @workers[..id] { not earlier.wants_work() }
 
     if worker.is_due_to_start(now, @is_confirmed) {
       worker.stage = :starting(now)
       actions.push(:start(id))
-    } else if worker.stage is :idle and @ledger.assign(id) is some(branch) {
+    } else if worker.wants_work() and @ledger.assign(id) is some(branch) {
       worker.stage =
         :busy(Job { split: :due(now + split_delay), wrap_up: :due(now + @policy.wrap_up_after) })
       actions.push(:send(id, :search(branch.prefix, branch.skipped())))
@@ -279,11 +363,11 @@ fn Coordinator.ask_for_work(edit self, now: MonotonicTime) -> List<Action> {
   claim if @is_anyone_idle() { asks_the_loaded(result, old @workers, now) }
 
   var actions = List<Action>()
-  is_anyone_idle = @workers.any(worker => worker.stage is :idle)
+  is_anyone_idle = @workers.any(worker => worker.wants_work())
   for id, edit worker in @workers {
     :busy(job) = edit worker.stage else continue
     :due(wrap_up_at) = job.wrap_up else continue
-    if @is_stopping or wrap_up_at <= now {
+    if @is_stopping or worker.role is :leaving or wrap_up_at <= now {
       job.wrap_up = :sent(now)
       actions.push(:send(id, :wrap_up))
     } else if is_anyone_idle and job.split is :due(time) and time <= now {
@@ -324,6 +408,11 @@ pub fn Coordinator.hear(edit self, id: WorkerId, report: Report?, now: Monotonic
   claim if report is some(:ready(name)) {
     is_accepted == (old @workers[id].stage is :starting(_) and (old @search_name else name) == name)
       and if is_accepted { @search_name == name and @is_confirmed and @is_trusted(id) }
+  }
+
+  // Only the run's own child can give or confirm the name.
+  claim if old @workers[id].role is not :own {
+    @is_confirmed == old @is_confirmed and @search_name == old @search_name
   }
 
   claim if is_accepted {
@@ -424,7 +513,7 @@ fn Coordinator.accept(edit self, id: WorkerId, report: Report, now: MonotonicTim
       }
 
       _ = @deaths.swap_remove(prefix)
-      worker = Worker { stage: :idle }
+      worker = Worker { role: worker.role, stage: :idle }
     }
   }
 
@@ -485,9 +574,11 @@ pub fn Coordinator.bury(edit self, id: WorkerId, now: MonotonicTime) -> Loss {
     other == id or @workers.get(other) == (old @workers).get(other)
   }
 
-  // A child that had a branch is replaced at once. Once the search is confirmed, any other is
-  // replaced after a wait of at most a minute.
-  claim if (old @ledger.assigned).has(id) {
+  // Unless its guest is leaving, a child that had a branch is replaced at once. Once the search is
+  // confirmed, any other is replaced after a wait of at most a minute.
+  claim if old @workers[id].role is :leaving {
+    waits_again_for_free(old self, self, id)
+  } else if (old @ledger.assigned).has(id) {
     @workers[id].stage is :vacant
   } else if @is_confirmed and not @is_stopping {
     result is :worker_waits(wait)
@@ -497,6 +588,14 @@ pub fn Coordinator.bury(edit self, id: WorkerId, now: MonotonicTime) -> Loss {
 
   edit worker = @workers[id]
   worker.stage = :vacant
+
+  // Whatever stopped the guest may have killed the child, so its branch isn't to blame.
+  if worker.role is :leaving {
+    held = @ledger.assigned.get(id)?.prefix else return :nothing
+    @ledger.recover(id)
+    return :retry(held)
+  }
+
   if @ledger.assigned.get(id)?.prefix is some(prefix) {
     // The run mustn't end before the replacement has had its chance.
     worker.false_starts = min(worker.false_starts, @policy.attempts - 1)
@@ -532,7 +631,15 @@ pub fn Coordinator.ending(self) -> Ending? {
 
   claim if result == :no_workers {
     every id, worker in @workers {
-      worker.false_starts >= @policy.attempts and not @is_trusted(id)
+      (worker.role is not :own or worker.false_starts >= @policy.attempts) and not @is_trusted(id)
+    }
+  }
+
+  // A listening run waits for guests once its search is confirmed, and not before.
+  claim if @policy.is_listening and @is_confirmed { result != :no_workers }
+  claim if not @is_confirmed and result is none {
+    any worker in @workers {
+      (worker.role is :own and worker.false_starts < @policy.attempts) or worker.stage is :condemned
     }
   }
 
@@ -545,7 +652,11 @@ pub fn Coordinator.ending(self) -> Ending? {
   if not @ledger.assigned.is_empty() { return none }
   if @is_confirmed and @ledger.is_final() { return :final }
   if @is_stopping { return :stopped }
-  if @workers.all(worker => worker.is_spent(@policy.attempts)) { return :no_workers }
+  may_get_guests = @policy.is_listening and @is_confirmed
+  if not may_get_guests and @workers.all(worker => worker.is_spent(@policy.attempts)) {
+    return :no_workers
+  }
+
   if @is_confirmed and @ledger.waiting.is_empty() { return :stuck }
 
   none

@@ -7,8 +7,8 @@ import ./tiler { Tiler }
 // A coordinator and a clock, driven by the protocol's own lines.
 type Bench { coordinator: Coordinator, now: MonotonicTime }
 
-fn Bench.new(jobs: Positive, search_name: Text? = none) -> Bench {
-  policy = Policy { jobs, attempts: 2, wrap_up_after: 1m }
+fn Bench.new(jobs: Positive, search_name: Text? = none, is_listening: Bool = false) -> Bench {
+  policy = Policy { jobs, attempts: 2, wrap_up_after: 1m, is_listening }
   Bench { coordinator: Coordinator.new(policy, Ledger.new(), search_name), now: Clock.monotonic() }
 }
 
@@ -155,6 +155,64 @@ test "a stop keeps what was counted, and begins nothing new" {
   expect bench.says(0, "give /1") is none and bench.says(0, "done / a=1") is none
   expect bench.dies(1) == :nothing and bench.after(0s).is_empty()
   expect bench.coordinator.ending() == :stopped
+}
+
+// Worker 0 is the run's own, and has just been started. Worker 1 is a guest's.
+fn with_a_guest(search_name: Text? = none) -> Bench {
+  var bench = Bench.new(1, search_name, is_listening: true)
+  expect bench.coordinator.admit() == 1 and bench.after(0s) == ["start 0"]
+  bench
+}
+
+// Worker 0 has the rest of the search.
+fn with_a_guest_on_a_branch() -> Bench {
+  var bench = with_a_guest()
+  expect bench.says(0, "ready s") is none and bench.after(0s) == ["0: search /", "start 1"]
+  expect bench.says(1, "ready s") is none and bench.says(0, "give /1") is none
+  expect bench.after(0s) == ["1: search /1"]
+  bench
+}
+
+test "a guest can't name the search, or keep a mistyped command from failing" {
+  var bench = with_a_guest(each(none, "s"))
+  expect bench.dies(0) == :nothing and bench.after(1h) == ["start 0"]
+  expect bench.dies(0) == :worker_retired and bench.coordinator.ending() == :no_workers
+  expect bench.says(1, "ready s") == :out_of_turn and not bench.coordinator.is_confirmed
+}
+
+test "once its search is named, a listening run outlasts all its workers" {
+  var bench = with_a_guest_on_a_branch()
+  expect bench.coordinator.release(1) == [1] and bench.dies(0) == :retry([])
+  for wait in [1s, 2s, 4s] {
+    expect bench.after(1m) == ["start 0"] and bench.dies(0) == :worker_waits(wait)
+    expect bench.coordinator.ending() is none
+  }
+}
+
+test "a lost guest's branch waits again without its gifts, and keeps all its attempts" {
+  var bench = with_a_guest_on_a_branch()
+  expect bench.says(1, "give /1/5") is none and bench.says(0, "done /") is none
+  expect bench.after(0s) == ["0: search /1/5"]
+  for _ in 0..5 {
+    expect bench.coordinator.release(1) == [1] and bench.after(0s).is_empty()
+    expect bench.coordinator.admit() == 1 and bench.after(0s) == ["start 1"]
+    expect bench.says(1, "ready s") is none and bench.after(0s) == ["1: search /1 skip /1/5"]
+  }
+
+  expect bench.dies(1) == :retry([1]) and bench.after(0s) == ["start 1"]
+  expect bench.says(1, "ready s") is none and bench.after(0s) == ["1: search /1 skip /1/5"]
+  is_leaving = each(true, false)
+  if is_leaving { bench.coordinator.excuse(1) }
+  expect bench.dies(1) == if is_leaving { Loss.retry([1]) } else { Loss.set_aside([1]) }
+  expect bench.after(0s).has("start 1") == not is_leaving
+}
+
+test "a leaving guest wraps up, and nothing more is given to it or split for it" {
+  var bench = with_a_guest_on_a_branch()
+  bench.coordinator.excuse(1)
+  expect bench.after(0s) == ["1: wrap-up"]
+  expect bench.says(1, each("give", "give /1/5")) is none and bench.says(1, "done /1 a=3") is none
+  expect bench.after(1s).is_empty() and bench.coordinator.ledger.totals().words() == ["a=3"]
 }
 
 // Goes by the lines alone: what a child was sent, and what it has said since.
@@ -331,8 +389,8 @@ fn Race.step(edit self, may_die: Bool) {
     }
   }
 
-  id = @rng.below(@coordinator.policy.jobs)
-  edit child = @children[id]
+  id = @rng.below(@coordinator.workers.size)
+  edit child = @children.get(id) else return
   if not child.is_dead and @rng.below(2) == 0 {
     child.run(edit @rng, may_die)
   } else if child.reports.pop_front() is some(report) {
@@ -355,6 +413,25 @@ fn Race.expect_unbroken_counts(edit self) {
 
 test "however children race and die, the counts are those of one unbroken search" (seed: u32) {
   var race = Race.new(seed)
+  race.expect_unbroken_counts()
+}
+
+test "they're the same however guests come, leave and are lost" (seed: u32) {
+  var race = Race.new(seed), guests = List<WorkerId>()
+  for _ in 0..100 {
+    for _ in 0..race.rng.below(40) { race.step(may_die: true) }
+    at = race.rng.below(4)
+    if at >= guests.size {
+      guests.push(race.coordinator.admit())
+    } else if race.rng.below(2) == 0 {
+      race.coordinator.excuse(guests[at])
+    } else {
+      _ = race.coordinator.release(guests[at])
+      _ = race.children.swap_remove(guests.remove(at))
+    }
+  }
+
+  expect race.coordinator.workers.size <= race.coordinator.policy.jobs + 4
   race.expect_unbroken_counts()
 }
 
