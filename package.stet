@@ -5,4 +5,8 @@ limits src/main.stet
   may read args
   may edit $--state
   may run anything
+  // `$--listen` wouldn't allow the addresses that its name stands for.
+  may listen on anything
+  // Looking that name up counts as connecting.
+  may connect to $--listen
   only src/processes, src/runner may use programs

@@ -3,11 +3,14 @@ import cli
 import error
 import exec
 import io
+import net
 import sockets
 import unix
+import ./channel { Key }
 import ./coordinator { Coordinator, Ending, Policy, Positive }
+import ./door { Door }
 import ./ledger { Ledger }
-import ./processes
+import ./processes { Jobs }
 import ./puzzle
 import ./runner { Runner }
 import ./state_folder { StateFolder }
@@ -21,22 +24,25 @@ type Command =
   | tile(puzzle: cli.File)            // be a search program that counts a puzzle's tilings
 
 data Run {
-  state: cli.File,         // where the resume file is kept
-  jobs: Jobs?,             // how many copies to run (default: one for each CPU)
-  attempts: Positive = 3,  // how many children may die on a branch before it's set aside
-  wrap_up: Interval = 1m,  // how long a child may search before it has to report its counts
-  new_command: Bool,       // resume though PROGRAM or its arguments have changed
-  verbose: Bool,           // log every line to and from the children
+  state: cli.File,           // where the resume file is kept
+  jobs: Jobs?,               // how many copies to run (default: one for each CPU)
+  attempts: Positive = 3,    // how many children may die on a branch before it's set aside
+  wrap_up: Interval = 1m,    // how long a child may search before it has to report its counts
+  new_command: Bool,         // resume though PROGRAM or its arguments have changed
+  verbose: Bool,             // log every line to and from the children
+  listen: net.Address?,      // accept guests there (port 0 picks a free one)
+  key: cli.File?,            // the key that guests have to show
+  lost_after: Silence = 1m,  // how long a guest, or this run, may go unheard before it's lost
   program: cli.Setting,
   arguments: cli.Rest,
-}
+} where (listen is none) == (key is none), "--listen and --key need each other"
 
 data Status {
   tree: Bool,  // also show who owns each branch
 }
 
-type Jobs = Int where 1 <= it <= 4_194_304  // Linux can't have more processes than this.
 type Interval = Duration where it > 0s, "has to be more than 0s"
+type Silence = Duration where it >= 1s, "has to be at least 1s"
 
 Command is cli.Cli
 
@@ -44,6 +50,8 @@ Run is cli.Cli {
   state as "-s --state FOLDER"
   jobs as "-j --jobs"
   verbose as "-v --verbose"
+  listen as "--listen HOST:PORT"
+  key as "--key FILE"
   program as "PROGRAM"
   arguments as "ARGUMENT"
 }
@@ -53,7 +61,26 @@ const exit_cannot_start: u8 = 2
 const exit_not_saved: u8 = 3
 
 // Every save goes through `Runner.save`. What the children do with files is up to them.
-claim never uses files except [files.read, StateFolder.lock, Runner.save, exec.start]
+claim never uses files except [
+  files.read,
+  StateFolder.lock,
+  StateFolder.save_port,
+  Runner.save,
+  exec.start,
+]
+
+fn read_key(file: cli.File) -> Key {
+  contents = io.read(file.path()) catch e { fail error.other("the key can't be read: {e}") }
+  Key.of(contents)
+    else fail error.other("the key has to have at least {channel.min_key_bytes} bytes")
+}
+
+fn open_door(address: net.Address, terms: door.Terms, folder: StateFolder) -> Door {
+  opened = Door.open(address, terms)
+  folder.save_port(opened.address.port)
+  Log.line("tilesplit: listening on {opened.address.address}, port {opened.address.port}")
+  opened
+}
 
 fn run(options: Run) -> u8 {
   claim before StateFolder.load(folder) { StateFolder.lock(folder) returned _ }
@@ -71,11 +98,13 @@ fn run(options: Run) -> u8 {
   // It only exits with 0 if every branch is finished.
   claim before conclude(search, ending) { ending != :final or search.coordinator.ledger.is_final() }
 
+  key = options.key.map(file => read_key(file))
   command = [Text(options.program.text())] + options.arguments.texts()
   policy = Policy {
     jobs: processes.affordable_jobs(options.jobs else Process.cpu_count()),
     attempts: options.attempts,
     wrap_up_after: options.wrap_up,
+    is_listening: options.listen is not none,
   }
 
   folder = StateFolder { path: options.state.path() }
@@ -95,8 +124,18 @@ fn run(options: Run) -> u8 {
     Coordinator.new(policy, Ledger.new(), none)
   }
 
-  var search =
-    Runner.new(coordinator, runner.Options { command, folder, is_verbose: options.verbose })
+  var entrance: Door? = none
+  if options.listen is some(address) and key is some(shared_key) {
+    max_connections = processes.affordable_connections(policy.jobs)
+    terms = door.Terms { key: shared_key, lost_after: options.lost_after, max_connections }
+    entrance = open_door(address, terms, folder)
+  }
+
+  var search = Runner.new(
+    coordinator,
+    runner.Options { command, folder, is_verbose: options.verbose },
+    entrance,
+  )
   sockets.receive_signals([:int, :term, :hup], signals => {
     ending = search.run(signals)
     conclude(edit search, ending)

@@ -8,11 +8,17 @@ import server/scenarios {
 
 with scenarios
 
+const the_key = "exactly 16 bytes"
+
 fn with_tool(scene: fn()) {
   scenarios.run(
     main,
     autostart: false,
-    files: [("square", "board\n..\n..\ntile\n##\n"), ("typo", "board\n..\ntiles\n")],
+    files: [
+      ("square", "board\n..\n..\ntile\n##\n"),
+      ("typo", "board\n..\ntiles\n"),
+      ("key", the_key),
+    ],
     scene,
   )
 }
@@ -581,5 +587,58 @@ test "an option that's out of range is refused before anything starts" {
     }
 
     expect Exec.calls.is_empty()
+  })
+}
+
+fn listening(options: Str) -> Text { "run -s d --listen 0.0.0.0:7000 --key key {options} prog" }
+
+test "a listening run needs a key, an address that it can use and a second to hear from a guest" {
+  with_tool(() => {
+    write_file("short", "just 15 bytes!\n")
+    _taken = net.listen("127.0.0.1", 7001)
+    (options, complaint) = each(
+      ("--listen 127.0.0.1:0", "need each other"),
+      ("--key key", "need each other"),
+      ("--listen 127.0.0.1:0 --key short", "the key has to have at least 16 bytes"),
+      ("--listen 127.0.0.1:0 --key absent", "the key can't be read"),
+      ("--listen 127.0.0.1:0 --key key --lost-after 999ms", "at least 1s"),
+      ("--listen 127.0.0.1:7001 --key key", "can't listen"),
+    )
+    result = run_command("run -s d {options} ./missing")
+    expect result.exit_code == 2 and result.stdout == "" and result.stderr.contains(complaint)
+    expect Exec.calls.is_empty()
+  })
+}
+
+test "a listening run gives its port, and still fails at once on a mistyped command" {
+  with_tool(() => {
+    Exec.only_scripts = true
+    process = start_command("run -s d -j 1 --listen 127.0.0.1:0 --key key ./missing")
+    expect process.wait_for_exit(200ms) == 1 and process.stdout() == ""
+    port = read_file("d/port")?.strip_suffix("\n")?.to_int() else 0
+    expect port > 0 and process.stderr().contains("port {port}\n")
+    expect process.stderr().contains("no worker is left")
+  })
+}
+
+test "a stranger is only greeted, and is dropped after 5 s even if it keeps talking" {
+  with_tool(() => {
+    next_child(["ready s\n", "..."])
+    process = start_command(listening("-j 1"))
+    _ = tasks.sleep(1s)
+    stranger = net.connect("127.0.0.1", 7000)
+    stranger.add("tilesplit 1\n")
+    for _ in 0..4 {
+      _ = tasks.sleep(1200ms)
+      stranger.add("x")
+    }
+
+    var heard = List<u8>()
+    expect Net.read_some(stranger, edit heard, 1000) is :ok(44)
+    expect Net.read_some(stranger, edit heard, 1000) is :ok(0)
+    _ = tasks.sleep(300ms)
+    expect Net.read_some(stranger, edit heard, 1000) is :closed
+    expect process.stderr().lines().size == 1
+    process.signal(:kill)
   })
 }

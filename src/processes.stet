@@ -1,6 +1,7 @@
 // How children are started and ended, and how many there's room for.
 import children { Children }
 import exec
+import system
 import unix
 import ./coordinator { Positive }
 import ./ledger { WorkerId }
@@ -17,6 +18,11 @@ pub const signal_echo = 200ms
 const files_per_child = 5
 const spare_files = 64
 
+// A listening run takes these from the spare ones if it has to.
+const min_connections = 8
+
+pub type Jobs = Int where 1 <= it <= 4_194_304  // Linux can't have more processes than this.
+
 // Children that took every descriptor would keep the search from being saved.
 pub fn affordable_jobs(wanted: Positive) -> Positive {
   :ok(max_files, _) = Process.resource_limit(:files) else return wanted
@@ -24,6 +30,12 @@ pub fn affordable_jobs(wanted: Positive) -> Positive {
   if wanted <= room { return wanted }
   Log.line("tilesplit: using {room} of {wanted} jobs, as only {max_files} files can be open")
   room
+}
+
+// So would connections.
+pub fn affordable_connections(jobs: Positive) -> Int {
+  :ok(max_files, _) = Process.resource_limit(:files) else return system.no_limit
+  max(max_files - spare_files - jobs * files_per_child, min_connections)
 }
 
 pub fn start(command: [Text]) -> exec.StartResult {

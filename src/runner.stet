@@ -1,10 +1,14 @@
 // The event loop, which connects the coordinator to real processes, pipes, signals and files.
+part hosting
+
 import children { Children }
 import exec
 import sockets { SignalQueue }
 import system
 import tasks
 import ./coordinator { Action, Coordinator, Ending }
+import ./door { Door }
+import ./guests { Guests }
 import ./ledger { WorkerId }
 import ./processes { describe, signal_echo, wrap_up_grace }
 import ./protocol { Report, max_line_bytes, prefix_text }
@@ -27,6 +31,7 @@ pub type Runner {
   pub readonly coordinator: Coordinator,
   options: Options,
   children: Children<WorkerId>,
+  guests: Guests,
   readers: Map<WorkerId, Reader> = Map(),
   signaled_at: MonotonicTime? = none,
   // Each answer that was overdue by then has had its warning.
@@ -36,13 +41,14 @@ pub type Runner {
   is_save_failing: Bool = false,
 }
 
-pub fn Runner.new(take coordinator: Coordinator, options: Options) -> Runner {
+pub fn Runner.new(take coordinator: Coordinator, options: Options, take door: Door?) -> Runner {
   claim identical(result.coordinator, coordinator)
 
   Runner {
     coordinator,
     options,
     children: Children<WorkerId>.new(system.no_limit),
+    guests: Guests.new(door),
     warned_until: Clock.monotonic(),
     save_at: Clock.monotonic(),
   }
@@ -59,8 +65,13 @@ pub fn Runner.run(edit self, signals: SignalQueue) -> Ending {
 
     round_began = Clock.monotonic()
     for action in @coordinator.plan(round_began) { @perform(action) }
-    (_, signal) =
-      tasks.race(() => @children.wait(), () => signals.next(wait: coordinator.split_delay))
+    @guests.tend()
+    links = @guests.watch()
+    (_, _, signal) = tasks.race(
+      () => @children.wait(),
+      () => links.wait_for_any(),
+      () => signals.next(wait: coordinator.split_delay),
+    )
     if signal is not none { @stop() }
     while @children.next() is some(event) {
       match take event {
@@ -69,6 +80,8 @@ pub fn Runner.run(edit self, signals: SignalQueue) -> Ending {
         :error(_, _) | :writable(_) => {}
       }
     }
+
+    @hear_guests()
 
     // The pipes have been read since the round began, so a child isn't blamed for a slow save.
     @warn_of_silence(until: round_began)

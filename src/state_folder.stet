@@ -6,11 +6,20 @@ pub data StateFolder { path: Path }
 
 pub fn StateFolder.file(self) -> Path { "{@path}/resume.jsonl" }
 
+fn StateFolder.port_file(self) -> Path { "{@path}/port" }
+
 // Makes the folder if it's new, and keeps other runs out of it. The system releases the lock
 // however this process ends.
 pub fn StateFolder.lock(self) -> io.Lock {
   io.make_folders(@path)
   io.lock("{@path}/", 0s)
+}
+
+pub fn StateFolder.save_port(self, port: u16) {
+  claim before io.save(to, _, _) { to == @port_file() }
+  claim never uses files except [io.save]
+
+  io.save(@port_file(), "{port}\n")
 }
 
 // Returns none if nothing has been saved yet.
