@@ -8,5 +8,5 @@ limits src/main.stet
   // `$--listen` wouldn't allow the addresses that its name stands for.
   may listen on anything
   // Looking that name up counts as connecting.
-  may connect to $--listen
-  only src/processes, src/runner may use programs
+  may connect to $--listen, $--to
+  only src/joiner, src/processes, src/runner may use programs

@@ -1,9 +1,13 @@
 // The guests that are connected to a run, and which workers are whose.
 import addr { Endpoint }
+import tasks
 import ./door { Arrival, Door }
 import ./ledger { WorkerId }
 import ./link { Link, Watch }
-import ./messages { FromGuest }
+import ./messages { FromGuest, FromRun }
+
+// How long guests have to take in that the search is final.
+const farewell_time = 1s
 
 // Each connection gets a new one, so a guest that returns is a new guest.
 pub type GuestId = distinct Int
@@ -16,6 +20,7 @@ pub type Guests {
   // These have shown the key, and have no workers yet.
   arrivals: List<Arrival> = [],
   pub readonly present: Map<GuestId, Guest> = Map(),
+  pub readonly by_worker: Map<WorkerId, GuestId> = Map(),
   ever_admitted: Int = 0,
 }
 
@@ -38,14 +43,41 @@ pub fn Guests.take_arrivals(edit self) -> List<Arrival> { replace(edit @arrivals
 
 pub fn Guests.add(edit self, take guest: Guest) {
   @ever_admitted += 1
-  @present[GuestId(@ever_admitted)] = guest
+  id = GuestId(@ever_admitted)
+  for worker in guest.workers { @by_worker[worker] = id }
+  @present[id] = guest
 }
 
 // Its connection closes when the result is dropped.
 pub fn Guests.remove(edit self, id: GuestId) -> Guest {
+  claim not @present.has(id) and every _, owner in @by_worker { owner != id }
+
+  @by_worker.retain((_, owner) => owner != id)
   @present.swap_remove(id) else panic("a guest is only removed once")
 }
 
 pub fn Guests.receive(edit self, id: GuestId) -> List<FromGuest> {
   @present[id].link.receive<FromGuest>()
+}
+
+// Queues a message for a worker's guest. Returns false if the worker is the run's own.
+pub fn Guests.tell(edit self, worker: WorkerId, message: FromRun) -> Bool {
+  claim result == (old @by_worker).has(worker)
+
+  id = @by_worker.get(worker) else return false
+  @present[id].link.send(message)
+  true
+}
+
+// Closes the door and every connection. Unless the search is final, the guests will try again.
+pub fn Guests.dismiss_all(edit self, is_final: Bool) {
+  @door = none
+  var links = List<Link>()
+  for arrival in take @take_arrivals() { links.push(take arrival.link) }
+  for id in @present.keys() { links.push(take @remove(id).link) }
+  if not is_final { return }
+
+  // Closing first could reset a connection, and lose the message.
+  for edit link in links { link.send(FromRun.final) }
+  tasks.limit_waits(farewell_time, () => tasks.each(edit links, (_, link) => link.wait_for_close()))
 }

@@ -2,14 +2,34 @@
 part of runner
 
 import ./guests { Guest, GuestId }
+import ./messages { ChildNews, FromGuest }
 
 fn Runner.hear_guests(edit self) {
   for arrival in take @guests.take_arrivals() { @admit(arrival) }
   for guest in @guests.present.keys() {
-    _ = @guests.receive(guest) catch e {
-      @see_off(guest, "is lost: {e.message}")
+    said = @guests.receive(guest) catch e {
+      @see_off(guest, "is lost: {e}")
       continue
     }
+
+    for message in said {
+      match message {
+        :child(id, news) => @hear_of_child(guest, id, news)
+        :hello(_) => {}
+      }
+    }
+  }
+}
+
+fn Runner.hear_of_child(edit self, guest: GuestId, id: WorkerId, news: ChildNews) {
+  // A guest only speaks for its own workers, and one that has gone has none.
+  claim (old @guests.by_worker).get(id) == guest or identical(@coordinator, old @coordinator)
+
+  if @guests.by_worker.get(id) != guest or not @readers.has(id) { return }
+  match news {
+    :started(pid) => @note_process(id, pid)
+    :printed(bytes) => @read(id, bytes)
+    :ended(how) => @bury(id, system.unquoted_line(how))
   }
 }
 
@@ -25,9 +45,13 @@ fn Runner.admit(edit self, take arrival: door.Arrival) {
 }
 
 fn Runner.see_off(edit self, guest: GuestId, what_happened: LogLine) {
+  claim not @guests.present.has(guest) and every _, owner in @guests.by_worker { owner != guest }
+  claim identical(@coordinator.ledger.finished, old @coordinator.ledger.finished)
+
   gone = @guests.remove(guest)
   Log.line("tilesplit: guest {gone.address} {what_happened}")
   for id in gone.workers {
+    _ = @readers.swap_remove(id)
     prefix = @coordinator.release(id) else continue
     Log.line(
       "tilesplit: worker {id} has gone, so {system.unquoted_line(prefix_text(prefix))} is waiting again"

@@ -1,5 +1,5 @@
-// One end of a connection between a run and a guest. Only `wait_for_any` waits, so a peer that's
-// slow or frozen holds nothing up.
+// One end of a connection between a run and a guest. Sending and receiving never wait, so a peer
+// that's slow or frozen holds nothing up.
 import bytes { Bytes }
 import net
 import tasks
@@ -17,6 +17,10 @@ pub table Break | message: LogLine {
   foreign       | "it doesn't speak this program's protocol"
   wrong_key     | "the keys don't match"
   tampered      | "a message was changed on its way"
+}
+
+pub Break is Shown {
+  fn text(self) -> LogLine { @message }
 }
 
 pub type Link {
@@ -114,6 +118,15 @@ fn Link.read(edit self) -> List<List<u8>> {
   messages
 }
 
+// Writes what's queued and ignores what arrives, until the link is lost or the task is canceled.
+pub fn Link.wait_for_close(edit self) {
+  while not tasks.is_canceled() {
+    @flush()
+    Watch.of(self).wait_for_any()
+    _ = @take_in() catch _ { return }
+  }
+}
+
 // Tells the peer that its key is wrong.
 pub fn Link.refuse(edit self) {
   @output.extend(channel.refusal)
@@ -124,6 +137,12 @@ pub fn Link.refuse(edit self) {
 pub type Watch { to_read: List<net.ConnId> = [], to_write: List<net.ConnId> = [] }
 
 pub fn Watch.new() -> Watch { Watch {} }
+
+pub fn Watch.of(link: Link) -> Watch {
+  var watch = Watch {}
+  watch.add(link)
+  watch
+}
 
 pub fn Watch.add(edit self, link: Link) {
   @to_read.push(link.connection.id())

@@ -4,11 +4,13 @@ import error
 import exec
 import io
 import net
+import settings
 import sockets
 import unix
 import ./channel { Key }
 import ./coordinator { Coordinator, Ending, Policy, Positive }
 import ./door { Door }
+import ./joiner
 import ./ledger { Ledger }
 import ./processes { Jobs }
 import ./puzzle
@@ -20,6 +22,7 @@ import ./tile_command
 // Spreads an uneven search over several processes, and counts its solutions exactly.
 type Command =
   | run(Run)                          // search with several copies of a program
+  | join(Join)                        // lend this machine to a run that's listening
   | status(folder: cli.File, Status)  // print a saved search's counts
   | tile(puzzle: cli.File)            // be a search program that counts a puzzle's tilings
 
@@ -37,6 +40,15 @@ data Run {
   arguments: cli.Rest,
 } where (listen is none) == (key is none), "--listen and --key need each other"
 
+data Join {
+  to: settings.Peer,          // where the run is listening
+  key: cli.File,              // the run's key
+  jobs: Jobs?,                // how many copies to run (default: one for each CPU)
+  retry_for: Duration = 10m,  // how long to go on trying to connect
+  program: cli.Setting,
+  arguments: cli.Rest,
+}
+
 data Status {
   tree: Bool,  // also show who owns each branch
 }
@@ -52,6 +64,14 @@ Run is cli.Cli {
   verbose as "-v --verbose"
   listen as "--listen HOST:PORT"
   key as "--key FILE"
+  program as "PROGRAM"
+  arguments as "ARGUMENT"
+}
+
+Join is cli.Cli {
+  to as "--to HOST:PORT"
+  key as "--key FILE"
+  jobs as "-j --jobs"
   program as "PROGRAM"
   arguments as "ARGUMENT"
 }
@@ -185,6 +205,19 @@ fn report_ending(ending: Ending) -> u8 {
   io.report(exit_unfinished, "tilesplit: the search isn't finished: {reason}")
 }
 
+fn join(options: Join) -> u8 {
+  guest = joiner.Options {
+    run: options.to,
+    key: read_key(options.key),
+    jobs: processes.affordable_jobs(options.jobs else Process.cpu_count()),
+    retry_for: options.retry_for,
+    command: [Text(options.program.text())] + options.arguments.texts(),
+  }
+
+  outcome = joiner.serve(guest)
+  io.report(outcome.exit_code, "tilesplit: {outcome.message}")
+}
+
 // It takes no lock, since a save replaces the whole file at once.
 fn status(folder: StateFolder, options: Status) -> u8 {
   claim if succeeds {
@@ -220,6 +253,7 @@ fn main() -> u8 {
   command = cli.read<Command>("tilesplit") catch e { return cli.report(e) }
   match command {
     :run(options) => run(options)
+    :join(options) => join(options)
     :status(folder, options) => status(StateFolder { path: folder.path() }, options)
     :tile(file) => tile(file.path())
   } catch e {

@@ -2,8 +2,8 @@
 import exec { Script, ScriptStep }
 import tasks
 import server/scenarios {
-  CommandResult, check_all_or_nothing, read_file, run_command, set_disk_fault, start_command,
-  write_file,
+  CommandResult, HostProcess, heal_network, host, partition, check_all_or_nothing, read_file,
+  run_command, set_disk_fault, start_command, write_file,
 }
 
 with scenarios
@@ -62,10 +62,12 @@ test "it says what's wrong with a puzzle or an order" {
 }
 
 // A child that waits for each line that begins with "< ", and prints the others as
-// they are. Then it dies, unless the last is "...", which waits for its input to end.
+// they are, except that "~ 3" sleeps for 3 s. Then it dies, unless the last is "...", which waits
+// for its input to end.
 fn script(lines: [Str]) -> Script {
   steps = lines.map(line => {
     if line == "..." { return ScriptStep.read_to_end }
+    if line.strip_prefix("~ ")?.to_int() is some(seconds) { return :sleep(1s * seconds) }
     if line.strip_prefix("< ") is some(order) { :read_until("{order}\n") } else { :stdout(line) }
   })
 
@@ -640,5 +642,135 @@ test "a stranger is only greeted, and is dropped after 5 s even if it keeps talk
     expect Net.read_some(stranger, edit heard, 1000) is :closed
     expect process.stderr().lines().size == 1
     process.signal(:kill)
+  })
+}
+
+fn next_guest_child(lines: [Str]) { Exec.register_once("helper", script(lines)) }
+
+fn start_guest(options: Str = "-j 1", machine: Str = "node", key: Str = the_key) -> HostProcess {
+  host(machine).write_file("key", key)
+  host(machine).start_command("join --to server:7000 --key key {options} helper")
+}
+
+// The run's own child hands over /0, and keeps / for 30 s. Then it goes on with `later`.
+fn start_host(options: Str = "", later: [Str] = []) -> HostProcess {
+  first: List<Str> = ["ready s\n", "< search /", "give /0\n", "~ 30", "done / n=1\n"]
+  next_child(first + later + ["..."])
+  process = start_command(listening("-j 1 {options}"))
+  _ = tasks.sleep(100ms)
+  process
+}
+
+fn expect_total(process: HostProcess, total: Int) {
+  expect process.wait_for_exit(2m) == 0 and process.stdout() == "final\nn={total}\n"
+}
+
+test "a guest's counts are added, however slow its child, and it's told when they're final" {
+  with_tool(() => {
+    home = start_host("--lost-after 1s", ["< search /0/1", "done /0/1 n=100\n"])
+    next_guest_child([
+      "ready s\n", "< search /0", "< split", "~ 6", "give /0/1\n", "~ 3", "done /0 n=10\n", "...",
+    ])
+    guest = start_guest()
+    expect_total(home, 111)
+    expect guest.wait_for_exit(1s) == 0 and guest.stdout() == ""
+    [_, arrival, warning] = home.stderr().lines() else panic("the log is {home.stderr()}")
+    expect arrival.contains(host("node").address()) and arrival.ends_with("joined with worker 1")
+    expect warning.starts_with("tilesplit: worker 1 (process ")
+      and warning.contains("after `split`")
+  })
+}
+
+test "a killed guest's branch waits again without its gifts, and uses no attempt" {
+  with_tool(() => {
+    home = start_host("--attempts 1", [
+      "< search /0/1",
+      "done /0/1 n=100\n",
+      "< search /0 skip /0/1",
+      "done /0 n=20\n",
+    ])
+    next_guest_child(["ready s\n", "< search /0", "give /0/1\ndone /0 n=5", "..."])
+    guest = start_guest()
+    _ = tasks.sleep(1s)
+    guest.signal(:kill)
+    _ = tasks.sleep(100ms)
+    expect home.stderr().contains("lost")
+    expect_total(home, 121)
+  })
+}
+
+test "a guest that's frozen or cut off is lost on time, and comes back without its late report" {
+  with_tool(() => {
+    home = start_host("--attempts 1 --lost-after 2s")
+    next_guest_child(["ready s\n", "< search /0", "~ 2", "done /0 n=1000\n", "..."])
+    next_guest_child(["ready s\n", "< search /0", "done /0 n=30\n", "..."])
+    guest = start_guest()
+    _ = tasks.sleep(1s)
+    if each(true, false) { host("node").pause(5s) } else { partition([host("node")]) }
+    _ = tasks.sleep(1700ms)
+    expect not home.stderr().contains("lost")
+    _ = tasks.sleep(400ms)
+    expect home.stderr().contains("lost")
+    heal_network()
+    expect_total(home, 31)
+    expect guest.wait_for_exit(1s) == 0 and guest.stderr().count("lost") == 1
+  })
+}
+
+test "a guest's child that dies or breaks the protocol uses an attempt, like the run's own" {
+  with_tool(() => {
+    home = start_host("--attempts 2")
+    next_guest_child(["ready s\n", "< search /0", "done /0 n=5"])
+    next_guest_child(["ready s\n", "< search /0", "oops\ndone /0 n=5\n", "..."])
+    next_guest_child(["ready s\n", "..."])
+    guest = start_guest("-j 1 --retry-for 5s")
+    expect home.wait_for_exit(1m) == 1 and home.stdout() == "partial\nn>=1\n"
+    expect home.stderr().lines()[2..5] == [
+      "tilesplit: worker 1 exited with code 9, so /0 is waiting again",
+      "tilesplit: worker 1 printed a line that isn't a report: oops",
+      "tilesplit: worker 1 was stopped, and that was the last attempt at /0",
+    ]
+    expect guest.wait_for_exit(4900ms) is none and guest.wait_for_exit(300ms) == 1
+  })
+}
+
+test "a guest with the wrong key is told so, and starts nothing" {
+  with_tool(() => {
+    home = start_host("", ["< search /0", "done /0 n=2\n"])
+    guest = start_guest(key: "{the_key}\n")
+    expect guest.wait_for_exit(1s) == 2 and guest.stderr().contains("wrong key")
+    expect_total(home, 3)
+    expect Exec.calls == [["prog"]]
+  })
+}
+
+test "a guest with no run waits twice as long each time, up to a minute, and for ten in all" {
+  with_tool(() => {
+    guest = start_guest()
+    began = Clock.monotonic()
+    for tries, seconds in [0, 1, 3, 7, 15, 31, 63, 123, 183, 243, 303, 363, 423, 483, 543, 600] {
+      _ = tasks.sleep(began + 1s * seconds - 1ms - Clock.monotonic())
+      expect guest.stderr().count("can't join") == tries and guest.exit_code() is none
+      _ = tasks.sleep(500ms)
+      expect guest.stderr().count("can't join") == tries + 1
+    }
+
+    expect guest.exit_code() == 1 and Exec.calls.is_empty()
+  })
+}
+
+test "a guest outlasts a run that's killed, and helps when it's resumed" {
+  with_tool(() => {
+    killed = start_host()
+    next_guest_child(["ready s\n", "< search /0", "~ 3", "done /0 n=1000\n", "..."])
+    guest = start_guest()
+    _ = tasks.sleep(2s)
+    killed.signal(:kill)
+    _ = tasks.sleep(9m + 30s)
+
+    next_child(["ready s\n", "< search /0", "~ 40", "done /0 n=2\n", "..."])
+    next_guest_child(["ready s\n", "< search / skip /0", "done / n=1\n", "..."])
+    expect_total(start_command(listening("-j 1")), 3)
+    expect guest.wait_for_exit(1s) == 0
   })
 }

@@ -1,11 +1,19 @@
 // What a run and a guest tell each other. The run makes every decision, and the guest only carries
 // bytes to and from its children.
 import bytes { Bytes }
+import ./ledger { WorkerId }
 import ./processes { Jobs }
 
-pub type FromGuest = hello(Jobs)
+pub type ChildNews = started(pid: Int) | printed(List<u8>) | ended(how: Text)
 
-pub type FromRun = welcome(lost_after: Duration)
+pub type FromGuest = hello(Jobs) | child(WorkerId, ChildNews)
+
+pub type FromRun =
+  | welcome(lost_after: Duration)
+  | start(WorkerId)
+  | order(WorkerId, line: Text)
+  | kill(WorkerId)
+  | final
 
 pub FromGuest is Bytes
 pub FromRun is Bytes

@@ -24,6 +24,8 @@ pub data Options { command: List<Text>, folder: StateFolder, is_verbose: Bool }
 type Reader {
   // What it has printed since its last newline.
   unfinished: List<u8> = [],
+  // This is none if it couldn't start, or its guest has yet to say that it has.
+  pid: Int? = none,
 }
   claim @unfinished.size <= 67_108_864
 
@@ -59,6 +61,7 @@ pub fn Runner.run(edit self, signals: SignalQueue) -> Ending {
 
   loop {
     if @coordinator.ending() is some(ending) {
+      @guests.dismiss_all(is_final: ending == :final)
       processes.dismiss_all(edit @children, @readers.keys())
       return ending
     }
@@ -76,7 +79,7 @@ pub fn Runner.run(edit self, signals: SignalQueue) -> Ending {
     while @children.next() is some(event) {
       match take event {
         :output(id, bytes) => @read(id, bytes)
-        :exited(id, result) => @bury(id, result.status)
+        :exited(id, result) => @bury(id, describe(result.status))
         :error(_, _) | :writable(_) => {}
       }
     }
@@ -151,32 +154,46 @@ fn Runner.save_or_warn(edit self) {
 fn Runner.perform(edit self, action: Action) {
   claim identical(@coordinator, old @coordinator)
   claim if action is :send(id, order) {
-    any Children<WorkerId>.send(_, to, bytes) returned _ {
-      to == id and bytes == order.line() + "\n"
+    if (old @guests.by_worker).has(id) {
+      any Guests.tell(_, to, message) returned true {
+        to == id and message == :order(id, order.line())
+      }
+    } else {
+      any Children<WorkerId>.send(_, to, bytes) returned _ {
+        to == id and bytes == order.line() + "\n"
+      }
     }
   }
 
   match action {
     :start(id) => @start(id)
     :send(id, order) => {
-      if @options.is_verbose {
-        Log.line("worker {id} < {system.unquoted_line(order.line())}")
-      }
+      line = order.line()
+      if @options.is_verbose { Log.line("worker {id} < {system.unquoted_line(line)}") }
+      if @guests.tell(id, :order(id, line)) { return }
 
       // If the child has died, its exit is about to be reported.
-      _ = @children.send(id, "{order.line()}\n")
+      _ = @children.send(id, "{line}\n")
     }
   }
 }
 
 fn Runner.start(edit self, id: WorkerId) {
-  started = processes.start(@options.command)
-  if @options.is_verbose and started is :started(child) {
-    Log.line("worker {id} is process {Exec.pid(child)}")
-  }
-
-  if not @children.add(id, started) { panic("a worker is only started while it has no child") }
   @readers[id] = Reader {}
+  if @guests.tell(id, :start(id)) { return }
+
+  started = processes.start(@options.command)
+  if started is :started(child) { @note_process(id, Exec.pid(child)) }
+  if not @children.add(id, started) { panic("a worker is only started while it has no child") }
+}
+
+fn Runner.note_process(edit self, id: WorkerId, pid: Int) {
+  @readers[id].pid = pid
+  if @options.is_verbose { Log.line("worker {id} is process {pid}") }
+}
+
+fn Runner.kill(edit self, id: WorkerId) {
+  if not @guests.tell(id, :kill(id)) { @children.stop(id) }
 }
 
 fn Runner.read(edit self, id: WorkerId, bytes: [u8]) {
@@ -196,22 +213,22 @@ fn Runner.read(edit self, id: WorkerId, bytes: [u8]) {
     @coordinator.is_condemned(id) and identical(@coordinator.ledger, old @coordinator.ledger)
   }
 
-  edit reader = @readers.get(id) else panic("every child has a reader")
   var rest = bytes[..]
   loop {
     invariant if is_refused {
       identical(@coordinator.ledger, old @coordinator.ledger)
         and (@coordinator.is_condemned(id)
-          or reader.unfinished.size + rest.cut('\n').0.size > max_line_bytes)
+          or (@readers.get(id)?.unfinished.size else 0) + rest.cut('\n').0.size > max_line_bytes)
     }
 
+    edit reader = @readers.get(id) else panic("every child has a reader")
     (piece, after_newline) = rest.cut('\n')
     if reader.unfinished.size + piece.size > max_line_bytes {
       if @coordinator.hear(id, none, Clock.monotonic()) is not none {
         Log.line(
           "tilesplit: worker {id} printed a line that's too long (over {max_line_bytes} bytes)"
         )
-        @children.stop(id)
+        @kill(id)
       }
 
       return
@@ -229,7 +246,7 @@ fn Runner.read(edit self, id: WorkerId, bytes: [u8]) {
 
     if @coordinator.hear(id, Report.parse(line), Clock.monotonic()) is some(fault) {
       Log.line("tilesplit: worker {id} {fault.message}: {line.utf8_lossy().first_bytes(200)}")
-      @children.stop(id)
+      @kill(id)
     }
   }
 }
@@ -237,10 +254,13 @@ fn Runner.read(edit self, id: WorkerId, bytes: [u8]) {
 fn Runner.warn_of_silence(edit self, until: MonotonicTime) {
   // A warning changes nothing: no branch is moved, and no child is killed or sent anything.
   claim identical(self, Runner { ..old self, warned_until: until })
-  claim never uses programs except [Exec.pid]
+  claim never uses programs
+  claim never uses network
 
   for (id, answer) in @coordinator.overdue(after: @warned_until, until) {
-    child = @children.child(id) else continue  // It has died, and that's about to be logged.
+    // If our own has died, that's about to be logged.
+    if not @guests.by_worker.has(id) and @children.child(id) is none { continue }
+    process: LogLine = if @readers[id].pid is some(pid) { " (process {pid})" } else { "" }
     branch: LogLine = if @coordinator.ledger.assigned.get(id)?.prefix is some(prefix) {
       " of {system.unquoted_line(prefix_text(prefix))}"
     } else {
@@ -248,14 +268,14 @@ fn Runner.warn_of_silence(edit self, until: MonotonicTime) {
     }
 
     Log.line(
-      "tilesplit: worker {id} (process {Exec.pid(child)}) has owed {answer.description}{branch} for {coordinator.patience}: remember to flush each line"
+      "tilesplit: worker {id}{process} has owed {answer.description}{branch} for {coordinator.patience}: remember to flush each line"
     )
   }
 
   @warned_until = until
 }
 
-fn Runner.bury(edit self, id: WorkerId, status: exec.ExitStatus) {
+fn Runner.bury(edit self, id: WorkerId, how_it_ended: LogLine) {
   claim not @coordinator.ledger.assigned.has(id) and not @readers.has(id)
   claim identical(@coordinator.ledger.finished, old @coordinator.ledger.finished)
 
@@ -269,7 +289,7 @@ fn Runner.bury(edit self, id: WorkerId, status: exec.ExitStatus) {
     :worker_retired => ", and won't be started again unless another is ready"
   }
 
-  Log.line("tilesplit: worker {id} {describe(status)}{consequence}")
+  Log.line("tilesplit: worker {id} {how_it_ended}{consequence}")
 }
 
 // The first signal lets the children wrap up, and another kills them.

@@ -1,0 +1,166 @@
+// A guest. It finds a run, and carries bytes between that and the children that it asks for.
+import children { Children }
+import exec
+import net
+import settings
+import system
+import tasks
+import ./channel { Key }
+import ./ledger { WorkerId }
+import ./link { Break, Link, Watch }
+import ./messages { FromGuest, FromRun }
+import ./processes { Jobs, describe }
+
+const first_wait = 1s
+const longest_wait = 1m
+
+// The last try to connect is made when the time is up, and gets this long.
+const shortest_try = 1s
+
+// How often the link's timers are looked at.
+const tick = 50ms
+
+pub data Options {
+  run: settings.Peer,
+  key: Key,
+  jobs: Jobs,
+  retry_for: Duration,
+  command: List<Text>,
+}
+
+pub table Outcome | exit_code: u8 | message: LogLine {
+  final           | 0             | "the search is final"
+  no_run          | 1             | "gave up connecting"
+  wrong_key       | 2             | "wrong key: the run has a different one"
+}
+
+pub fn serve(options: Options) -> Outcome {
+  var joiner = Joiner { command: options.command }, wait = 0s
+  loop {
+    (link, welcome) = match take find_run(options, wait) {
+      :found(link, welcome) => (link, welcome)
+      :ended(outcome) => return outcome
+    }
+
+    return joiner.work_for(link, welcome) catch e {
+      Log.line("tilesplit: the run is lost: {e.message}")
+      joiner.kill_children()
+      wait = first_wait
+      continue
+    }
+  }
+}
+
+// The run's first messages come with the link.
+type Quest = found(Link, List<FromRun>) | ended(Outcome)
+
+fn find_run(options: Options, initial_wait: Duration) -> Quest {
+  give_up_at = Clock.monotonic() + options.retry_for
+  var wait = initial_wait
+  loop {
+    _ = tasks.sleep(min(wait, give_up_at - Clock.monotonic()))
+    time_limit = max(give_up_at - Clock.monotonic(), shortest_try)
+    return tasks.limit_waits(time_limit, () => knock(options)) catch e {
+      if e is Break(:wrong_key) { return :ended(:wrong_key) }
+      Log.line("tilesplit: can't join the run: {e}")
+      if Clock.monotonic() >= give_up_at { return :ended(:no_run) }
+      wait = min(max(wait * 2, first_wait), longest_wait)
+      continue
+    }
+  }
+}
+
+fn knock(options: Options) -> Quest {
+  var link = Link.new(net.connect(options.run.host, options.run.port), options.key, :guest)
+  while not link.can_send() { _ = exchange(edit link) }
+  link.send(FromGuest.hello(options.jobs))
+  loop {
+    said = exchange(edit link)
+    if not said.is_empty() { return :found(link, said) }
+  }
+}
+
+fn exchange(edit link: Link) -> List<FromRun> {
+  link.flush()
+  tasks.limit_waits(tick, () => Watch.of(link).wait_for_any())
+  if tasks.is_canceled() { fail Break.silent }
+  link.receive<FromRun>()
+}
+
+type Joiner {
+  command: List<Text>,
+  children: Children<WorkerId> = Children<WorkerId>.new(system.no_limit),
+  // The workers that have a child, by the run's numbers.
+  running: Set<WorkerId> = Set(),
+  is_paused: Bool = false,
+}
+
+// Fails with a Break if the run is lost.
+fn Joiner.work_for(edit self, take link: Link, take welcome: List<FromRun>) -> Outcome {
+  var said = welcome
+  loop {
+    for message in said {
+      if @obey(message, edit link) is some(outcome) { return outcome }
+    }
+
+    link.flush()
+    @pause_children(link.is_backed_up())
+    watch = Watch.of(link)
+    _ = tasks.race(() => @children.wait(), () => watch.wait_for_any(), () => tasks.sleep(tick))
+    @relay_children(edit link)
+    said = link.receive<FromRun>()
+  }
+}
+
+fn Joiner.obey(edit self, message: FromRun, edit link: Link) -> Outcome? {
+  match message {
+    :welcome(lost_after) => {
+      link.lost_after = lost_after
+      Log.line("tilesplit: joined the run")
+    }
+    :start(id) => {
+      started = processes.start(@command)
+      if started is :started(child) { link.send(FromGuest.child(id, :started(Exec.pid(child)))) }
+      if not @children.add(id, started) { panic("a worker is only started while it has no child") }
+      @running.add(id)
+      link.flush()  // Starting many children takes long enough for the run to miss us.
+    }
+    // If the child has died, its exit is on its way to the run.
+    :order(id, line) => _ = @children.send(id, "{line}\n")
+    :kill(id) => @children.stop(id)
+    :final => {
+      processes.dismiss_all(edit @children, @running.keys())
+      return :final
+    }
+  }
+
+  none
+}
+
+// While the run isn't reading, children wait as its own do, or their output could fill the memory.
+fn Joiner.pause_children(edit self, should_pause: Bool) {
+  if should_pause or @is_paused {
+    for id in @running { @children.pause(id, :output, should_pause) }
+  }
+
+  @is_paused = should_pause
+}
+
+fn Joiner.relay_children(edit self, edit link: Link) {
+  while @children.next() is some(event) {
+    match take event {
+      :output(id, bytes) => link.send(FromGuest.child(id, :printed(bytes)))
+      :exited(id, result) => {
+        _ = @running.swap_remove(id)
+        Log.line("tilesplit: worker {id} {describe(result.status)}")
+        link.send(FromGuest.child(id, :ended(describe(result.status).unquoted())))
+      }
+      :error(_, _) | :writable(_) => {}
+    }
+  }
+}
+
+fn Joiner.kill_children(edit self) {
+  @children.stop_all()
+  @running = Set()
+}
