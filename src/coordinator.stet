@@ -180,6 +180,12 @@ spec fn Coordinator.is_anyone_idle(self) -> Bool {
   any worker in @workers { worker.stage is :idle and worker.role is not :leaving }
 }
 
+pub fn Coordinator.is_idle(self, id: WorkerId) -> Bool { @workers[id].stage is :idle }
+
+pub fn Coordinator.is_out_of_attempts(self, id: WorkerId) -> Bool {
+  @workers[id].false_starts >= @policy.attempts
+}
+
 // `search_name` is none for a new search, which is named by the first child that's ready.
 pub fn Coordinator.new(policy: Policy, take ledger: Ledger, search_name: Text?) -> Coordinator {
   require ledger.assigned.is_empty()

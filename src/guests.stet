@@ -6,9 +6,6 @@ import ./ledger { WorkerId }
 import ./link { Link, Watch }
 import ./messages { FromGuest, FromRun }
 
-// How long guests have to take in that the search is final.
-const farewell_time = 1s
-
 // Each connection gets a new one, so a guest that returns is a new guest.
 pub type GuestId = distinct Int
 
@@ -76,8 +73,8 @@ pub fn Guests.dismiss_all(edit self, is_final: Bool) {
   for arrival in take @take_arrivals() { links.push(take arrival.link) }
   for id in @present.keys() { links.push(take @remove(id).link) }
   if not is_final { return }
-
-  // Closing first could reset a connection, and lose the message.
-  for edit link in links { link.send(FromRun.final) }
-  tasks.limit_waits(farewell_time, () => tasks.each(edit links, (_, link) => link.wait_for_close()))
+  tasks.each(edit links, (_, link) => {
+    link.send(FromRun.final)
+    link.wait_for_close()
+  })
 }

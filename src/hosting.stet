@@ -15,6 +15,10 @@ fn Runner.hear_guests(edit self) {
     for message in said {
       match message {
         :child(id, news) => @hear_of_child(guest, id, news)
+        :goodbye => {
+          @see_off(guest, "has left")
+          break
+        }
         :hello(_) => {}
       }
     }
@@ -29,7 +33,21 @@ fn Runner.hear_of_child(edit self, guest: GuestId, id: WorkerId, news: ChildNews
   match news {
     :started(pid) => @note_process(id, pid)
     :printed(bytes) => @read(id, bytes)
-    :ended(how) => @bury(id, system.unquoted_line(how))
+    :ended(how) => {
+      @bury(id, system.unquoted_line(how))
+      if @guests.present[guest].workers.all(worker => @coordinator.is_out_of_attempts(worker)) {
+        _ = @guests.tell(id, :out_of_attempts)
+      }
+    }
+  }
+}
+
+// A guest doesn't read its children's lines, so it's told what came of each `ready`.
+fn Runner.answer_ready(edit self, id: WorkerId, name: Text, verdict: Fault?) {
+  if verdict == :other_search and @coordinator.search_name is some(expected) {
+    _ = @guests.tell(id, :other_search(name, expected))
+  } else if @coordinator.is_idle(id) {
+    _ = @guests.tell(id, :ready)
   }
 }
 

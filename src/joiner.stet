@@ -31,6 +31,8 @@ pub data Options {
 pub table Outcome | exit_code: u8 | message: LogLine {
   final           | 0             | "the search is final"
   no_run          | 1             | "gave up connecting"
+  no_workers      | 1             | "no worker is left"
+  other_search    | 2             | "a child named a different search"
   wrong_key       | 2             | "wrong key: the run has a different one"
 }
 
@@ -42,12 +44,15 @@ pub fn serve(options: Options) -> Outcome {
       :ended(outcome) => return outcome
     }
 
-    return joiner.work_for(link, welcome) catch e {
+    outcome = joiner.work_for(link, welcome) catch e {
       Log.line("tilesplit: the run is lost: {e.message}")
       joiner.kill_children()
       wait = first_wait
       continue
     }
+
+    processes.dismiss_all(edit joiner.children, joiner.running.keys())
+    return outcome
   }
 }
 
@@ -93,6 +98,7 @@ type Joiner {
   // The workers that have a child, by the run's numbers.
   running: Set<WorkerId> = Set(),
   is_paused: Bool = false,
+  was_ever_ready: Bool = false,
 }
 
 // Fails with a Break if the run is lost.
@@ -100,7 +106,9 @@ fn Joiner.work_for(edit self, take link: Link, take welcome: List<FromRun>) -> O
   var said = welcome
   loop {
     for message in said {
-      if @obey(message, edit link) is some(outcome) { return outcome }
+      outcome = @obey(message, edit link) else continue
+      if outcome != :final { @walk_out(edit link) }
+      return outcome
     }
 
     link.flush()
@@ -128,10 +136,13 @@ fn Joiner.obey(edit self, message: FromRun, edit link: Link) -> Outcome? {
     // If the child has died, its exit is on its way to the run.
     :order(id, line) => _ = @children.send(id, "{line}\n")
     :kill(id) => @children.stop(id)
-    :final => {
-      processes.dismiss_all(edit @children, @running.keys())
-      return :final
+    :ready => @was_ever_ready = true
+    :out_of_attempts => if not @was_ever_ready { return :no_workers }
+    :other_search(named, expected) => {
+      Log.line("tilesplit: the run's search is {expected}, and not {named}")
+      return :other_search
     }
+    :final => return :final
   }
 
   none
@@ -158,6 +169,12 @@ fn Joiner.relay_children(edit self, edit link: Link) {
       :error(_, _) | :writable(_) => {}
     }
   }
+}
+
+fn Joiner.walk_out(edit self, edit link: Link) {
+  @kill_children()
+  link.send(FromGuest.goodbye)
+  link.wait_for_close()
 }
 
 fn Joiner.kill_children(edit self) {

@@ -5,8 +5,8 @@ import net
 import tasks
 import ./channel { Channel, Key, Side }
 
-// How long a peer has to show the key.
-pub const time_to_show_key = 5s
+const time_to_show_key = 5s
+const time_to_close = 1s
 
 const max_read_bytes = 65_536
 
@@ -118,13 +118,16 @@ fn Link.read(edit self) -> List<List<u8>> {
   messages
 }
 
-// Writes what's queued and ignores what arrives, until the link is lost or the task is canceled.
+// Writes what's queued, and gives the peer a moment to close. Closing first could reset the
+// connection, and lose those last words.
 pub fn Link.wait_for_close(edit self) {
-  while not tasks.is_canceled() {
-    @flush()
-    Watch.of(self).wait_for_any()
-    _ = @take_in() catch _ { return }
-  }
+  tasks.limit_waits(time_to_close, () => {
+    while not tasks.is_canceled() {
+      @flush()
+      Watch.of(self).wait_for_any()
+      _ = @take_in() catch _ { return }
+    }
+  })
 }
 
 // Tells the peer that its key is wrong.

@@ -774,3 +774,46 @@ test "a guest outlasts a run that's killed, and helps when it's resumed" {
     expect guest.wait_for_exit(1s) == 0
   })
 }
+
+test "a guest leaves if its child names another search, or if none of them is ever ready" {
+  with_tool(() => {
+    Exec.only_scripts = true
+    home = start_host("", ["< search /0", "done /0 n=2\n"])
+    next_guest_child(["ready other\n", "..."])
+    stray = start_guest()
+    expect stray.wait_for_exit(1s) == 2 and stray.stderr().contains("a different search")
+    expect Exec.stdin_of(1) == ""
+
+    next_guest_child(["a banner\nready s\n", "..."])
+    mistyped = start_guest("-j 2")
+    expect mistyped.wait_for_exit(3s) is none and mistyped.wait_for_exit(1s) == 1
+    expect mistyped.stderr().count("couldn't start") == 5
+    expect_total(home, 3)
+    expect home.stderr().count("has left") == 2 and not home.stderr().contains("lost")
+  })
+}
+
+test "a guest that has had a ready child goes on trying, even after it has lost the run" {
+  with_tool(() => {
+    Exec.only_scripts = true
+    home = start_host("--attempts 1 --lost-after 1s")
+    next_guest_child(["ready s\n", "< search /0", "done /0 n=2\n"])
+    guest = start_guest()
+    _ = tasks.sleep(5s)
+    host("node").pause(2s)
+    expect_total(home, 3)
+    expect guest.wait_for_exit(1s) == 0 and guest.stderr().count("joined") == 2
+  })
+}
+
+test "a guest that comes before the search has its name waits for it" {
+  with_tool(() => {
+    next_child(["~ 3", "ready s\n", "< search /", "~ 3", "done / n=1\n", "..."])
+    home = start_command(listening("-j 1 --lost-after 1s"))
+    next_guest_child(["ready other\n", "< search /", "done / n=1000\n", "..."])
+    guest = start_guest()
+    expect guest.wait_for_exit(2900ms) is none and read_file("d/resume.jsonl") is none
+    expect guest.wait_for_exit(1s) == 2
+    expect_total(home, 1)
+  })
+}

@@ -6,13 +6,16 @@ import ./processes { Jobs }
 
 pub type ChildNews = started(pid: Int) | printed(List<u8>) | ended(how: Text)
 
-pub type FromGuest = hello(Jobs) | child(WorkerId, ChildNews)
+pub type FromGuest = hello(Jobs) | child(WorkerId, ChildNews) | goodbye
 
 pub type FromRun =
   | welcome(lost_after: Duration)
   | start(WorkerId)
   | order(WorkerId, line: Text)
   | kill(WorkerId)
+  | ready            // One of the guest's children has been accepted.
+  | out_of_attempts  // Each of its workers has used up its attempts.
+  | other_search(named: Text, expected: Text)
   | final
 
 pub FromGuest is Bytes

@@ -6,7 +6,7 @@ import exec
 import sockets { SignalQueue }
 import system
 import tasks
-import ./coordinator { Action, Coordinator, Ending }
+import ./coordinator { Action, Coordinator, Ending, Fault }
 import ./door { Door }
 import ./guests { Guests }
 import ./ledger { WorkerId }
@@ -244,7 +244,10 @@ fn Runner.read(edit self, id: WorkerId, bytes: [u8]) {
       Log.line("worker {id} > {system.unquoted_line(line.utf8_lossy())}")
     }
 
-    if @coordinator.hear(id, Report.parse(line), Clock.monotonic()) is some(fault) {
+    report = Report.parse(line)
+    verdict = @coordinator.hear(id, report, Clock.monotonic())
+    if report is some(:ready(name)) { @answer_ready(id, name, verdict) }
+    if verdict is some(fault) {
       Log.line("tilesplit: worker {id} {fault.message}: {line.utf8_lossy().first_bytes(200)}")
       @kill(id)
     }
