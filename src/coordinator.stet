@@ -186,6 +186,10 @@ pub fn Coordinator.is_out_of_attempts(self, id: WorkerId) -> Bool {
   @workers[id].false_starts >= @policy.attempts
 }
 
+pub fn Coordinator.is_free_to_go(self, id: WorkerId) -> Bool {
+  @workers[id].role is :leaving and not @ledger.assigned.has(id)
+}
+
 // `search_name` is none for a new search, which is named by the first child that's ready.
 pub fn Coordinator.new(policy: Policy, take ledger: Ledger, search_name: Text?) -> Coordinator {
   require ledger.assigned.is_empty()

@@ -15,6 +15,7 @@ fn Runner.hear_guests(edit self) {
     for message in said {
       match message {
         :child(id, news) => @hear_of_child(guest, id, news)
+        :leaving => for id in @guests.present[guest].workers { @coordinator.excuse(id) }
         :goodbye => {
           @see_off(guest, "has left")
           break
@@ -60,6 +61,21 @@ fn Runner.admit(edit self, take arrival: door.Arrival) {
   noun = if jobs == 1 { "worker" } else { "workers" }
   Log.line("tilesplit: guest {address} has joined with {noun} {numbers}")
   @guests.add(Guest { link, address, workers })
+}
+
+fn Runner.see_off_leavers(edit self) {
+  for guest in @guests.present.keys() {
+    if @guests.present[guest].workers.all(id => @coordinator.is_free_to_go(id)) {
+      @see_off(guest, "has left")
+    }
+  }
+}
+
+// A guest may be frozen, so a run that's stopping doesn't wait to hear that its children have died.
+fn Runner.see_off_stragglers(edit self) {
+  if @grace is some(grace) and grace.ends <= Clock.monotonic() {
+    for guest in @guests.present.keys() { @see_off(guest, "is sent away, as the run is stopping") }
+  }
 }
 
 fn Runner.see_off(edit self, guest: GuestId, what_happened: LogLine) {

@@ -3,13 +3,14 @@ import children { Children }
 import exec
 import net
 import settings
+import sockets { SignalQueue }
 import system
 import tasks
 import ./channel { Key }
 import ./ledger { WorkerId }
 import ./link { Break, Link, Watch }
 import ./messages { FromGuest, FromRun }
-import ./processes { Jobs, describe }
+import ./processes { Grace, Jobs, describe }
 
 const first_wait = 1s
 const longest_wait = 1m
@@ -30,29 +31,30 @@ pub data Options {
 
 pub table Outcome | exit_code: u8 | message: LogLine {
   final           | 0             | "the search is final"
+  stopped         | 1             | "stopped before the search was final"
   no_run          | 1             | "gave up connecting"
   no_workers      | 1             | "no worker is left"
   other_search    | 2             | "a child named a different search"
   wrong_key       | 2             | "wrong key: the run has a different one"
 }
 
-pub fn serve(options: Options) -> Outcome {
+pub fn serve(options: Options, signals: SignalQueue) -> Outcome {
   var joiner = Joiner { command: options.command }, wait = 0s
   loop {
-    (link, welcome) = match take find_run(options, wait) {
+    (quest, signal) = tasks.race(() => find_run(options, wait), () => signals.next())
+    if signal is not none { return :stopped }
+    (link, welcome) = match take quest {
       :found(link, welcome) => (link, welcome)
       :ended(outcome) => return outcome
     }
 
-    outcome = joiner.work_for(link, welcome) catch e {
-      Log.line("tilesplit: the run is lost: {e.message}")
-      joiner.kill_children()
-      wait = first_wait
-      continue
+    if joiner.visit(link, welcome, signals) is some(outcome) {
+      processes.dismiss_all(edit joiner.children, joiner.running.keys())
+      return outcome
     }
 
-    processes.dismiss_all(edit joiner.children, joiner.running.keys())
-    return outcome
+    joiner.kill_children()
+    wait = first_wait
   }
 }
 
@@ -66,6 +68,7 @@ fn find_run(options: Options, initial_wait: Duration) -> Quest {
     _ = tasks.sleep(min(wait, give_up_at - Clock.monotonic()))
     time_limit = max(give_up_at - Clock.monotonic(), shortest_try)
     return tasks.limit_waits(time_limit, () => knock(options)) catch e {
+      if tasks.is_canceled() { return :ended(:stopped) }
       if e is Break(:wrong_key) { return :ended(:wrong_key) }
       Log.line("tilesplit: can't join the run: {e}")
       if Clock.monotonic() >= give_up_at { return :ended(:no_run) }
@@ -99,10 +102,16 @@ type Joiner {
   running: Set<WorkerId> = Set(),
   is_paused: Bool = false,
   was_ever_ready: Bool = false,
+  grace: Grace? = none,
 }
 
-// Fails with a Break if the run is lost.
-fn Joiner.work_for(edit self, take link: Link, take welcome: List<FromRun>) -> Outcome {
+// Works for one run. Returns none if that's lost, and should be looked for again.
+fn Joiner.visit(
+  edit self,
+  take link: Link,
+  take welcome: List<FromRun>,
+  signals: SignalQueue,
+) -> Outcome? {
   var said = welcome
   loop {
     for message in said {
@@ -111,13 +120,33 @@ fn Joiner.work_for(edit self, take link: Link, take welcome: List<FromRun>) -> O
       return outcome
     }
 
+    if @grace is some(grace) and grace.ends <= Clock.monotonic() {
+      @walk_out(edit link)
+      return :stopped
+    }
+
     link.flush()
     @pause_children(link.is_backed_up())
     watch = Watch.of(link)
-    _ = tasks.race(() => @children.wait(), () => watch.wait_for_any(), () => tasks.sleep(tick))
+    (_, _, signal) =
+      tasks.race(() => @children.wait(), () => watch.wait_for_any(), () => signals.next(wait: tick))
+
+    // A batch system signals the children too, so the run has to hear of this before their deaths.
+    if (signal else signals.next(wait: 0s)) is not none { @stop(edit link) }
     @relay_children(edit link)
-    said = link.receive<FromRun>()
+    said = link.receive<FromRun>() catch e {
+      if @grace is not none { return :stopped }
+      Log.line("tilesplit: the run is lost: {e}")
+      return none
+    }
   }
+}
+
+fn Joiner.stop(edit self, edit link: Link) {
+  if edit @grace is some(grace) { return grace.note_signal(Clock.monotonic()) }
+  Log.line("tilesplit: leaving once the workers have wrapped up")
+  @grace = Grace.new(Clock.monotonic())
+  link.send(FromGuest.leaving)
 }
 
 fn Joiner.obey(edit self, message: FromRun, edit link: Link) -> Outcome? {

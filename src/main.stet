@@ -76,6 +76,8 @@ Join is cli.Cli {
   arguments as "ARGUMENT"
 }
 
+const stop_signals: List<unix.SignalKind> = [:int, :term, :hup]
+
 const exit_unfinished: u8 = 1
 const exit_cannot_start: u8 = 2
 const exit_not_saved: u8 = 3
@@ -156,7 +158,7 @@ fn run(options: Run) -> u8 {
     runner.Options { command, folder, is_verbose: options.verbose },
     entrance,
   )
-  sockets.receive_signals([:int, :term, :hup], signals => {
+  sockets.receive_signals(stop_signals, signals => {
     ending = search.run(signals)
     conclude(edit search, ending)
   })
@@ -214,7 +216,7 @@ fn join(options: Join) -> u8 {
     command: [Text(options.program.text())] + options.arguments.texts(),
   }
 
-  outcome = joiner.serve(guest)
+  outcome = sockets.receive_signals(stop_signals, signals => joiner.serve(guest, signals))
   io.report(outcome.exit_code, "tilesplit: {outcome.message}")
 }
 

@@ -2,8 +2,8 @@
 import exec { Script, ScriptStep }
 import tasks
 import server/scenarios {
-  CommandResult, HostProcess, heal_network, host, partition, check_all_or_nothing, read_file,
-  run_command, set_disk_fault, start_command, write_file,
+  CommandResult, HostProcess, heal_network, host, main_host, partition, check_all_or_nothing,
+  read_file, run_command, set_disk_fault, start_command, write_file,
 }
 
 with scenarios
@@ -815,5 +815,89 @@ test "a guest that comes before the search has its name waits for it" {
     expect guest.wait_for_exit(2900ms) is none and read_file("d/resume.jsonl") is none
     expect guest.wait_for_exit(1s) == 2
     expect_total(home, 1)
+  })
+}
+
+test "a guest that's stopped wraps up and keeps its counts, and the run goes on" {
+  with_tool(() => {
+    home = start_host("", ["< search /0/1", "done /0/1 n=100\n"])
+    next_guest_child([
+      "ready s\n",
+      "< search /0",
+      "< wrap-up",
+      "~ 2",
+      "give /0/1\ndone /0 n=40\n",
+      "...",
+    ])
+    guest = start_guest()
+    _ = tasks.sleep(1s)
+    guest.signal(each(:int, :term, :hup))
+    _ = tasks.sleep(190ms)
+    guest.signal(:hup)
+    expect guest.wait_for_exit(2s) == 1 and Exec.stdin_of(1) == "search /0\nwrap-up\n"
+    expect_total(home, 141)
+    expect home.stderr().contains("has left") and not home.stderr().contains("lost")
+  })
+}
+
+test "a guest's child that won't wrap up is killed after ten seconds, or at a second signal" {
+  with_tool(() => {
+    home = start_host("--attempts 1", ["< search /0", "done /0 n=2\n"])
+    next_guest_child(["ready s\n", "~ 3600"])
+    guest = start_guest()
+    _ = tasks.sleep(1s)
+    if each(true, false) { main_host().pause(20s) }
+    guest.signal(:term)
+    expect guest.wait_for_exit(8s) is none
+    if each(true, false) { guest.signal(:int) } else { expect guest.wait_for_exit(1900ms) is none }
+    expect guest.wait_for_exit(1300ms) == 1
+    expect_total(home, 3)
+  })
+}
+
+test "a guest with no run stops at once" {
+  with_tool(() => {
+    _mute = net.listen("0.0.0.0", each(7000, 7001))
+    guest = start_guest()
+    _ = tasks.sleep(2s)
+    guest.signal(:term)
+    expect guest.wait_for_exit(100ms) == 1
+  })
+}
+
+test "stopping a run wraps up its guests' children, and the guests wait for it to be resumed" {
+  with_tool(() => {
+    next_child(["ready s\n", "< search /", "give /0\n", "< wrap-up", "done / n=1\n", "..."])
+    next_guest_child(["ready s\n", "< wrap-up", "~ 9", "give /0/1\ndone /0 n=40\n", "..."])
+    home = start_command(listening("-j 1"))
+    guest = start_guest()
+    _ = tasks.sleep(2s)
+    home.signal(:int)
+    expect home.wait_for_exit(10s) == 1 and home.stdout() == "partial\nn>=41\n"
+
+    next_child(["ready s\n", "< search /0/1", "~ 5", "done /0/1 n=100\n", "..."])
+    next_guest_child(["ready s\n", "..."])
+    is_listening = each(true, false)
+    expect_total(
+      start_command(if is_listening { listening("-j 1") } else { "run -s d -j 1 prog" }),
+      141,
+    )
+    expect guest.wait_for_exit(11m) == if is_listening { 0 } else { 1 }
+  })
+}
+
+test "a frozen guest doesn't keep a stopped run past ten seconds, or a second signal" {
+  with_tool(() => {
+    home = start_host()
+    next_guest_child(["ready s\n", "..."])
+    guest = start_guest()
+    _ = tasks.sleep(1s)
+    host("node").pause(30s)
+    home.signal(:term)
+    expect home.wait_for_exit(8s) is none
+    if each(true, false) { home.signal(:int) } else { _ = tasks.sleep(2s) }
+    expect home.wait_for_exit(200ms) == 1
+    expect run_command("status d --tree").stdout == "partial\n/ waiting\n  /0 waiting\n"
+    guest.signal(:kill)
   })
 }

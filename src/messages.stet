@@ -6,7 +6,11 @@ import ./processes { Jobs }
 
 pub type ChildNews = started(pid: Int) | printed(List<u8>) | ended(how: Text)
 
-pub type FromGuest = hello(Jobs) | child(WorkerId, ChildNews) | goodbye
+pub type FromGuest =
+  | hello(Jobs)
+  | child(WorkerId, ChildNews)
+  | leaving  // The run wraps up its children, and then closes the connection.
+  | goodbye  // It has killed its children.
 
 pub type FromRun =
   | welcome(lost_after: Duration)

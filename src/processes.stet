@@ -38,6 +38,16 @@ pub fn affordable_connections(jobs: Positive) -> Int {
   max(max_files - spare_files - jobs * files_per_child, min_connections)
 }
 
+// The time that children have after a signal.
+pub type Grace { began: MonotonicTime, pub readonly ends: MonotonicTime }
+
+pub fn Grace.new(now: MonotonicTime) -> Grace { Grace { began: now, ends: now + wrap_up_grace } }
+
+// Another signal ends it, unless that's an echo of the first.
+pub fn Grace.note_signal(edit self, now: MonotonicTime) {
+  if now - @began >= signal_echo { @ends = min(@ends, now) }
+}
+
 pub fn start(command: [Text]) -> exec.StartResult {
   options = exec.Start {
     input: :pipe,

@@ -10,7 +10,7 @@ import ./coordinator { Action, Coordinator, Ending, Fault }
 import ./door { Door }
 import ./guests { Guests }
 import ./ledger { WorkerId }
-import ./processes { describe, signal_echo, wrap_up_grace }
+import ./processes { Grace, describe, signal_echo, wrap_up_grace }
 import ./protocol { Report, max_line_bytes, prefix_text }
 import ./resume { Snapshot }
 import ./state_folder { StateFolder }
@@ -35,7 +35,7 @@ pub type Runner {
   children: Children<WorkerId>,
   guests: Guests,
   readers: Map<WorkerId, Reader> = Map(),
-  signaled_at: MonotonicTime? = none,
+  grace: Grace? = none,
   // Each answer that was overdue by then has had its warning.
   warned_until: MonotonicTime,
   save_at: MonotonicTime,
@@ -66,6 +66,7 @@ pub fn Runner.run(edit self, signals: SignalQueue) -> Ending {
       return ending
     }
 
+    @see_off_leavers()
     round_began = Clock.monotonic()
     for action in @coordinator.plan(round_began) { @perform(action) }
     @guests.tend()
@@ -85,6 +86,7 @@ pub fn Runner.run(edit self, signals: SignalQueue) -> Ending {
     }
 
     @hear_guests()
+    @see_off_stragglers()
 
     // The pipes have been read since the round began, so a child isn't blamed for a slow save.
     @warn_of_silence(until: round_began)
@@ -298,14 +300,15 @@ fn Runner.bury(edit self, id: WorkerId, how_it_ended: LogLine) {
 // The first signal lets the children wrap up, and another kills them.
 fn Runner.stop(edit self) {
   now = Clock.monotonic()
-  if @signaled_at is some(first) {
-    if now - first < signal_echo { return }
+  if edit @grace is some(grace) {
+    grace.note_signal(now)
+    if now < grace.ends { return }
     for id, _ in @readers { @children.stop(id) }
     return
   }
 
   Log.line("tilesplit: stopping once the workers have wrapped up")
-  @signaled_at = now
+  @grace = Grace.new(now)
   @coordinator.stop()
 
   // A slow save would hold up the orders to wrap up, and make the echo look late.
