@@ -23,7 +23,8 @@ type Wait = Duration where first_wait <= it <= longest_wait
 pub type Positive = Int where it >= 1, "has to be at least 1"
 
 pub data Policy {
-  jobs: Positive,
+  // With none, a child is still started to give the search's name.
+  jobs: Size,
   attempts: Positive,
   wrap_up_after: Duration,
   is_listening: Bool = false,
@@ -196,7 +197,7 @@ pub fn Coordinator.new(policy: Policy, take ledger: Ledger, search_name: Text?) 
   claim identical(result.ledger, ledger) and result.search_name == search_name
   claim not result.is_confirmed and not result.is_stopping
 
-  Coordinator { ledger, search_name, policy, workers: List.filled(policy.jobs, Worker {}) }
+  Coordinator { ledger, search_name, policy, workers: List.filled(max(policy.jobs, 1), Worker {}) }
 }
 
 // From now on no work is begun, and busy workers are asked to wrap up.
@@ -499,6 +500,7 @@ fn Coordinator.accept(edit self, id: WorkerId, report: Report, now: MonotonicTim
       @search_name = name
       @is_confirmed = true
       worker.stage = :idle
+      if @policy.jobs == 0 and worker.role is :own { worker.role = :leaving }
     }
     :give(gifts) => {
       for at, gift in gifts {
@@ -584,7 +586,7 @@ pub fn Coordinator.bury(edit self, id: WorkerId, now: MonotonicTime) -> Loss {
     other == id or @workers.get(other) == (old @workers).get(other)
   }
 
-  // Unless its guest is leaving, a child that had a branch is replaced at once. Once the search is
+  // Unless its worker is leaving, a child that had a branch is replaced at once. Once the search is
   // confirmed, any other is replaced after a wait of at most a minute.
   claim if old @workers[id].role is :leaving {
     waits_again_for_free(old self, self, id)

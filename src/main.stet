@@ -12,7 +12,7 @@ import ./coordinator { Coordinator, Ending, Policy, Positive }
 import ./door { Door }
 import ./joiner
 import ./ledger { Ledger }
-import ./processes { Jobs }
+import ./processes { Jobs, JobsOrZero }
 import ./puzzle
 import ./runner { Runner }
 import ./state_folder { StateFolder }
@@ -28,7 +28,7 @@ type Command =
 
 data Run {
   state: cli.File,           // where the resume file is kept
-  jobs: Jobs?,               // how many copies to run (default: one for each CPU)
+  jobs: JobsOrZero?,         // how many copies to run (default: one for each CPU)
   attempts: Positive = 3,    // how many children may die on a branch before it's set aside
   wrap_up: Interval = 1m,    // how long a child may search before it has to report its counts
   new_command: Bool,         // resume though PROGRAM or its arguments have changed
@@ -38,7 +38,9 @@ data Run {
   lost_after: Silence = 1m,  // how long a guest, or this run, may go unheard before it's lost
   program: cli.Setting,
   arguments: cli.Rest,
-} where (listen is none) == (key is none), "--listen and --key need each other"
+}
+  where (listen is none) == (key is none), "--listen and --key need each other",
+    jobs != 0 or listen is not none, "-j 0 needs --listen"
 
 data Join {
   to: settings.Peer,          // where the run is listening

@@ -901,3 +901,22 @@ test "a frozen guest doesn't keep a stopped run past ten seconds, or a second si
     guest.signal(:kill)
   })
 }
+
+test "with -j 0, the run's child only gives the name, and the run waits for guests" {
+  with_tool(() => {
+    Exec.only_scripts = true
+    mistyped = start_command(listening("-j 0"))
+    expect mistyped.wait_for_exit(200ms) == 1 and mistyped.stderr().contains("no worker is left")
+
+    next_child(["ready s\n", each("...", "~ 7200")])
+    home = start_command(listening("-j 0"))
+    expect home.wait_for_exit(2m) is none and home.stderr().lines().size == 1
+    expect run_command("status d --tree").stdout == "partial\n/ waiting\n"
+
+    next_guest_child(["ready s\n", "< search /", "~ 1", "done / n=7\n", "..."])
+    guest = start_guest()
+    expect_total(home, 7)
+    expect guest.wait_for_exit(1s) == 0 and Exec.calls.size == 5
+    expect Exec.stdin_of(0) == "" and Exec.stdin_of(1) == "search /\n"
+  })
+}

@@ -3,7 +3,6 @@ import children { Children }
 import exec
 import system
 import unix
-import ./coordinator { Positive }
 import ./ledger { WorkerId }
 
 // How long children have to wrap up after a signal, and to exit once their input is closed.
@@ -21,10 +20,12 @@ const spare_files = 64
 // A listening run takes these from the spare ones if it has to.
 const min_connections = 8
 
-pub type Jobs = Int where 1 <= it <= 4_194_304  // Linux can't have more processes than this.
+const max_processes = 4_194_304  // Linux can't have more.
+pub type Jobs = Int where 1 <= it <= max_processes
+pub type JobsOrZero = Int where 0 <= it <= max_processes
 
 // Children that took every descriptor would keep the search from being saved.
-pub fn affordable_jobs(wanted: Positive) -> Positive {
+pub fn affordable_jobs(wanted: Size) -> Size {
   :ok(max_files, _) = Process.resource_limit(:files) else return wanted
   room = max((max_files - spare_files) / files_per_child, 1)
   if wanted <= room { return wanted }
@@ -33,9 +34,9 @@ pub fn affordable_jobs(wanted: Positive) -> Positive {
 }
 
 // So would connections.
-pub fn affordable_connections(jobs: Positive) -> Int {
+pub fn affordable_connections(jobs: Size) -> Int {
   :ok(max_files, _) = Process.resource_limit(:files) else return system.no_limit
-  max(max_files - spare_files - jobs * files_per_child, min_connections)
+  max(max_files - spare_files - max(jobs, 1) * files_per_child, min_connections)
 }
 
 // The time that children have after a signal.
@@ -72,7 +73,7 @@ pub fn describe(status: exec.ExitStatus) -> LogLine {
   }
 }
 
-fn dismiss(edit children: Children<WorkerId>, id: WorkerId) {
+pub fn dismiss(edit children: Children<WorkerId>, id: WorkerId) {
   children.close(id)
   children.set_time_limit(id, exit_grace)
 }

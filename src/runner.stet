@@ -294,6 +294,7 @@ fn Runner.bury(edit self, id: WorkerId, how_it_ended: LogLine) {
     :worker_retired => ", and won't be started again unless another is ready"
   }
 
+  if @is_only_for_name(id) { return }
   Log.line("tilesplit: worker {id} {how_it_ended}{consequence}")
 }
 
