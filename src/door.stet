@@ -10,7 +10,7 @@ import ./link { Link }
 import ./messages { FromGuest, FromRun }
 import ./processes { Jobs }
 
-const sweep_interval = 20ms
+pub const sweep_interval = 20ms
 const max_accepts_per_sweep = 64
 const max_strangers = 1024
 

@@ -30,6 +30,14 @@ pub fn Guests.tend(edit self) {
   for _, edit guest in @present { guest.link.flush() }
 }
 
+// Runs until it's canceled, so that guests don't take a run that's waiting for its disk for lost.
+pub fn Guests.keep_in_touch(edit self) {
+  loop {
+    @tend()
+    if tasks.sleep(door.sweep_interval) is not :woke { return }
+  }
+}
+
 pub fn Guests.watch(self) -> Watch {
   var watch = Watch.new()
   for _, guest in @present { watch.add(guest.link) }

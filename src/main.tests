@@ -920,3 +920,18 @@ test "with -j 0, the run's child only gives the name, and the run waits for gues
     expect Exec.stdin_of(0) == "" and Exec.stdin_of(1) == "search /\n"
   })
 }
+
+test "a slow disk loses no guest, and keeps none out" {
+  with_tool(() => {
+    set_disk_fault(:slow(10s))
+    next_child(["ready s\n", "..."])
+    home = start_command(listening("-j 0 --lost-after 1s"))
+    expect scenarios.becomes_true(5m, () => not Exec.calls.is_empty())
+    _ = tasks.sleep(1s)
+
+    next_guest_child(["ready s\n", "< search /", "~ 200", "done / n=7\n", "..."])
+    guest = start_guest("-j 1 --retry-for 2s")
+    expect guest.wait_for_exit(10m) == 0 and not guest.stderr().contains("lost")
+    expect_total(home, 7)
+  })
+}

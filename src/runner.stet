@@ -137,7 +137,15 @@ pub fn Runner.save(edit self) {
   snapshot = Snapshot.of(@coordinator.ledger, @options.command, search_name)
   if @last_saved == snapshot { return }
   @last_saved = none  // A save that fails may leave either version.
-  @options.folder.save(snapshot)
+  (_, failure) = tasks.race(
+    () => @guests.keep_in_touch(),
+    () => {
+      @options.folder.save(snapshot) catch e { return some(e) }
+      none
+    },
+  )
+
+  if failure is some(cause) { fail cause }
   @last_saved = snapshot
 }
 
