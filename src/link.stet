@@ -8,6 +8,7 @@ import ./channel { Channel, Key, Side }
 const time_to_show_key = 5s
 const time_to_close = 1s
 
+// This is more than a record, so one read finds a whole record if there is one.
 const max_read_bytes = 65_536
 
 // Why a link was lost.
@@ -104,8 +105,7 @@ fn Link.read(edit self) -> List<List<u8>> {
   is_overdue = Clock.monotonic() - @heard_at >= @lost_after
   var input = List<u8>()
   input.reserve(max_read_bytes)
-  :ok(count) = Net.read_some(@connection, edit input, max_read_bytes) else fail Break.closed
-  if count == 0 and is_overdue { fail Break.silent }
+  :ok(_) = Net.read_some(@connection, edit input, max_read_bytes) else fail Break.closed
 
   records_before = @channel.records_taken()
   messages = @channel.open(input) catch e {
@@ -114,7 +114,12 @@ fn Link.read(edit self) -> List<List<u8>> {
   }
 
   // Anyone can send bytes, so only a whole record counts as hearing from the peer.
-  if @channel.records_taken() > records_before { @heard_at = Clock.monotonic() }
+  if @channel.records_taken() > records_before {
+    @heard_at = Clock.monotonic()
+  } else if is_overdue {
+    fail Break.silent
+  }
+
   messages
 }
 

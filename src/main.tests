@@ -623,6 +623,14 @@ test "a listening run gives its port, and still fails at once on a mistyped comm
   })
 }
 
+// These bytes make a nonce, and then the start of a long record.
+fn dribble(connection: net.Conn, time: Duration, pause: Duration) {
+  until = Clock.monotonic() + time
+  while Clock.monotonic() < until and tasks.sleep(pause) is :woke {
+    _ = Net.write_some(connection, "0")
+  }
+}
+
 test "a stranger is only greeted, and is dropped after 5 s even if it keeps talking" {
   with_tool(() => {
     next_child(["ready s\n", "..."])
@@ -630,15 +638,16 @@ test "a stranger is only greeted, and is dropped after 5 s even if it keeps talk
     _ = tasks.sleep(1s)
     stranger = net.connect("127.0.0.1", 7000)
     stranger.add("tilesplit 1\n")
-    for _ in 0..4 {
-      _ = tasks.sleep(1200ms)
-      stranger.add("x")
-    }
+    pause = each(5ms, 100ms)
+    dribble(stranger, 4800ms, pause)
 
     var heard = List<u8>()
     expect Net.read_some(stranger, edit heard, 1000) is :ok(44)
     expect Net.read_some(stranger, edit heard, 1000) is :ok(0)
-    _ = tasks.sleep(300ms)
+    tasks.cancel_when(
+      () => dribble(stranger, 300ms, pause),
+      () => { _ = Net.wait_for_close(stranger) },
+    )
     expect Net.read_some(stranger, edit heard, 1000) is :closed
     expect process.stderr().lines().size == 1
     process.signal(:kill)
