@@ -1,10 +1,14 @@
 // These tests run the real main on a simulated machine. The scripts in test/ use real processes.
 import exec { Script, ScriptStep }
+import random
+import streams
 import tasks
 import server/scenarios {
   CommandResult, HostProcess, heal_network, host, main_host, partition, check_all_or_nothing,
   read_file, run_command, set_disk_fault, start_command, write_file,
 }
+import ./protocol { Order }
+import ./tiler { Tiler }
 
 with scenarios
 
@@ -943,4 +947,64 @@ test "a slow disk loses no guest, and keeps none out" {
     expect guest.wait_for_exit(10m) == 0 and not guest.stderr().contains("lost")
     expect_total(home, 7)
   })
+}
+
+// Like `tile` on a 4 by 6 board, but each node takes a quarter of a second.
+fn slow_tiler() -> u8 {
+  board = puzzle.parse("board\n{"....\n".repeat(6)}tile\n##") catch _ { panic("it's a puzzle") }
+  var search = Tiler.new(board), lines = streams.LineReader.new(100_000)
+  Console.print("ready s")
+  loop {
+    patience = if search.is_busy() { 250ms } else { forever }
+    var reports = List<protocol.Report>()
+    match take tasks.limit_waits(patience, () => Stdin.read(65536)) {
+      :ok(read) => {
+        var input = read
+        while lines.next_from_buffer(edit input, false) {
+          reports.append(search.obey(Order.parse(lines.line()) else panic("it's an order")))
+        }
+      }
+      :timed_out => if search.work(1) is some(report) { reports.push(report) }
+      else => return 0
+    }
+
+    for line in reports.flat_map(report => report.lines()) { Console.print(line) }
+  }
+}
+
+test "however guests come, go, freeze and return, and the run is resumed, the total is the same" {
+  var rng = random.new(each(0..12))
+  scenarios.run(
+    main,
+    autostart: false,
+    files: [("key", the_key)],
+    other_programs: _ => slow_tiler() catch _ { 1 },
+    () => {
+      command = listening("-j {rng.below(2)} --attempts 1 --wrap-up 2s --lost-after 2s")
+      machines = ["a", "b", "c"]
+      var home = start_command(command), guests = machines.map(name => start_guest("-j 2", name))
+      while home.wait_for_exit(1ms * rng.below(3000)) != 0 {
+        if home.exit_code() is not none {
+          expect not home.stderr().contains("last attempt")
+          home = start_command(command)
+        }
+
+        at = rng.below(3)
+        if guests[at].exit_code() is not none { guests[at] = start_guest("-j 2", machines[at]) }
+        match rng.below(12) {
+          0 => home.signal(if rng.below(2) == 0 { :kill } else { :int })
+          1 => main_host().pause(1ms * rng.below(4000))
+          2 => guests[at].signal(:kill)
+          3 => guests[at].signal(:term)
+          4 | 5 => host(machines[at]).pause(1ms * rng.below(4000))
+          6 => host(machines[at]).block_traffic_to(main_host())
+          7 => main_host().block_traffic_to(host(machines[at]))
+          else => heal_network()
+        }
+      }
+
+      expect home.stdout().lines() == ["final", "nodes=1179", "tilings=281"]
+      for guest in guests { guest.signal(:kill) }
+    },
+  )
 }
