@@ -88,6 +88,9 @@ fn Runner.see_off_stragglers(edit self) {
 fn Runner.see_off(edit self, guest: GuestId, what_happened: LogLine) {
   claim not @guests.present.has(guest) and every _, owner in @guests.by_worker { owner != guest }
   claim identical(@coordinator.ledger.finished, old @coordinator.ledger.finished)
+  claim every id in (old @guests.present)[guest].workers {
+    not @coordinator.ledger.assigned.has(id)
+  }
 
   gone = @guests.remove(guest)
   Log.line("tilesplit: guest {gone.address} {what_happened}")

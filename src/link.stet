@@ -75,6 +75,8 @@ pub fn Link.flush(edit self) {
 
 // Returns the messages that have arrived, or fails with a Break.
 pub fn Link.receive<T: Bytes<bytes.Anywhere> + Owned>(edit self) -> List<T> {
+  claim @is_lost == fails
+
   var messages = List<T>()
   for message in @take_in() {
     if message.is_empty() { continue }
