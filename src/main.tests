@@ -964,7 +964,7 @@ fn slow_tiler() -> u8 {
           reports.append(search.obey(Order.parse(lines.line()) else panic("it's an order")))
         }
       }
-      :timed_out => if search.work(1) is some(report) { reports.push(report) }
+      :timed_out | :canceled => if search.work(1) is some(report) { reports.push(report) }
       else => return 0
     }
 
@@ -973,7 +973,7 @@ fn slow_tiler() -> u8 {
 }
 
 test "however guests come, go, freeze and return, and the run is resumed, the total is the same" {
-  var rng = random.new(each(0..12))
+  var rng = random.new(each(0..40))
   scenarios.run(
     main,
     autostart: false,
