@@ -973,6 +973,7 @@ fn slow_tiler() -> u8 {
 }
 
 test "however guests come, go, freeze and return, and the run is resumed, the total is the same" {
+  set_time_limit(120s)
   var rng = random.new(each(0..40))
   scenarios.run(
     main,
