@@ -44,7 +44,7 @@
 - A guest only has children while it has a run whose search is named. `--attempts`, `--wrap-up` and `--lost-after` are the run's.
 - A guest's workers get the lowest free numbers after the run's own, and fresh attempts and waits each time that it connects. Warnings about them go to the run's log.
 - Once any of its children has been ready, in any run, `join` never exits for want of attempts.
-- A child that dies while its guest is leaving uses no attempt of its branch.
+- A child that dies while its guest is leaving uses no attempt of its branch. One that's killed just before its `join` is signaled does.
 - A guest's children get `wrap-up` from the run. If that's frozen or saving for the whole 10 s, their work is searched again.
 - `join` tries to connect at once when it starts, and 1 s after it loses a run. Its last wait is cut short, for one more try when `--retry-for` is up. Something that answers but isn't a run counts as no run.
 - With `-j 0`, the child's input is closed once it has given the name, and it has 1 s to exit.

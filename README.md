@@ -1,5 +1,5 @@
 # tilesplit
-Spreads a search whose branches differ enormously in size over several processes, and counts its solutions exactly. It gives each child a *prefix*, a list of choices already made, and asks busy children to give away unexplored prefixes when others fall idle. It recovers the work of children that die, and keeps a file from which the search can be resumed. It's for Linux.
+Spreads a search whose branches differ enormously in size over several processes, and counts its solutions exactly. It gives each child a *prefix*, a list of choices already made, and asks busy children to give away unexplored prefixes when others fall idle. It recovers the work of children that die, keeps a file from which the search can be resumed, and lets other machines join in. It's for Linux.
 
 ## Running it
 `stet build` writes the program to tmp/main. This runs its built-in search, `tile`, on every CPU:
@@ -20,12 +20,47 @@ Stop it with Ctrl-C, and give the same command to resume. Until every branch is 
 | `--attempts N` | How many children may die on a branch before it's set aside until the next run. A worker has as many attempts (see below) | 3 |
 | `--new-command` | Resume though the command has changed, as when the program has moved | |
 | `-v` | Log each child's process id, and every line to and from it | |
+| `--listen HOST:PORT --key FILE` | Accept guests (see below). Each option needs the other | |
+| `--lost-after TIME` | How long a guest or the run may go unheard, at least 1s | 1m |
 
-Each of the `-j` *workers* runs one child at a time, and replaces one that dies with a branch at once. A child that dies without a branch uses one of its worker's attempts. Until a child has given the search's name, such a child is replaced at once while attempts are left, so a mistyped command fails at once. From then on the worker waits first, for 1 s and then twice as long each time, up to a minute, and it goes on trying when its attempts are used up. Finishing a branch resets both the wait and the attempts. A run ends for want of workers when all have used up their attempts and no living child has been accepted as ready.
+Each of the `-j` *workers* runs one child at a time, and replaces one that dies with a branch at once. A child that dies without a branch uses one of its worker's attempts. Until a child has given the search's name, such a child is replaced at once while attempts are left, so a mistyped command fails at once. From then on the worker waits first, for 1 s and then twice as long each time, up to a minute, and it goes on trying when its attempts are used up. Finishing a branch resets both the wait and the attempts. A run ends for want of workers when all have used up their attempts and no living child has been accepted as ready, unless it's listening and has the search's name.
 
 `status FOLDER` prints the saved counts, even during a run. With `--tree` it shows who owns each branch.
 
-Both exit with 0 if the counts are final, 1 if they aren't, and 2 for a wrong command line or a folder that can't be used. `run` exits with 3 if its last save failed. If the counts can't be printed, the exit is 101, or by SIGPIPE for a closed pipe, and `status` will still show them.
+Both exit with 0 if the counts are final, 1 if they aren't, and 2 for a wrong command line, or a folder or an address that can't be used. `run` exits with 3 if its last save failed. If the counts can't be printed, the exit is 101, or by SIGPIPE for a closed pipe, and `status` will still show them.
+
+## Other machines
+A run that listens accepts *guests*, such as a cluster's batch jobs, which may come and go at any time. Make a key, copy it to each machine, and start the run:
+
+    desk$ (umask 077; head -c 32 /dev/urandom > key)
+    desk$ tmp/main run --state tmp/big --listen 0.0.0.0:7000 --key key tmp/main tile big.txt
+    tilesplit: listening on 0.0.0.0, port 7000
+    tilesplit: guest 192.0.2.7:49204 has joined with workers 4, 5
+
+    node$ tmp/main join --to desk.example:7000 --key key -j 2 tmp/main tile big.txt
+    tilesplit: joined the run
+    tilesplit: the search is final
+
+HOST is a name or an address, and port 0 picks a free one. The run also writes its port to FOLDER/port. Only its own child can give or confirm the search's name, and guests wait for that. With `-j 0`, it starts a child just for the name.
+
+`join --to HOST:PORT --key FILE [-j N] [--retry-for TIME] PROGRAM [ARGUMENT...]` runs N children, by default one for each CPU. Its command may differ from the run's. They're workers like the run's own, with the same orders, line limit, warnings, attempts and waits. It exits with:
+- 0 when the run tells it that the search is final;
+- 1 if it's stopped, gives up connecting, or uses up its attempts before any of its children is ready;
+- 2 for a wrong command line, a wrong key, or a child that names a different search.
+
+**Leaving.** At SIGINT, SIGTERM or SIGHUP, a guest's children get 10 s to wrap up, and their counts are kept. So have your batch system signal just `join`, and not its children too. Stopping the run wraps them up as well.
+
+A guest is *lost* when its connection breaks, or nothing is heard from it for `--lost-after`. However it goes, its branches wait again without what they handed over, and use no attempt. A guest that loses the run, or whose run ends unfinished, kills its children and tries to connect again. It waits 1 s and then twice as long each time, up to a minute, and gives up after `--retry-for` (default 10m). So resume on the same port, and your guests come back.
+
+Slow children and slow syncs don't make anyone lost. But the run is silent while it parses a line, or encodes and writes a save, which takes seconds at tens of megabytes. Keep `--lost-after` well above that.
+
+**The key** is the file's bytes, at least 16. It's never sent, logged or saved. Every message carries an HMAC-SHA-256 tag that depends on the key, on random numbers that both sides chose for that connection, and on the message's direction and position. So without the key, nobody can get an order, pose as the run, or change, reorder or replay a message. A connection that hasn't shown the key within 5 s is dropped.
+
+These aren't protected:
+- Traffic isn't encrypted. Someone on its path can read the search's name, prefixes and counts, and can cut a connection.
+- Someone who records a connection, or answers at the run's address, can try guesses at the key, so make it random. The latter can also make `join` exit with 2.
+- A flood of connections can delay a new guest, though not the workers that are already in, or a save.
+- Whoever has the key is trusted to count correctly.
 
 ## Puzzles
 `tile PUZZLE` counts the ways to extend a patch to the whole of a board with polyominoes. On the board, `.` is a cell to fill and `#` is the patch. Tiles may be rotated and reflected. A `tile` can be used any number of times, and a `tile once` at most once. Each tile needs its own heading. A blank line after a drawing's first row ends that drawing, and a further row before the next heading is refused. A comment never ends a drawing.
@@ -82,9 +117,11 @@ A child that breaks the protocol is killed, and treated like any other that died
 - So if each `done` is true of its branch, the total stays exact, and a final total is the true number of solutions.
 
 **Keeping workers busy**
+
+These leave out a worker whose guest is leaving, and the one that `-j 0` has for the name.
 - Until a run is told to stop, planning leaves no worker idle while there's a branch for it. If one is still idle, every worker that's due to be asked for work is asked. When a worker is due is only tested.
 - A run never ends while a branch is assigned. Unless it's told to stop or has no workers left, it doesn't end while a branch could be.
-- It only ends for want of workers when each has used up its attempts, and none has a child that's ready and has kept to the protocol. Counting the attempts is only tested.
+- It only ends for want of workers when each of its own has used up its attempts, and no worker has a child that's ready and has kept to the protocol. A listening run never does once the search has its name. Counting the attempts is only tested.
 - Once the search has its name, and until the run is told to stop, planning starts a child for exactly the workers that have none and have no wait left. There's no wait after a death with a branch, and one of 1 s to a minute after any other. That it doubles and is reset is only tested.
 - Once no branch is assigned, waiting workers don't hold up a run that's told to stop or has nothing left to search.
 
@@ -92,6 +129,14 @@ A child that breaks the protocol is killed, and treated like any other that died
 - A child gets no orders and adds no counts until it has given the search's name, and that name never changes.
 - Once a child has broken the protocol, nothing more that it says has any effect.
 - No line of more than 64 MiB is taken for a report, and no more than that is held of an unfinished one. The byte that takes it past the limit breaks the protocol, and leaves the tree as it was. That a line within the limit is read is only tested.
+
+**Guests**
+- All that's proved of the tree and the total holds for guests' workers too.
+- Only the run's own child can give or confirm the search's name, and until then no branch is assigned.
+- Once a worker is marked as leaving, it gets no new branch, and its child's death uses no attempt. When it's released, just what it still owned waits again, and no attempt is used.
+- When a guest is seen off, the counts don't change, its workers hold no branch, and none is its own any more. What a guest says about a child that isn't its own changes neither the tree nor the workers.
+- Once receiving from a connection has failed, it fails every time. That a lost guest is noticed and seen off is only tested.
+- A piece of a message is only accepted with the right tag for its bytes and its position, and each position is used once. That tags depend on the key, the connection and the direction is only tested.
 
 **Warnings**
 - An answer is owed from the start or the order that calls for it. A `give` settles just a `split`, and any other line settles all that's owed.
@@ -113,14 +158,15 @@ A child that breaks the protocol is killed, and treated like any other that died
 - Attempts, restarting children before the search has its name, asking them to wrap up, and that a run comes to an end.
 - That finished branches which adjoin are merged.
 - Processes, signals, open files, the folder's lock, that a save is made when it's due, and that a save survives a power cut.
+- Listening, keeping strangers out, the timers on a connection, and all of `join`, including that no child outlives it.
 - The command line, exit codes and `status --tree`.
 - Reading a puzzle, the built-in search, that its name changes with the puzzle, and that its lines are within the limit.
 
-Tests simulate children that race, die, fail to start and answer late, runs that are stopped and resumed, power cuts and slow or failing disks, and compare the built-in search with a plain count on generated puzzles. Scripts kill real processes, close a real terminal, limit the open files, print lines at and past the limit, time searches with 300,000 branches, resume a file that an earlier version saved, and compare with published counts.
+Tests simulate children that race, die, fail to start and answer late, runs that are stopped and resumed, guests that are killed, frozen and cut off, power cuts and slow or failing disks, and compare the built-in search with a plain count on generated puzzles. Scripts kill and freeze real processes, replay and alter real connections, crowd a run with strangers, close a real terminal, limit the open files, print lines at and past the limit, time searches with 300,000 branches, resume a file that an earlier version saved, and compare with published counts.
 
 **Checked at run time:** the resume file's checksum and tree, and that the command and the search's name are the saved ones.
 
-**Trusted:** that a search program counts its own branch correctly, and changes its name whenever its search changes.
+**Trusted:** that a search program counts its own branch correctly, and changes its name whenever its search changes, and that HMAC-SHA-256 can't be forged. No cryptographer has reviewed the protocol, or Stet's SHA-256.
 
 ## Speed
-On four cores, the 1,031,151,241 domino tilings of an 8 by 10 board take 16 s, with all four busy throughout. The coordinator's own work grows about in step with the size of the tree. A search that hands over 300,000 branches at once takes 3 s, and so does loading a 40 by 40 board's file of about 100,000 deep branches (160 MB).
+On four cores, the 1,031,151,241 domino tilings of an 8 by 10 board take 16 s, with all four busy throughout. The coordinator's own work grows about in step with the size of the tree. A search that hands over 300,000 branches at once takes 3 s, and so does loading a 40 by 40 board's file of about 100,000 deep branches (160 MB). Through a guest on the same machine, those 300,000 branches take 5 s.

@@ -80,7 +80,7 @@ type Stage =
 type Role =
   | own
   | guest
-  | leaving  // It wraps up its branch, and gets no other.
+  | leaving  // It wraps up any branch that it has, and gets no other.
   | gone     // Its number is free for the next guest.
 
 data Worker {
