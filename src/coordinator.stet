@@ -163,7 +163,8 @@ pub type Coordinator {
       and every id: WorkerId { (old self).is_trusted(id) or not @is_trusted(id) }
   }
 
-  // A child that has broken the protocol isn't forgiven. Its worker waits for it to die.
+  // A child that has broken the protocol isn't forgiven. Its worker waits for it to die, or for its
+  // guest to go.
   claim every method except [bury, accept, admit, release] {
     every id: WorkerId { @is_condemned(id) or not (old self).is_condemned(id) }
   }
