@@ -366,9 +366,10 @@ fn random_policy(edit rng: random.Rng) -> Policy {
   Policy { jobs: 1 + rng.below(5), attempts: 1000, wrap_up_after: 1ms * rng.below(1000) }
 }
 
-fn Race.new(seed: u32) -> Race {
+fn Race.new(seed: u32, is_listening: Bool = false) -> Race {
   var rng = random.new(seed)
-  coordinator = Coordinator.new(random_policy(edit rng), Ledger.new(), none)
+  policy = Policy { ..random_policy(edit rng), is_listening }
+  coordinator = Coordinator.new(policy, Ledger.new(), none)
   board = puzzle.parse("board\n#...\n....\n....\ntile\n##\ntile\n#")
   Race { board, rng, now: Clock.monotonic(), coordinator }
 }
@@ -397,6 +398,7 @@ fn Race.step(edit self, may_die: Bool) {
     expect @coordinator.hear(id, report, @now) is none
   } else if child.is_dead {
     _ = @coordinator.bury(id, @now)
+    _ = @children.swap_remove(id)
   }
 }
 
@@ -416,8 +418,8 @@ test "however children race and die, the counts are those of one unbroken search
   race.expect_unbroken_counts()
 }
 
-test "they're the same however guests come, leave and are lost" (seed: u32) {
-  var race = Race.new(seed), guests = List<WorkerId>()
+fn expect_unbroken_counts_with_guests(seed: u32) {
+  var race = Race.new(seed, is_listening: true), guests = List<WorkerId>()
   for _ in 0..100 {
     for _ in 0..race.rng.below(40) { race.step(may_die: true) }
     at = race.rng.below(4)
@@ -433,6 +435,14 @@ test "they're the same however guests come, leave and are lost" (seed: u32) {
 
   expect race.coordinator.workers.size <= race.coordinator.policy.jobs + 4
   race.expect_unbroken_counts()
+}
+
+test "they're the same however guests come, leave and are lost" (seed: u32) {
+  expect_unbroken_counts_with_guests(seed)
+}
+
+test "they're the same when the search depends on a worker that has to wait to start again" {
+  expect_unbroken_counts_with_guests(12031)
 }
 
 test "they're the same if the run is stopped or killed, and resumed with other options" (
