@@ -1,12 +1,12 @@
 # Notes
 
 ## Open questions about the spec
+- **What if `redo`'s prefix was counted as part of a larger finished branch?** That branch has one set of counts, and the file doesn't say how much came from the prefix. Keeping them would count it twice, against rule 1, and dropping them would lose finished work elsewhere. So `redo` refuses, and names the branch, which can be redone instead. The alternative is to drop that branch without asking.
+- **Should a run keep early branches apart, for `redo`'s sake?** It merges finished branches that adjoin, so the refusal above is the usual answer: most of a run's finished work soon belongs to `/`, and a final search can only be redone whole. Leaving the first few levels unmerged would help later searches, though none that's already saved. It needs a depth to be chosen, and would make the file larger, saves slower and `status --tree` longer.
 - **Which search program?** The spec names none, and gives no way to talk to one. Any program that speaks the line protocol in README.md will do, and one for polyominoes comes built in. A program that the mathematician already has needs to be taught that protocol.
 - **What is a choice?** It's taken to be a 64-bit integer, whose meaning is up to the search program.
 - **Why "counts", in the plural?** A search may report several named counts, such as one for each size of patch. Each is added up separately, and may be of any size.
 - **What about a branch that kills every child?** It's set aside after a few attempts. The rest is still searched, and the run ends without a final total.
-- **Does a mistyped `join` fail at once?** Its workers have the same waits as the run's own in a named search, so with three attempts it takes 3 s. The alternative is to skip the waits until one of its children has been ready.
-- **What does a stopped `join` exit with if its wrap-up finishes the search?** With 0, as `run` does, since it's told that the search is final.
 
 ## Rules that must always hold
 1. No part of my search is lost or searched for the total twice: every path is in exactly one finished, assigned or waiting branch.
@@ -21,6 +21,8 @@
 10. However guests come, go, freeze or return, my final total is what one machine would count. Nothing more is taken from a connection once it's lost.
 11. Without the key, nobody gets an order or changes my counts or my tree.
 12. No child outlives its `join`.
+13. After a `redo` succeeds, nothing at or below its prefix is finished.
+14. A `redo` that's cut short at any moment has either done all of its job or none of it.
 
 ## Other rules
 - A child reports counts only when it's done, so its partial count dies with it. A last line that has no newline is ignored.
@@ -38,11 +40,15 @@
 - A changed tree is saved about once a second, or less often if saving is slow, but with at most a minute between saves. A save that fails is logged and tried again, and the search goes on.
 - `run` saves nothing and prints no counts until a child has given the search's name, even if the saved search is finished.
 - A resume file whose branches overlap or leave a gap is refused, even if its checksum is right.
-- Only one run at a time can use a folder.
+- Only one `run` or `redo` at a time can use a folder. Another is refused at once.
 - Finished branches that adjoin are merged, so `status --tree` shows their counts together.
+- `redo` leaves the branches cut as they were, so those below its prefix wait separately. It can't tell whether the search has such a node.
+- `redo` saves even if it has nothing to take out. If it exits with 3, the file is the old one or the new one, and it's safe to give the command again.
 - `tile` counts rotated and reflected tilings separately, and takes a shape that's listed twice for two different tiles. Its `nodes` is the number of partial tilings that it visited.
 - A guest only has children while it has a run whose search is named. `--attempts`, `--wrap-up` and `--lost-after` are the run's.
 - A guest's workers get the lowest free numbers after the run's own, and fresh attempts and waits each time that it connects. Warnings about them go to the run's log.
+- A guest's workers have the same waits as the run's own in a named search, so with three attempts a mistyped `join` takes 3 s to fail.
+- A stopped `join` whose wrap-up finishes the search exits with 0.
 - Once any of its children has been ready, in any run, `join` never exits for want of attempts.
 - A child that dies while its guest is leaving uses no attempt of its branch. One that's killed just before its `join` is signaled does.
 - A guest's children get `wrap-up` from the run. If that's frozen or saving for the whole 10 s, their work is searched again.
