@@ -2,7 +2,7 @@
 import codec
 import json { Json }
 import sha256
-import ./branch { Branch, Prefix }
+import ./branch { Branch, Prefix, leads_to }
 import ./counts { Name, stated_in }
 import ./ledger {
   Ledger, Solution, WorkerId, is_exact, others_keep_theirs, times_counted, total_of,
@@ -27,6 +27,17 @@ pub table Damage | message: LogLine {
 
 pub Damage is Shown {
   fn text(self) -> LogLine { "the resume file can't be used: {@message}" }
+}
+
+// A finished branch has one set of counts, which doesn't say how much came from any part of it.
+pub data Inseparable { part: Prefix, whole: Prefix }
+
+pub Inseparable is Shown {
+  fn text(self) -> LogLine {
+    part = protocol.prefix_text(@part)
+    whole = protocol.prefix_text(@whole)
+    "the counts for {part} can't be told from the rest of the finished branch {whole}. To search all of that again, redo {whole}"
+  }
 }
 
 spec fn Entry.covers(self, path: Prefix) -> Bool {
@@ -208,6 +219,30 @@ pub proof fn resumes_exactly(before: Ledger, saved: Snapshot, after: Ledger) {
       is_exact(after.finished, name, solutions) == is_exact(before.finished, name, solutions)
     }
   }
+}
+
+// Whether its counts are for the node at `prefix` and for something above it too.
+fn Entry.counts_more_than(self, prefix: Prefix) -> Bool {
+  @state is :finished(_)
+    and @prefix != prefix
+    and leads_to(@prefix, prefix)
+    and not @skipped.any(hole => leads_to(hole, prefix))
+}
+
+// Makes all that's at or below `prefix` wait again, along with whatever was left assigned.
+pub fn Snapshot.reopened(self, prefix: Prefix) -> Snapshot {
+  _ = @restore()  // Dropping a branch's counts mustn't hide that they were damaged.
+  if @branches.first_where(saved => saved.counts_more_than(prefix)) is some(whole) {
+    fail Inseparable { part: prefix, whole: whole.prefix }
+  }
+
+  branches = @branches.map(saved => saved.reopened(prefix))
+  Snapshot { command: @command, search_name: @search_name, branches }
+}
+
+fn Entry.reopened(self, prefix: Prefix) -> Entry {
+  is_kept = @state is :finished(_) and not leads_to(prefix, @prefix)
+  if is_kept { self } else { Entry { ..self, state: :waiting } }
 }
 
 fn checksum_line(body: [u8]) -> Text { "\"{codec.hex(sha256.sha256(body))}\"\n" }
