@@ -13,6 +13,7 @@ import ./door { Door }
 import ./joiner
 import ./ledger { Ledger }
 import ./processes { Jobs, JobsOrZero }
+import ./protocol
 import ./puzzle
 import ./runner { Runner }
 import ./state_folder { StateFolder }
@@ -21,10 +22,11 @@ import ./tile_command
 
 // Spreads an uneven search over several processes, and counts its solutions exactly.
 type Command =
-  | run(Run)                          // search with several copies of a program
-  | join(Join)                        // lend this machine to a run that's listening
-  | status(folder: cli.File, Status)  // print a saved search's counts
-  | tile(puzzle: cli.File)            // be a search program that counts a puzzle's tilings
+  | run(Run)                              // search with several copies of a program
+  | join(Join)                            // lend this machine to a run that's listening
+  | status(folder: cli.File, Status)      // print a saved search's counts
+  | redo(folder: cli.File, prefix: Text)  // have the next run search a prefix again
+  | tile(puzzle: cli.File)                // be a search program that counts a puzzle's tilings
 
 data Run {
   state: cli.File,           // where the resume file is kept
@@ -84,12 +86,14 @@ const exit_unfinished: u8 = 1
 const exit_cannot_start: u8 = 2
 const exit_not_saved: u8 = 3
 
-// Every save goes through `Runner.save`. What the children do with files is up to them.
+// Every save goes through `Runner.save` or `redo`. What the children do with files is up to them.
 claim never uses files except [
   files.read,
+  StateFolder.create,
   StateFolder.lock,
   StateFolder.save_port,
   Runner.save,
+  redo,
   exec.start,
 ]
 
@@ -132,6 +136,7 @@ fn run(options: Run) -> u8 {
   }
 
   folder = StateFolder { path: options.state.path() }
+  folder.create()
   _lock = folder.lock() catch io.Error { reason: :busy, .. } {
     fail error.other("another run is using {folder.path.display()}")
   }
@@ -178,9 +183,7 @@ fn conclude(edit search: Runner, ending: Ending) -> u8 {
     }
 
   var save_code: u8? = none
-  search.save() catch e {
-    save_code = io.report(exit_not_saved, "tilesplit: the resume file wasn't saved: {e}")
-  }
+  search.save() catch e { save_code = report_not_saved(e) }
 
   if search.coordinator.is_confirmed {
     print_lines(summary.counts_lines(search.coordinator.ledger))
@@ -196,6 +199,10 @@ fn print_lines(lines: [Text]) {
   claim io.printed() == printout(lines)
 
   for line in lines { Console.print(line) }
+}
+
+fn report_not_saved(cause: io.Error) -> u8 {
+  io.report(exit_not_saved, "tilesplit: the resume file wasn't saved: {cause}")
 }
 
 fn report_ending(ending: Ending) -> u8 {
@@ -222,6 +229,10 @@ fn join(options: Join) -> u8 {
   io.report(outcome.exit_code, "tilesplit: {outcome.message}")
 }
 
+fn nothing_saved(folder: StateFolder) -> error.Error {
+  error.other("no search is saved in {folder.path.display()}")
+}
+
 // It takes no lock, since a save replaces the whole file at once.
 fn status(folder: StateFolder, options: Status) -> u8 {
   claim if succeeds {
@@ -232,12 +243,34 @@ fn status(folder: StateFolder, options: Status) -> u8 {
       and printout(summary.counts_lines(restored)).is_prefix_of(output)
   }
 
-  saved = folder.load() else fail error.other("no search is saved in {folder.path.display()}")
+  saved = folder.load() else fail nothing_saved(folder)
   restored = saved.restore()
   print_lines(summary.counts_lines(restored))
   if options.tree { print_lines(summary.tree_lines(saved)) }
 
   if restored.is_final() { 0 } else { exit_unfinished }
+}
+
+fn redo(folder: StateFolder, prefix_text: Str) -> u8 {
+  prefix = protocol.parse_prefix(prefix_text)
+    else fail error.other("{prefix_text} isn't a prefix, such as / or /3/0/12")
+  _lock = folder.lock() catch e {
+    if e.reason is :missing { fail nothing_saved(folder) }
+    if e.reason is :busy {
+      fail error.other("a run or a redo is using {folder.path.display()}")
+    }
+
+    fail e
+  }
+
+  saved = folder.load() else fail nothing_saved(folder)
+  reopened = saved.reopened(prefix)
+  remaining = reopened.restore()
+
+  // It's saved even if it's the same, since an earlier redo may have failed to sync it.
+  folder.save(reopened) catch e { return report_not_saved(e) }
+  print_lines(summary.counts_lines(remaining))
+  0
 }
 
 fn tile(file: Path) -> u8 {
@@ -259,6 +292,7 @@ fn main() -> u8 {
     :run(options) => run(options)
     :join(options) => join(options)
     :status(folder, options) => status(StateFolder { path: folder.path() }, options)
+    :redo(folder, prefix) => redo(StateFolder { path: folder.path() }, prefix)
     :tile(file) => tile(file.path())
   } catch e {
     io.report(exit_cannot_start, "tilesplit: {e}")

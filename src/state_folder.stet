@@ -8,12 +8,11 @@ pub fn StateFolder.file(self) -> Path { "{@path}/resume.jsonl" }
 
 fn StateFolder.port_file(self) -> Path { "{@path}/port" }
 
-// Makes the folder if it's new, and keeps other runs out of it. The system releases the lock
-// however this process ends.
-pub fn StateFolder.lock(self) -> io.Lock {
-  io.make_folders(@path)
-  io.lock("{@path}/", 0s)
-}
+// Makes the folder if it's new.
+pub fn StateFolder.create(self) { io.make_folders(@path) }
+
+// Keeps out any other run or redo. The system releases the lock however this process ends.
+pub fn StateFolder.lock(self) -> io.Lock { io.lock("{@path}/", 0s) }
 
 pub fn StateFolder.save_port(self, port: u16) {
   claim before io.save(to, _, _) { to == @port_file() }
