@@ -252,6 +252,33 @@ fn status(folder: StateFolder, options: Status) -> u8 {
 }
 
 fn redo(folder: StateFolder, prefix_text: Str) -> u8 {
+  claim never uses programs
+  claim never uses files except [files.read, StateFolder.lock, StateFolder.save]
+  claim io.make_folders never called
+  claim before StateFolder.load(from) { from == folder and StateFolder.lock(from) returned _ }
+
+  // The whole job is one save, and a refusal makes none.
+  claim StateFolder.save.calls.size == Int(succeeds)
+  claim before StateFolder.save(to, snapshot) {
+    to == folder
+      and last StateFolder.load returned some(loaded)
+      and protocol.parse_prefix(prefix_text) is some(top)
+      and snapshot.reopens(loaded, top)
+  }
+
+  claim if succeeds {
+    result == if StateFolder.save returned _ { 0 } else { 3 }
+  }
+
+  claim if StateFolder.save returned _ {
+    any StateFolder.save(_, snapshot) returned _ {
+      snapshot.restore() returns restored
+        and io.printed() == printout(summary.counts_lines(restored))
+    }
+  } else {
+    io.printed() == ""
+  }
+
   prefix = protocol.parse_prefix(prefix_text)
     else fail error.other("{prefix_text} isn't a prefix, such as / or /3/0/12")
   _lock = folder.lock() catch e {

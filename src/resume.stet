@@ -229,8 +229,42 @@ fn Entry.counts_more_than(self, prefix: Prefix) -> Bool {
     and not @skipped.any(hole => leads_to(hole, prefix))
 }
 
+spec fn Entry.is_finished_outside(self, prefix: Prefix) -> Bool {
+  @state is :finished(_)
+    and not prefix.is_prefix_of(@prefix)
+    and every path: Prefix { not (@covers(path) and prefix.is_prefix_of(path)) }
+}
+
+// It's the same search, cut into the same branches. The finished ones that have no path at or below
+// `prefix` keep their counts, and all the others wait. No other path stops being finished.
+pub spec fn Snapshot.reopens(self, before: Snapshot, prefix: Prefix) -> Bool {
+  @command == before.command
+    and @search_name == before.search_name
+    and @branches.size == before.branches.size
+    and (every at, saved in before.branches {
+      @branches[at]
+        == if saved.is_finished_outside(prefix) {
+          saved
+        } else {
+          Entry { ..saved, state: :waiting }
+        }
+    })
+    and every path: Prefix {
+      times_saved_as_counted(@branches, path)
+        == if prefix.is_prefix_of(path) { 0 } else { times_saved_as_counted(before.branches, path) }
+    }
+}
+
 // Makes all that's at or below `prefix` wait again, along with whatever was left assigned.
 pub fn Snapshot.reopened(self, prefix: Prefix) -> Snapshot {
+  claim if succeeds { result.reopens(self, prefix) }
+
+  // A sound file is only refused if a finished branch has the prefix below its top.
+  claim succeeds
+    == (Snapshot.restore returned _ and every saved in @branches {
+      not (saved.state is :finished(_) and saved.covers(prefix) and saved.prefix != prefix)
+    })
+
   _ = @restore()  // Dropping a branch's counts mustn't hide that they were damaged.
   if @branches.first_where(saved => saved.counts_more_than(prefix)) is some(whole) {
     fail Inseparable { part: prefix, whole: whole.prefix }
@@ -241,8 +275,51 @@ pub fn Snapshot.reopened(self, prefix: Prefix) -> Snapshot {
 }
 
 fn Entry.reopened(self, prefix: Prefix) -> Entry {
+  proved require not @counts_more_than(prefix)
+  claim result.state == if @is_finished_outside(prefix) { @state } else { :waiting }
+
   is_kept = @state is :finished(_) and not leads_to(prefix, @prefix)
   if is_kept { self } else { Entry { ..self, state: :waiting } }
+}
+
+// However wrong the counts were at or below the prefix, none of that is left in the total. It's
+// exact if the finished branches elsewhere have true counts.
+pub proof fn redoes_exactly(before: Snapshot, prefix: Prefix, saved: Snapshot, after: Ledger) {
+  require saved.reopens(before, prefix), saved.describes(after)
+  claim every path: Prefix {
+    if prefix.is_prefix_of(path) { times_counted(after.finished, path) == 0 }
+  }
+
+  claim every name: Name {
+    every solutions: List<Solution> {
+      if every earlier in before.branches {
+        if earlier.is_finished_outside(prefix) { earlier.is_true(name, solutions) }
+      } {
+        is_exact(after.finished, name, solutions)
+      }
+    }
+  } by {
+    true_counts_add_up(saved.branches, name, solutions)
+  }
+}
+
+spec fn Entry.is_true(self, name: Name, solutions: [Solution]) -> Bool {
+  if @state is :finished(words) {
+    stated_in(words, name) == solutions.count(solution => @covers(solution.path))
+  } else {
+    true
+  }
+}
+
+proof fn true_counts_add_up(entries: [Entry], name: Name, solutions: [Solution]) {
+  claim if every saved in entries { saved.is_true(name, solutions) } {
+    saved_total(entries, name)
+      == solutions.sum(solution => times_saved_as_counted(entries, solution.path))
+  }
+
+  if entries.size > 0 {
+    true_counts_add_up(entries[..entries.size - 1], name, solutions)
+  }
 }
 
 fn checksum_line(body: [u8]) -> Text { "\"{codec.hex(sha256.sha256(body))}\"\n" }
