@@ -28,6 +28,13 @@ cp "$project/test/earlier/resume.jsonl" earlier
 expect_output "final nodes=75690367 tilings=12988816" \
   run -s earlier --new-command "$PROGRAM" tile "$project/puzzles/dominoes.txt"
 
+# It can be redone too.
+cp "$project/test/earlier/resume.jsonl" earlier
+expect_output "partial nodes>=20916984 tilings>=3471596" redo earlier /1/0
+expect_output "partial" redo earlier /
+expect_output "final nodes=75690367 tilings=12988816" \
+  run -s earlier --new-command "$PROGRAM" tile "$project/puzzles/dominoes.txt"
+
 # These lines are longer than a pipe holds, and a wrap-up is sent while one is still being written.
 cat > deep.py <<'END'
 import sys, time

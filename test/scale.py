@@ -2,6 +2,7 @@
 """Runs searches with very many branches, in far less time than a step for each pair would take."""
 import os
 import resource
+import shutil
 import subprocess
 
 PROGRAM = os.environ["PROGRAM"]
@@ -55,7 +56,9 @@ for shape in ["rising", "shuffled"]:
     run(FINAL, shape, "finishes")
 
 # None can be merged until the search is resumed, so they're all saved and restored.
-for shape in ["falling", "ragged"]:
+for shape, outside_zero in [("falling", BRANCHES - 1), ("ragged", BRANCHES // 20)]:
     run(PARTIAL, shape, "dies")
     expect_output(PARTIAL, "status", f"{shape}-dies")
+    shutil.copytree(f"{shape}-dies", f"{shape}-redone")
+    expect_output(f"partial\na>={outside_zero}\n", "redo", f"{shape}-redone", "/0")
     run(FINAL, shape, "dies")
