@@ -29,6 +29,26 @@ Each of the `-j` *workers* runs one child at a time, and replaces one that dies 
 
 Both exit with 0 if the counts are final, 1 if they aren't, and 2 for a wrong command line, or a folder or an address that can't be used. `run` exits with 3 if its last save failed. If the counts can't be printed, the exit is 101, or by SIGPIPE for a closed pipe, and `status` will still show them.
 
+## Searching a prefix again
+If your search program miscounted below one choice, mend it without changing its choices or its name, on your guests' machines too. `redo FOLDER PREFIX` then makes that node and all below it wait again, and takes their counts out. Finished work elsewhere is kept, and the same `run` resumes the search:
+
+    $ tmp/main status tmp/mine --tree
+    partial
+    n>=742
+    / waiting
+      /0 finished n=700
+      /1 finished n=40
+      /10 finished n=2
+    $ tmp/main redo tmp/mine /1 && tmp/main run --state tmp/mine ./mine
+    partial
+    n>=702
+    final
+    n=753
+
+**It can't take out a part of a finished branch,** since that has just one set of counts. Here it would refuse `/1/5`, and tell you to redo `/1`. A run merges finished branches that adjoin, so most of its finished work soon belongs to `/`, and a final search can only be redone whole. `status --tree` shows what's still separate.
+
+Once it has saved, it prints the counts that remain and exits with 0, even if there was nothing to take out. A count's name goes when no finished branch has it. If the save fails, it prints no counts and exits with 3. When it refuses, it changes nothing and exits with 2, as it also does for a wrong prefix, a damaged resume file, a folder that's in use, or one with no saved search.
+
 ## Other machines
 A run that listens accepts *guests*, such as a cluster's batch jobs, which may come and go at any time. Make a key, copy it to each machine, and start the run:
 
@@ -112,7 +132,7 @@ A child that breaks the protocol is killed, and treated like any other that died
 - Every path of the search is always in exactly one finished, assigned or waiting branch. One that's set aside counts as waiting, for the next run.
 - Each time a branch is assigned, one `search` order is made for that child, with the branch's prefix and all that it skips. No other `search` orders are made.
 - From a child that has kept to the protocol, a `give` is accepted exactly when each prefix is still its giver's to give, and then just those subtrees leave its branch.
-- A `done` is accepted exactly when it comes from the branch's owner, unless that child has broken the protocol. It adds just its counts, and marks just that branch's paths as counted. Nothing else changes the counts.
+- A `done` is accepted exactly when it comes from the branch's owner, unless that child has broken the protocol. It adds just its counts, and marks just that branch's paths as counted. Nothing else in a run changes the counts.
 - When a child dies, what it still owned goes back to waiting, and that excludes whatever it had handed over.
 - So if each `done` is true of its branch, the total stays exact, and a final total is the true number of solutions.
 
@@ -148,6 +168,13 @@ These leave out a worker whose guest is leaving, and the one that `-j 0` has for
 - If the resume file is accepted, its branches cover the search without overlap, and the run goes on with the saved name, the saved counts and the same paths left to search. That a file which `run` wrote is always accepted is only tested.
 - The pause that's chosen after a save is at most a minute.
 
+**Searching a prefix again**
+- In what `redo` saves, nothing at or below the prefix is finished. Every other finished branch keeps its paths and its counts, all the rest wait, and the command and the search's name stay.
+- So if the finished branches elsewhere have true counts, the total is exact, however wrong it was below the prefix. That a run saves each count with the right branch is only tested.
+- If the saved tree is sound, a prefix is refused exactly when it's in a finished branch, below that branch's top. That nothing else causes a needless refusal is only tested.
+- It starts no child. It tries just one save, or none if it refuses. That a save is all or nothing is only tested.
+- If the save succeeds, it prints the summary of what it saved, and otherwise nothing. That a name goes with its last branch is only tested.
+
 **What's printed**
 - The summary begins with `final` exactly when no branch is waiting or assigned.
 - The lines after that are the totals of the finished branches, one for each name, digit for digit. They have `>=` exactly when the summary isn't final.
@@ -162,11 +189,11 @@ These leave out a worker whose guest is leaving, and the one that `-j 0` has for
 - The command line, exit codes and `status --tree`.
 - Reading a puzzle, the built-in search, that its name changes with the puzzle, and that its lines are within the limit.
 
-Tests simulate children that race, die, fail to start and answer late, runs that are stopped and resumed, guests that are killed, frozen and cut off, power cuts and slow or failing disks, and compare the built-in search with a plain count on generated puzzles. Scripts kill and freeze real processes, replay and alter real connections, crowd a run with strangers, close a real terminal, limit the open files, print lines at and past the limit, time searches with 300,000 branches, resume a file that an earlier version saved, and compare with published counts.
+Tests simulate children that race, die, fail to start and answer late, runs that are stopped and resumed, redos that race or are cut short, guests that are killed, frozen and cut off, power cuts and slow or failing disks, and compare the built-in search with a plain count on generated puzzles. Scripts kill and freeze real processes, replay and alter real connections, crowd a run with strangers, close a real terminal, limit the open files, print lines at and past the limit, time searches with 300,000 branches, resume and redo a file that an earlier version saved, and compare with published counts.
 
 **Checked at run time:** the resume file's checksum and tree, and that the command and the search's name are the saved ones.
 
 **Trusted:** that a search program counts its own branch correctly, and changes its name whenever its search changes, and that HMAC-SHA-256 can't be forged. No cryptographer has reviewed the protocol, or Stet's SHA-256.
 
 ## Speed
-On four cores, the 1,031,151,241 domino tilings of an 8 by 10 board take 16 s, with all four busy throughout. The coordinator's own work grows about in step with the size of the tree. A search that hands over 300,000 branches at once takes 3 s, and so does loading a 40 by 40 board's file of about 100,000 deep branches (160 MB). Through a guest on the same machine, those 300,000 branches take 5 s.
+On four cores, the 1,031,151,241 domino tilings of an 8 by 10 board take 16 s, with all four busy throughout. The coordinator's own work grows about in step with the size of the tree. A search that hands over 300,000 branches at once takes 3 s, and so does loading a 40 by 40 board's file of about 100,000 deep branches (160 MB). A `redo` of such a file takes about 5 s. Through a guest on the same machine, those 300,000 branches take 5 s.
