@@ -138,50 +138,51 @@ A child that breaks the protocol is killed, and treated like any other that died
 
 **Keeping workers busy**
 
-These leave out a worker whose guest is leaving, and the one that `-j 0` has for the name.
-- Until a run is told to stop, planning leaves no worker idle while there's a branch for it. If one is still idle, every worker that's due to be asked for work is asked. When a worker is due is only tested.
-- A run never ends while a branch is assigned. Unless it's told to stop or has no workers left, it doesn't end while a branch could be.
+These leave out a worker whose guest is leaving, and the one that `-j 0` has for the name. They also leave out branches that are set aside, and when that happens is only tested. So a run can end unfinished though it has sound workers, as when one guest's children die on every branch.
+- Until a run is told to stop, no worker is left idle while a branch is waiting. If one is still idle, every busy worker that's due for a `split` is asked for work. When one is due is only tested.
+- A run never ends while a branch is assigned. Unless it's told to stop or has no workers left, it doesn't end while one is waiting.
 - It only ends for want of workers when each of its own has used up its attempts, and no worker has a child that's ready and has kept to the protocol. A listening run never does once the search has its name. Counting the attempts is only tested.
-- Once the search has its name, and until the run is told to stop, planning starts a child for exactly the workers that have none and have no wait left. There's no wait after a death with a branch, and one of 1 s to a minute after any other. That it doubles and is reset is only tested.
+- Once the search has its name, and until the run is told to stop, a child is started for exactly the workers that have none and have no wait left. There's no wait after a death with a branch, and one of 1 s to a minute after any other. That it doubles and is reset is only tested.
 - Once no branch is assigned, waiting workers don't hold up a run that's told to stop or has nothing left to search.
 
 **Who is listened to**
 - A child gets no orders and adds no counts until it has given the search's name, and that name never changes.
-- Once a child has broken the protocol, nothing more that it says has any effect.
+- Once a child is caught breaking the protocol, nothing more that it says has any effect.
 - No line of more than 64 MiB is taken for a report, and no more than that is held of an unfinished one. The byte that takes it past the limit breaks the protocol, and leaves the tree as it was. That a line within the limit is read is only tested.
 
 **Guests**
 - All that's proved of the tree and the total holds for guests' workers too.
 - Only the run's own child can give or confirm the search's name, and until then no branch is assigned.
-- Once a worker is marked as leaving, it gets no new branch, and its child's death uses no attempt. When it's released, just what it still owned waits again, and no attempt is used.
-- When a guest is seen off, the counts don't change, its workers hold no branch, and none is its own any more. What a guest says about a child that isn't its own changes neither the tree nor the workers.
-- Once receiving from a connection has failed, it fails every time. That a lost guest is noticed and seen off is only tested.
-- A piece of a message is only accepted with the right tag for its bytes and its position, and each position is used once. That tags depend on the key, the connection and the direction is only tested.
+- Once the run has noted that a worker is leaving, it gets no new branch, and its child's death uses no attempt.
+- When the run drops a guest, the counts don't change, and that guest is left with no branch and no worker. That its branches then use no attempt is only tested, and so is noticing that a guest is leaving or lost.
+- What a guest says about a child that isn't its own changes neither the tree nor the workers.
+- Once receiving from a connection has failed, no more messages come from it.
+- The check on a message's tags only passes bytes that have the right tag for their position, and each position is used once. That every message gets this check is only tested, and so is that tags depend on the key, the connection and the direction.
 
 **Warnings**
 - An answer is owed from the start or the order that calls for it. A `give` settles just a `split`, and any other line settles all that's owed.
-- The answers that are found to be overdue in a stretch of time are exactly those that are still owed and turned 5 s old in it. That each is logged, and only once, is only tested.
+- An answer becomes overdue exactly when it has been owed for 5 s. That each overdue answer gets just one warning is only tested.
 - Logging the warnings changes neither the tree nor the workers, and doesn't signal or write to any child.
 
 **Saving and resuming**
-- A save writes the whole tree, and only after a child has given the search's name. From then on it's only skipped if the last attempt succeeded and wrote the same.
+- A save writes the whole tree, and only after a child has given the search's name. From then on it's only skipped if the run remembers having saved the same. That nothing but a successful save sets that memory is only tested.
 - If the resume file is accepted, its branches cover the search without overlap, and the run goes on with the saved name, the saved counts and the same paths left to search. That a file which `run` wrote is always accepted is only tested.
 - The pause that's chosen after a save is at most a minute.
 
 **Searching a prefix again**
+- If the saved tree is sound, a prefix is refused exactly when it was counted as part of a larger finished branch, as most soon are (see above). That nothing else causes a needless refusal is only tested.
 - In what `redo` saves, nothing at or below the prefix is finished. Every other finished branch keeps its paths and its counts, all the rest wait, and the command and the search's name stay.
 - So if the finished branches elsewhere have true counts, the total is exact, however wrong it was below the prefix. That a run saves each count with the right branch is only tested.
-- If the saved tree is sound, a prefix is refused exactly when it's in a finished branch, below that branch's top. That nothing else causes a needless refusal is only tested.
 - It starts no child. It tries just one save, or none if it refuses. That a save is all or nothing is only tested.
-- If the save succeeds, it prints the summary of what it saved, and otherwise nothing. That a name goes with its last branch is only tested.
+- If the save succeeds, it prints the summary of what it saved, and otherwise nothing.
 
 **What's printed**
 - The summary begins with `final` exactly when no branch is waiting or assigned.
-- The lines after that are the totals of the finished branches, one for each name, digit for digit. They have `>=` exactly when the summary isn't final.
+- The lines after that are the totals of the finished branches, one for each name, digit for digit. They have `>=` exactly when the summary isn't final. Whether a name whose total is 0 gets a line is only tested: a reported `tilings=0` does, and a name that `redo` took out doesn't.
 - A count is read exactly, whatever its size.
 
 **Where the proofs stop.** They're about each step: planning, hearing a report, burying a child, saving, loading and printing. The event loop that takes those steps in turn is only tested, and so is all of this:
-- The text of orders and prefixes, and cutting a child's output into lines and words.
+- The text of orders, reports and prefixes, and cutting a child's output into lines and words.
 - Attempts, restarting children before the search has its name, asking them to wrap up, and that a run comes to an end.
 - That finished branches which adjoin are merged.
 - Processes, signals, open files, the folder's lock, that a save is made when it's due, and that a save survives a power cut.
@@ -193,7 +194,7 @@ Tests simulate children that race, die, fail to start and answer late, runs that
 
 **Checked at run time:** the resume file's checksum and tree, and that the command and the search's name are the saved ones.
 
-**Trusted:** that a search program counts its own branch correctly, and changes its name whenever its search changes, and that HMAC-SHA-256 can't be forged. No cryptographer has reviewed the protocol, or Stet's SHA-256.
+**Trusted:** that a search program counts its own branch correctly, and changes its name whenever its search changes, and that HMAC-SHA-256 can't be forged. No cryptographer has reviewed the protocol, or Stet's SHA-256. A run also trusts that its folder isn't moved or replaced, since a save overwrites whatever is at FOLDER/resume.jsonl by then.
 
 ## Speed
 On four cores, the 1,031,151,241 domino tilings of an 8 by 10 board take 16 s, with all four busy throughout. The coordinator's own work grows about in step with the size of the tree. A search that hands over 300,000 branches at once takes 3 s, and so does loading a 40 by 40 board's file of about 100,000 deep branches (160 MB). A `redo` of such a file takes about 5 s. Through a guest on the same machine, those 300,000 branches take 5 s.
