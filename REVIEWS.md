@@ -52,3 +52,52 @@ README.md or NOTES.md names each of these. I tried them, and they could hurt a u
 - `nohup`, Ctrl-C through `tee`, a child that floods `give` lines, IPv6, and grandchildren in their own session when `run` or `join` is killed.
 
 I couldn't try a folder that two machines share. `stet doc io.lock` warns that on NFS and SMB, a lock on a folder may keep out only programs on the same machine.
+
+## 2027-01-08, at c84bb6a
+The code is as it was, so the bugs above are still open. I looked elsewhere, mainly at the run after a `redo`, and found four more. The first gives a wrong final total. Times are on four cores.
+
+### Bugs, worst first
+**1. After a slip is mended, `redo /` and `run` give a wrong final total, without a word.** good.py is examples/queens.py with every column as a choice, so that a node whose last queen is attacked is a dead end. bad.py forgets that test on one row, and only below `/1`. The two have the same name, and a choice is a column in both.
+
+    $ sed -e 's/in choices(path) if/in range(N) if/' \
+        -e '/path = unexplored.pop()/a\        if path and path[-1] not in choices(path[:-1]): continue' \
+        examples/queens.py > good.py
+    $ sed 's/: continue/ and (path[0], len(path)) != (1, 4): continue/' good.py > bad.py
+    $ cp bad.py mine.py; timeout 2 tmp/main run -s d -j 4 python3 mine.py 11
+    $ cp good.py mine.py; tmp/main redo d / && tmp/main run -s d -j 4 python3 mine.py 11
+
+- Right: `final` and `solutions=2680`, the published count, which good.py gives in a new folder. TICKET.md says that the next `run` searches the prefix afresh, and `/` is the whole search.
+- Seen, 15 times out of 20: `final`, exit 0, and a total from 2681 to 2704. It depends on where the first run is stopped. With good.py in both runs, the total was right.
+- If the mended program refuses a prefix that's below a dead end, as `tile` does, the search can't be finished. It ends with "the branches that are left have used up their attempts", and again after another `redo /`.
+- One could say that the mend changed the choices, since a dead end no longer has any, and NOTES.md does say that `redo` "leaves the branches cut as they were". But README.md only asks that choices mean the same, and a missed dead end is an ordinary way to miscount.
+
+**2. After `redo /`, a deep search takes minutes, where a new folder takes 5 s.**
+
+    $ python3 -c "print('board\n' + '.' * 30001 + '\ntile\n##\ntile once\n#')" > strip.txt
+    $ timeout 2 tmp/main run -s d -j 4 tmp/main tile strip.txt
+    $ tmp/main redo d / && tmp/main run -s d -j 4 tmp/main tile strip.txt
+
+- Right: `final` and `tilings=15001` in about 5 s, since there are the same nodes to visit.
+- Seen, twice: still `partial` when I stopped it after 200 s. With 20,001 cells, which take 2 s, it took 9, 11 and 92 s, and the totals were right. The shallow d810.txt was barely slowed.
+
+**3. One more row of patch makes `tile` hundreds of times slower, with the same cells to fill.** Take the tiles of puzzles/pentominoes.txt, and a board that's 15 wide, with 11 rows of `#` and then 4 rows of `.`.
+
+- Right: `tilings=1472` in 0.2 s, as with 10 rows of `#`. A large patch with a narrow gap beside it is a fair case of SPEC.md's "extend a patch".
+- Seen: the right count after 98 s, with 1,798,404,318 nodes in place of 1,789,678. A gap of 3 by 20 took 0.03 s beside 16 rows of `#`, and 57 s beside 17.
+
+**4. On a terminal with `stty tostop`, a child that prints to standard error is killed.** Few terminals have that setting.
+
+    $ stty tostop; tmp/main run -s d -j 1 sh -c 'echo hi >&2; exec python3 examples/queens.py 6'
+
+- Right: `hi`, `final` and `solutions=4`. The run is in the foreground, and README.md says to "print anything else to standard error".
+- Seen: "worker 0 needed the terminal" three times, then "no worker is left" and exit 1.
+
+### What else I tried
+None of these showed a bug.
+- 596 random puzzles with `--wrap-up 1ms`. Each total matched an independent count, and no two with different counts had the same name.
+- Resuming and redoing files saved by builds of 01858b9 and d3034ad, and a guest built from d3034ad.
+- A resume file of 1.2 GB, through `status`, `redo` and `run`. Stopping a 100 by 100 board of dominoes with `-j 16` worked too, but took 18 s and 9 GB of memory.
+- 200 guests at once, `join -j 500`, `run -j 1000`, and guests behind a relay that adds 100 ms each way, or passes on three bytes at a time at most.
+- 353 guests that were stopped or killed in turn over 90 s. The run's open files stayed level, and it held about 5 MB.
+- Closed and full standard streams, `ulimit -f 0` for `run` and `redo`, one CPU, and replacing the program's file during a run.
+- Durations of centuries, malformed prefixes, and the environment, signals and open files that children inherit.
