@@ -9,6 +9,7 @@ import server/scenarios {
 }
 import ./branch { leads_to }
 import ./protocol { Order }
+import ./resume { Entry, Snapshot }
 import ./tiler { Tiler }
 
 with scenarios
@@ -723,6 +724,67 @@ test "a redo that's cut short has done all of its job or none of it" {
 test "two redos at once don't undo each other" {
   with_digits(() => {
     check_concurrent("redo d /1", "redo d /0", reads: ["status d --tree"], busy: ["is using"])
+  })
+}
+
+// This mended program no longer has the nodes that were saved below /1, and counts an order that
+// names one as `stale`.
+fn count_mended() -> u8 {
+  Console.print("ready demo")
+  io.each_stdin_line(line => {
+    some(:search(prefix, skipped)) = Order.parse(line) else return
+    count = match protocol.branch_text(prefix, skipped) {
+      "/1" => "n=10"
+      "/ skip /10/3" => "n=20"
+      "/10/3" => "n=100"
+      else => "stale=1"
+    }
+
+    Console.print("done {protocol.prefix_text(prefix)} {count}")
+  })
+
+  0
+}
+
+fn with_mended(branches: List<Entry>, scene: fn()) {
+  saved = Snapshot { command: ["mended"], search_name: "demo", branches }
+  scenarios.run(
+    main,
+    autostart: false,
+    files: [("d/resume.jsonl", saved.encode())],
+    other_programs: _ => count_mended() catch _ { 1 },
+    scene,
+  )
+}
+
+test "after a redo, no order names a node that was saved below its prefix" {
+  branches: List<Entry> = [
+    Entry { prefix: [], skipped: [[1], [10, 3]], state: :finished(["n=1"]) },
+    Entry { prefix: [1], skipped: [[1, 0, 2], [1, 5]], state: :finished(["n=4000"]) },
+    Entry { prefix: [1, 0, 2], skipped: [[1, 0, 2, 6]], state: :waiting },
+    Entry { prefix: [1, 0, 2, 6], skipped: [], state: :finished(["n=50000"]) },
+    Entry { prefix: [1, 5], skipped: [], state: :assigned(1) },
+    Entry { prefix: [10, 3], skipped: [], state: :waiting },
+  ]
+  with_mended(branches, () => {
+    expect run_command("redo d /1") == CommandResult { stdout: "partial\nn>=1\n" }
+    expect run_command("run -s d -j 2 mended") == CommandResult { stdout: "final\nn=111\n" }
+  })
+}
+
+test "that holds if nothing there was finished, and a prefix that no child gave isn't ordered" {
+  branches: List<Entry> = [
+    Entry { prefix: [], skipped: [[1, 0, 2], [1, 5], [10, 3]], state: :waiting },
+    Entry { prefix: [1, 0, 2], skipped: [], state: :waiting },
+    Entry { prefix: [1, 5], skipped: [], state: :waiting },
+    Entry { prefix: [10, 3], skipped: [], state: :finished(["n=300"]) },
+  ]
+  with_mended(branches, () => {
+    for prefix in ["/1", "/7/7"] {
+      expect run_command("redo d {prefix}") == CommandResult { stdout: "partial\nn>=300\n" }
+    }
+
+    expect run_command("run -s d -j 2 mended") == CommandResult { stdout: "final\nn=320\n" }
   })
 }
 
