@@ -1,5 +1,7 @@
 #!/usr/bin/env python3
-"""Runs searches with very many branches, in far less time than a step for each pair would take."""
+"""Runs very wide and very deep searches, in far less time than a step for each pair would take."""
+import hashlib
+import json
 import os
 import resource
 import shutil
@@ -62,3 +64,29 @@ for shape, outside_zero in [("falling", BRANCHES - 1), ("ragged", BRANCHES // 20
     shutil.copytree(f"{shape}-dies", f"{shape}-redone")
     expect_output(f"partial\na>={outside_zero}\n", "redo", f"{shape}-redone", "/0")
     run(FINAL, shape, "dies")
+
+# A strip for dominoes and one single square, whose search is 15,000 choices deep.
+with open("strip", "w") as strip:
+    strip.write("board\n" + "." * 30_001 + "\ntile\n##\ntile once\n#\n")
+STRIP = [PROGRAM, "tile", "strip"]
+
+
+def save_strip(folder, root_state, gifts):
+    """Saves a search whose root has handed over `gifts`, which are waiting."""
+    name = subprocess.run(STRIP, input="", capture_output=True, text=True).stdout.split()[1]
+    branches = [{"prefix": [], "skipped": gifts, "state": root_state}]
+    branches += [{"prefix": gift, "skipped": [], "state": "waiting"} for gift in gifts]
+    body = json.dumps({"command": STRIP, "search_name": name, "branches": branches})
+    os.mkdir(folder)
+    with open(f"{folder}/resume.jsonl", "w") as saved:
+        saved.write(f'{body}\n"{hashlib.sha256(body.encode()).hexdigest()}"\n')
+
+
+def finish_strip(folder):
+    expect_output("final\nnodes=112537502\ntilings=15001\n",
+                  "run", "-s", folder, "-j", "1", "--attempts", "1", *STRIP)
+
+
+save_strip("stopped", {"finished": ["nodes=70300843", "tilings=5811"]}, [[0] * 5811])
+expect_output("partial\n", "redo", "stopped", "/")
+finish_strip("stopped")
