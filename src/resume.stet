@@ -255,9 +255,25 @@ pub spec fn Snapshot.reopens(self, before: Snapshot, prefix: Prefix) -> Bool {
     }
 }
 
+spec fn is_below(node: Prefix, top: Prefix) -> Bool { top.is_prefix_of(node) and node != top }
+
+// Whether the order to search this branch would name `node`.
+spec fn Entry.names(self, node: Prefix) -> Bool { @prefix == node or @skipped.has(node) }
+
 // Makes all that's at or below `prefix` wait again, along with whatever was left assigned.
 pub fn Snapshot.reopened(self, prefix: Prefix) -> Snapshot {
   claim if succeeds { result.reopens(self, prefix) }
+
+  // The mended search may lack any node below the prefix, and any that no child gave.
+  claim if succeeds {
+    every saved in result.branches {
+      every node: Prefix {
+        if saved.names(node) {
+          not is_below(node, prefix) and any earlier in @branches { earlier.names(node) }
+        }
+      }
+    }
+  }
 
   // A sound file is only refused if a finished branch has the prefix below its top.
   claim succeeds

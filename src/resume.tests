@@ -131,11 +131,24 @@ fn model_counts(nodes: [Prefix]) -> counts.Counts {
 
 fn is_within(node: Prefix, top: Prefix) -> Bool { node.first_items(top.size) == top }
 
+// The nodes that a program finds from `top` down. Like most, it doesn't check the way to `top`.
+fn nodes_from(top: Prefix, dead_ends: [Prefix]) -> List<Prefix> {
+  model_nodes().filter(node => {
+    is_within(node, top)
+      and not dead_ends.any(end => is_within(end, top) and is_within(node, end) and node != end)
+  })
+}
+
 // Searches the model with random gifts, and returns the nodes that were counted.
-fn search_model(edit ledger: Ledger, edit rng: random.Rng, may_set_aside: Bool) -> List<Prefix> {
-  nodes = model_nodes()
+fn search_model(
+  edit ledger: Ledger,
+  edit rng: random.Rng,
+  may_set_aside: Bool,
+  dead_ends: [Prefix] = [],
+) -> List<Prefix> {
   var counted = List<Prefix>()
-  while ledger.assign(0) is not none {
+  while ledger.assign(0) is some(ordered) {
+    nodes = nodes_from(ordered.prefix, dead_ends)
     for node in nodes {
       if rng.below(3) == 0 { _ = ledger.hand_over(0, node) }
     }
@@ -173,4 +186,22 @@ test "reopening takes out just the prefix's nodes, and resuming counts each node
   expect resumed.totals() == model_counts(counted.filter(node => not is_within(node, prefix)))
   _ = search_model(edit resumed, edit rng, may_set_aside: false)
   expect resumed.is_final() and resumed.totals() == model_counts(model_nodes())
+}
+
+test "whatever a mend changes below the prefix, a redo ends with a new folder's total" (seed: u32) {
+  var ledger = Ledger.new(), rng = random.new(seed)
+  faulty = model_nodes()[1..].filter(_ => rng.below(4) == 0)
+  _ = search_model(edit ledger, edit rng, may_set_aside: true, dead_ends: faulty)
+  saved = Snapshot.of(ledger, ["prog"], "s")
+
+  for prefix in model_nodes().filter(node => node.size < 3) {
+    mended = model_nodes().filter(node => {
+      if is_within(node, prefix) { rng.below(3) == 0 } else { faulty.has(node) }
+    })
+
+    reopened = saved.reopened(prefix) catch Inseparable(_) { continue }
+    var resumed = reopened.restore()
+    _ = search_model(edit resumed, edit rng, may_set_aside: false, dead_ends: mended)
+    expect resumed.is_final() and resumed.totals() == model_counts(nodes_from([], mended))
+  }
 }
