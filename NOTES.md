@@ -1,8 +1,6 @@
 # Notes
 
 ## Open questions about the spec
-- **What if `redo`'s prefix was counted as part of a larger finished branch?** That branch has one set of counts, and the file doesn't say how much came from the prefix. Keeping them would count it twice, against rule 1, and dropping them would lose finished work elsewhere. So `redo` refuses, and names the branch, which can be redone instead. The alternative is to drop that branch without asking.
-- **Should a run keep early branches apart, for `redo`'s sake?** It merges finished branches that adjoin, so the refusal above is the usual answer: most of a run's finished work soon belongs to `/`, and a final search can only be redone whole. Leaving the first few levels unmerged would help later searches, though none that's already saved. It needs a depth to be chosen, and would make the file larger, saves slower and `status --tree` longer.
 - **Which search program?** The spec names none, and gives no way to talk to one. Any program that speaks the line protocol in README.md will do, and one for polyominoes comes built in. A program that the mathematician already has needs to be taught that protocol.
 - **What is a choice?** It's taken to be a 64-bit integer, whose meaning is up to the search program.
 - **Why "counts", in the plural?** A search may report several named counts, such as one for each size of patch. Each is added up separately, and may be of any size.
@@ -23,6 +21,7 @@
 12. No child outlives its `join`.
 13. After a `redo` succeeds, nothing at or below its prefix is finished.
 14. A `redo` that's cut short at any moment has either done all of its job or none of it.
+15. After a `redo`, my final total is what a new folder would give, if my mend changed nothing outside its prefix.
 
 ## Other rules
 - A child reports counts only when it's done, so its partial count dies with it. A last line that has no newline is ignored.
@@ -42,7 +41,7 @@
 - A resume file whose branches overlap or leave a gap is refused, even if its checksum is right.
 - Only one `run` or `redo` at a time can use a folder. Another is refused at once.
 - Finished branches that adjoin are merged, so `status --tree` shows their counts together.
-- `redo` leaves the branches cut as they were, so those below its prefix wait separately. It can't tell whether the search has such a node.
+- `redo` puts the branches below its prefix back into the one that has the prefix's node, even if none was finished. It can't tell whether the search has that node, so a prefix that no child gave doesn't become a branch.
 - `redo` saves even if it has nothing to take out. If it exits with 3, the file is the old one or the new one, and it's safe to give the command again.
 - `tile` counts rotated and reflected tilings separately, and takes a shape that's listed twice for two different tiles. Its `nodes` is the number of partial tilings that it visited.
 - A guest only has children while it has a run whose search is named. `--attempts`, `--wrap-up` and `--lost-after` are the run's.

@@ -30,7 +30,7 @@ Each of the `-j` *workers* runs one child at a time, and replaces one that dies 
 Both exit with 0 if the counts are final, 1 if they aren't, and 2 for a wrong command line, or a folder or an address that can't be used. `run` exits with 3 if its last save failed. If the counts can't be printed, the exit is 101, or by SIGPIPE for a closed pipe, and `status` will still show them.
 
 ## Searching a prefix again
-If your search program miscounted below one choice, mend it without changing its choices or its name, on your guests' machines too. `redo FOLDER PREFIX` then makes that node and all below it wait again, and takes their counts out. Finished work elsewhere is kept, and the same `run` resumes the search:
+If your search program miscounted below one choice, mend it without changing its name. `redo FOLDER PREFIX` then makes that node and all below it wait again, and takes their counts out. The mend may change anything below PREFIX, since no order names a node there until a child gives it anew. Finished work elsewhere is kept, and the same `run` resumes the search:
 
     $ tmp/main status tmp/mine --tree
     partial

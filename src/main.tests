@@ -666,8 +666,7 @@ test "redo takes a prefix inside an unfinished branch, even if nothing below it 
       expect run_command("redo d {prefix}") == CommandResult { stdout: remaining }
     }
 
-    expect run_command("status d --tree").stdout
-      .starts_with("{remaining}/ waiting\n  /-2/5 waiting\n")
+    expect run_command("status d --tree").stdout.starts_with("{remaining}/ waiting\n  /0 finished")
   })
 }
 

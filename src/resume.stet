@@ -235,32 +235,42 @@ spec fn Entry.is_finished_outside(self, prefix: Prefix) -> Bool {
     and every path: Prefix { not (@covers(path) and prefix.is_prefix_of(path)) }
 }
 
-// It's the same search, cut into the same branches. The finished ones that have no path at or below
-// `prefix` keep their counts, and all the others wait. No other path stops being finished.
+fn is_below(node: Prefix, top: Prefix) -> Bool {
+  claim result == (top.is_prefix_of(node) and node != top)
+
+  node.size > top.size and leads_to(top, node)
+}
+
+// It's the same search, with the same branches apart from those below `prefix`. The finished ones
+// that have no path at or below `prefix` keep their paths and their counts, and all the others
+// wait. No other path stops being finished.
 pub spec fn Snapshot.reopens(self, before: Snapshot, prefix: Prefix) -> Bool {
+  kept = before.branches.filter(saved => not is_below(saved.prefix, prefix))
   @command == before.command
     and @search_name == before.search_name
-    and @branches.size == before.branches.size
-    and (every at, saved in before.branches {
-      @branches[at]
-        == if saved.is_finished_outside(prefix) {
-          saved
-        } else {
-          Entry { ..saved, state: :waiting }
-        }
-    })
+    and @branches.size == kept.size
+    and (every at, saved in kept { @branches[at].reopens(saved, prefix) })
     and every path: Prefix {
       times_saved_as_counted(@branches, path)
         == if prefix.is_prefix_of(path) { 0 } else { times_saved_as_counted(before.branches, path) }
     }
 }
 
-spec fn is_below(node: Prefix, top: Prefix) -> Bool { top.is_prefix_of(node) and node != top }
+spec fn Entry.reopens(self, before: Entry, prefix: Prefix) -> Bool {
+  @prefix == before.prefix
+    and @skipped == before.skipped.filter(hole => not is_below(hole, prefix))
+    and if before.is_finished_outside(prefix) {
+      @state == before.state and every path: Prefix { @covers(path) == before.covers(path) }
+    } else {
+      @state is :waiting
+    }
+}
 
 // Whether the order to search this branch would name `node`.
 spec fn Entry.names(self, node: Prefix) -> Bool { @prefix == node or @skipped.has(node) }
 
-// Makes all that's at or below `prefix` wait again, along with whatever was left assigned.
+// Makes all that's at or below `prefix` wait again, along with whatever was left assigned. The
+// branches below it go back into the one that has its node.
 pub fn Snapshot.reopened(self, prefix: Prefix) -> Snapshot {
   claim if succeeds { result.reopens(self, prefix) }
 
@@ -286,16 +296,35 @@ pub fn Snapshot.reopened(self, prefix: Prefix) -> Snapshot {
     fail Inseparable { part: prefix, whole: whole.prefix }
   }
 
-  branches = @branches.map(saved => saved.reopened(prefix))
+  kept = @branches.filter(saved => not is_below(saved.prefix, prefix))
+  branches = kept.map(saved => saved.reopened(prefix))
+  prove every path: Prefix {
+    prefix.is_prefix_of(path)
+      or times_saved_as_counted(kept, path) == times_saved_as_counted(@branches, path)
+  }
+
+  prove every path: Prefix {
+    times_saved_as_counted(branches, path)
+      == if prefix.is_prefix_of(path) { 0 } else { times_saved_as_counted(kept, path) }
+  }
+
   Snapshot { command: @command, search_name: @search_name, branches }
 }
 
 fn Entry.reopened(self, prefix: Prefix) -> Entry {
   proved require not @counts_more_than(prefix)
-  claim result.state == if @is_finished_outside(prefix) { @state } else { :waiting }
+  claim result.reopens(self, prefix)
+  claim every path: Prefix {
+    (result.state is :finished(_) and result.covers(path))
+      == (@state is :finished(_) and @covers(path) and not prefix.is_prefix_of(path))
+  }
 
-  is_kept = @state is :finished(_) and not leads_to(prefix, @prefix)
-  if is_kept { self } else { Entry { ..self, state: :waiting } }
+  keeps_counts = @state is :finished(_) and not leads_to(prefix, @prefix)
+  Entry {
+    prefix: @prefix,
+    skipped: @skipped.filter(hole => not is_below(hole, prefix)),
+    state: if keeps_counts { @state } else { :waiting },
+  }
 }
 
 // However wrong the counts were at or below the prefix, none of that is left in the total. It's
@@ -315,6 +344,15 @@ pub proof fn redoes_exactly(before: Snapshot, prefix: Prefix, saved: Snapshot, a
       }
     }
   } by {
+    kept = before.branches.filter(earlier => not is_below(earlier.prefix, prefix))
+    prove every at, earlier in kept {
+      if not earlier.is_finished_outside(prefix) or earlier.is_true(name, solutions) {
+        saved.branches[at].is_true(name, solutions)
+      }
+    } by {
+      stays_true(earlier, prefix, saved.branches[at], name, solutions)
+    }
+
     true_counts_add_up(saved.branches, name, solutions)
   }
 }
@@ -324,6 +362,13 @@ spec fn Entry.is_true(self, name: Name, solutions: [Solution]) -> Bool {
     stated_in(words, name) == solutions.count(solution => @covers(solution.path))
   } else {
     true
+  }
+}
+
+proof fn stays_true(before: Entry, prefix: Prefix, after: Entry, name: Name, solutions: [Solution]) {
+  require after.reopens(before, prefix)
+  claim if not before.is_finished_outside(prefix) or before.is_true(name, solutions) {
+    after.is_true(name, solutions)
   }
 }
 
