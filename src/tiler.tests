@@ -40,6 +40,23 @@ test "what's counted at a wrap-up and what's given away add up to the whole" {
   expect total == whole
 }
 
+// Each node of this search has the choices 0 and 1, down to a depth of 4.
+test "just the skipped nodes below the prefix are left out, whatever else is listed" (seed: u32) {
+  var rng = random.new(seed), tiler = tiler_for(1, 4, "tile\n#\ntile\n#")
+  prefix = List.filled_by(rng.below(3), _ => rng.below(2))
+  skipped = List.filled_by(rng.below(12), _ => List.filled_by(rng.below(6), _ => rng.below(2)))
+
+  var nodes = 0, unexplored: List<Prefix> = [prefix]
+  while unexplored.pop() is some(node) {
+    nodes += 1
+    for child in [node + [0], node + [1]] {
+      if child.size <= 4 and not skipped.has(child) { unexplored.push(child) }
+    }
+  }
+
+  expect "{count(edit tiler, prefix, skipped).by_name["nodes"]}" == "{nodes}"
+}
+
 test "a split gives the shallowest move, but never the last" {
   var tiler = tiler_for(2, 2, "tile\n##")
   expect tiler.obey(each(:split, :wrap_up)).is_empty()

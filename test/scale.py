@@ -3,6 +3,7 @@
 import hashlib
 import json
 import os
+import random
 import resource
 import shutil
 import subprocess
@@ -90,3 +91,11 @@ def finish_strip(folder):
 save_strip("stopped", {"finished": ["nodes=70300843", "tilings=5811"]}, [[0] * 5811])
 expect_output("partial\n", "redo", "stopped", "/")
 finish_strip("stopped")
+
+# A death leaves deep skips too, and so did an earlier version's redo. They mustn't slow the rest.
+for folder, gifts in [
+    ("one-skip", [[0] * 15_000]),
+    ("many-skips", [[0] * depth + [1] for depth in random.Random(1).sample(range(15_000), 300)]),
+]:
+    save_strip(folder, "waiting", gifts)
+    finish_strip(folder)
