@@ -365,7 +365,13 @@ spec fn Entry.is_true(self, name: Name, solutions: [Solution]) -> Bool {
   }
 }
 
-proof fn stays_true(before: Entry, prefix: Prefix, after: Entry, name: Name, solutions: [Solution]) {
+proof fn stays_true(
+  before: Entry,
+  prefix: Prefix,
+  after: Entry,
+  name: Name,
+  solutions: [Solution],
+) {
   require after.reopens(before, prefix)
   claim if not before.is_finished_outside(prefix) or before.is_true(name, solutions) {
     after.is_true(name, solutions)

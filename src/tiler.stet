@@ -13,6 +13,24 @@ pub table BadOrder | message: LogLine {
 // Covers `cell` with its placement number `choice`, after `depth` earlier moves.
 data Move { depth: Size, cell: Size, choice: Size }
 
+// The skipped prefixes as a trie, so that checking a move takes no longer when it's deep. Its nodes
+// are numbered, and the root is 0.
+type Skips { children: Map<(Size, Int), Size> = Map(), ends: Set<Size> = Set() }
+
+fn Skips.of(skipped: [Prefix]) -> Skips {
+  var skips = Skips {}
+  for hole in skipped {
+    var node: Size = 0
+    for choice in hole {
+      node = skips.children.get_or_insert((node, choice), skips.children.size + 1)
+    }
+
+    skips.ends.add(node)
+  }
+
+  skips
+}
+
 type Search {
   prefix: Prefix,
   filled: List<Bool>,
@@ -20,8 +38,9 @@ type Search {
   // The moves that are still to be tried, shallowest first. Each follows the first `depth` of
   // `path`.
   unexplored: Deque<Move> = Deque(),
-  skipped: Set<Prefix>,
-  longest_skipped: Int,
+  skips: Skips,
+  // The nodes of `skips` that `path` goes through, from the root until it leaves them.
+  trail: List<Size> = [0],
   nodes: u64 = 0,
   tilings: u64 = 0,
 }
@@ -31,8 +50,7 @@ fn Search.new(puzzle: Puzzle, prefix: Prefix, skipped: [Prefix]) -> Search {
   var search = Search {
     prefix,
     filled: List.filled(puzzle.slot_count, false),
-    skipped: Set.of(skipped),
-    longest_skipped: skipped.map(hole => hole.size).max() else 0,
+    skips: Skips.of(skipped),
   }
 
   for depth, choice in prefix {
@@ -64,6 +82,8 @@ fn Search.play(edit self, puzzle: Puzzle, move: Move) {
 
   for slot in puzzle.placements[move.cell][move.choice] { @filled[slot] = true }
   @path.push(move)
+  @trail.truncate(move.depth + 1)
+  if @skip_node_after(move) is some(node) { @trail.push(node) }
 }
 
 fn Search.prefix_of(self, move: Move) -> Prefix {
@@ -73,8 +93,12 @@ fn Search.prefix_of(self, move: Move) -> Prefix {
   prefix
 }
 
+fn Search.skip_node_after(self, move: Move) -> Size? {
+  @skips.children.get((try @trail.get(move.depth), move.choice))
+}
+
 fn Search.is_skipped(self, move: Move) -> Bool {
-  move.depth < @longest_skipped and @skipped.has(@prefix_of(move))
+  @skip_node_after(move) is some(node) and @skips.ends.has(node)
 }
 
 // Counts the node at the end of `path`, and notes its children.
