@@ -505,6 +505,43 @@ test "two runs can't share a folder" {
   })
 }
 
+// Starts a run in d that counts 2 after 5 s, and finishes with 5 after 10 s.
+fn start_slow_run() -> HostProcess {
+  next_child(["ready s\n", "~ 5", "give /0\ndone / n=2\n", "~ 5", "done /0 n=3\n", "..."])
+  process = start_command("run -s d -j 1 prog")
+  _ = tasks.sleep(2s)
+  process
+}
+
+fn run_other_search(folder: Str = "d") -> CommandResult {
+  Exec.register("other", script(["ready other\n", "< search /", "done / other=7\n", "..."]))
+  run_command("run -s {folder} -j 1 other")
+}
+
+test "a run whose folder is moved goes on saving there, and not over another search" {
+  with_tool(() => {
+    process = start_slow_run()
+    io.rename("d", "d.old")
+    expect run_other_search().exit_code == 0
+    _ = tasks.sleep(5s)
+    expect run_command("status d.old").stdout == "partial\nn>=2\n"
+    expect_total(process, 5)
+    expect run_command("status d.old").stdout == "final\nn=5\n"
+    expect run_command("status d").stdout == "final\nother=7\n"
+  })
+}
+
+test "a run whose folder is removed doesn't save over another search" {
+  with_tool(() => {
+    process = start_slow_run()
+    io.remove_tree("d")
+    expect run_other_search().exit_code == 0
+    expect process.wait_for_exit(1m) == 3 and process.stdout() == "final\nn=5\n"
+    expect process.stderr().contains("wasn't saved")
+    expect run_command("status d").stdout == "final\nother=7\n"
+  })
+}
+
 test "status shows who owns what while the search runs" {
   with_tool(() => {
     expect run_command("status d")
