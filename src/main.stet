@@ -97,6 +97,10 @@ claim never uses files except [
   exec.start,
 ]
 
+// A path may lead to another search's folder by the time that it's used, so nothing is saved by
+// one.
+claim before io.save(_, _, _) { false }
+
 fn read_key(file: cli.File) -> Key {
   contents = io.read(file.path()) catch e { fail error.other("the key can't be read: {e}") }
   Key.of(contents)

@@ -1,5 +1,6 @@
 // These tests run the real main on a simulated machine. The scripts in test/ use real processes.
 import exec { Script, ScriptStep }
+import file_details
 import random
 import streams
 import tasks
@@ -539,6 +540,91 @@ test "a run whose folder is removed doesn't save over another search" {
     expect process.wait_for_exit(1m) == 3 and process.stdout() == "final\nn=5\n"
     expect process.stderr().contains("wasn't saved")
     expect run_command("status d").stdout == "final\nother=7\n"
+  })
+}
+
+type Fate = moved | removed | moved_and_removed
+
+// What takes the name of a run's folder. A run that has no name yet has saved nothing.
+type Successor = nothing | empty_folder | unnamed_run | finished_search | exact_copy | damaged_file
+
+test "whatever takes a folder's name, its run only saves where it keeps all others out" {
+  with_tool(() => {
+    fate = each(Fate.all)
+    successor = each(Successor.all)
+    process = start_slow_run()
+    original = io.read("d/resume.jsonl")
+    if fate == :removed { io.remove_tree("d") } else { io.rename("d", "d.old") }
+    if fate == :moved_and_removed { io.remove_tree("d.old") }
+
+    var rival: HostProcess? = none
+    match successor {
+      :nothing => {}
+      :empty_folder => io.make_folders("d")
+      :unnamed_run => {
+        next_child(["..."])
+        rival = start_command("run -s d -j 1 prog")
+      }
+      :finished_search => expect run_other_search().exit_code == 0
+      :exact_copy => write_file("d/resume.jsonl", original)
+      :damaged_file => write_file("d/resume.jsonl", "junk")
+    }
+
+    theirs = read_file("d/resume.jsonl")
+    home: Str? = if fate == :moved {
+      "d.old"
+    } else if successor == :empty_folder {
+      "d"
+    } else {
+      none
+    }
+
+    _ = tasks.sleep(5s)
+    expect process.stderr().count("can't save") == Int(home is none)
+    if home is some(folder) {
+      expect run_command("status {folder}").stdout == "partial\nn>=2\n"
+      expect run_other_search(folder).stderr == "tilesplit: another run is using {folder}\n"
+      expect run_command("redo {folder} /").stderr.contains("is using")
+    }
+
+    expect process.wait_for_exit(1m) == if home is none { 3 } else { 0 }
+    expect process.stdout() == "final\nn=5\n"
+    if home is some(folder) {
+      expect run_command("status {folder}").stdout == "final\nn=5\n"
+    }
+
+    if home != "d" { expect read_file("d/resume.jsonl") == theirs }
+    expect io.exists("d") == (successor != :nothing)
+    if rival is some(running) { running.signal(:kill) }
+  })
+}
+
+test "saves that have been failing work again once the new folder is free" {
+  with_tool(() => {
+    process = start_slow_run()
+    io.remove_tree("d")
+    expect run_other_search().exit_code == 0
+    _ = tasks.sleep(5s)
+    expect process.stderr().count("can't save") == 1
+    io.remove("d/resume.jsonl")
+    _ = tasks.sleep(2s)
+    expect process.stderr().count("saving works again") == 1
+    io.rename("d", "d.old")
+    expect_total(process, 5)
+    expect run_command("status d.old").stdout == "final\nn=5\n"
+  })
+}
+
+test "a resume file may be a link to another file in its folder" {
+  with_tool(() => {
+    interrupted_run()
+    io.make_folders("d/kept")
+    io.rename("d/resume.jsonl", "d/kept/monday")
+    file_details.make_symlink("kept/monday", "d/resume.jsonl")
+    expect run_command("redo d /") == CommandResult { stdout: "partial\n" }
+    if each(true, false) { io.remove("d/kept/monday") }
+    expect_total(start_slow_run(), 5)
+    expect io.read_text("d/kept/monday").contains("n=5")
   })
 }
 

@@ -3,10 +3,12 @@
 import hashlib
 import json
 import os
+import pathlib
 import random
 import resource
 import shutil
 import subprocess
+import time
 
 PROGRAM = os.environ["PROGRAM"]
 BRANCHES = 300_000
@@ -65,6 +67,17 @@ for shape, outside_zero in [("falling", BRANCHES - 1), ("ragged", BRANCHES // 20
     shutil.copytree(f"{shape}-dies", f"{shape}-redone")
     expect_output(f"partial\na>={outside_zero}\n", "redo", f"{shape}-redone", "/0")
     run(FINAL, shape, "dies")
+
+# A redo of so large a file takes long enough for its folder to be replaced meanwhile.
+os.mkdir("successor")
+with subprocess.Popen([PROGRAM, "redo", "falling-redone", "/"], stdout=subprocess.PIPE) as redo:
+    while f" {redo.pid} " not in pathlib.Path("/proc/locks").read_text():
+        assert redo.poll() is None
+        time.sleep(0.001)
+    os.rename("falling-redone", "moved")
+    os.rename("successor", "falling-redone")
+    assert redo.wait() == 0 and os.listdir("falling-redone") == []
+expect_output("partial\n", "status", "moved")
 
 # A strip for dominoes and one single square, whose search is 15,000 choices deep.
 with open("strip", "w") as strip:
