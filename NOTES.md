@@ -22,6 +22,7 @@
 13. After a `redo` succeeds, nothing at or below its prefix is finished.
 14. A `redo` that's cut short at any moment has either done all of its job or none of it.
 15. After a `redo`, my final total is what a new folder would give, if my mend changed nothing outside its prefix.
+16. A run never overwrites a search in a folder that has replaced its own.
 
 ## Other rules
 - A child reports counts only when it's done, so its partial count dies with it. A last line that has no newline is ignored.
@@ -40,6 +41,9 @@
 - `run` saves nothing and prints no counts until a child has given the search's name, even if the saved search is finished.
 - A resume file whose branches overlap or leave a gap is refused, even if its checksum is right.
 - Only one `run` or `redo` at a time can use a folder. Another is refused at once.
+- A run only notices that its folder was removed when it next has a change to save. Until then, another run can take a new folder of that name. It never makes the folder again, and doesn't write FOLDER/port again.
+- Any resume file in that new folder counts as a saved search, even a damaged one or a copy of the run's own. A move to another disk is a copy and a removal.
+- A `redo` whose folder is removed exits with 3, even if there's a new one.
 - Finished branches that adjoin are merged, so `status --tree` shows their counts together.
 - `redo` puts the branches below its prefix back into the one that has the prefix's node, even if none was finished. It can't tell whether the search has that node, so a prefix that no child gave doesn't become a branch.
 - `redo` saves even if it has nothing to take out. If it exits with 3, the file is the old one or the new one, and it's safe to give the command again.

@@ -25,6 +25,8 @@ Stop it with Ctrl-C, and give the same command to resume. Until every branch is 
 
 Each of the `-j` *workers* runs one child at a time, and replaces one that dies with a branch at once. A child that dies without a branch uses one of its worker's attempts. Until a child has given the search's name, such a child is replaced at once while attempts are left, so a mistyped command fails at once. From then on the worker waits first, for 1 s and then twice as long each time, up to a minute, and it goes on trying when its attempts are used up. Finishing a branch resets both the wait and the attempts. A run ends for want of workers when all have used up their attempts and no living child has been accepted as ready, unless it's listening and has the search's name.
 
+A `run` or `redo` whose folder is moved goes on saving in that folder. If it's removed, saves fail, and they go on failing while a new folder of that name is in use or has a saved search. `mkdir FOLDER` rescues a run, which takes the new folder at its next save and then keeps others out of it.
+
 `status FOLDER` prints the saved counts, even during a run. With `--tree` it shows who owns each branch.
 
 Both exit with 0 if the counts are final, 1 if they aren't, and 2 for a wrong command line, or a folder or an address that can't be used. `run` exits with 3 if its last save failed. If the counts can't be printed, the exit is 101, or by SIGPIPE for a closed pipe, and `status` will still show them.
@@ -194,7 +196,7 @@ Tests simulate children that race, die, fail to start and answer late, runs that
 
 **Checked at run time:** the resume file's checksum and tree, and that the command and the search's name are the saved ones.
 
-**Trusted:** that a search program counts its own branch correctly, and changes its name whenever its search changes, and that HMAC-SHA-256 can't be forged. No cryptographer has reviewed the protocol, or Stet's SHA-256. A run also trusts that its folder isn't moved or replaced, since a save overwrites whatever is at FOLDER/resume.jsonl by then.
+**Trusted:** that a search program counts its own branch correctly, and changes its name whenever its search changes, and that HMAC-SHA-256 can't be forged. No cryptographer has reviewed the protocol, or Stet's SHA-256.
 
 ## Speed
 On four cores, the 1,031,151,241 domino tilings of an 8 by 10 board take 16 s, with all four busy throughout. The coordinator's own work grows about in step with the size of the tree. A search that hands over 300,000 branches at once takes 3 s, and so does loading a 40 by 40 board's file of about 100,000 deep branches (160 MB). A `redo` of such a file takes about 5 s. Through a guest on the same machine, those 300,000 branches take 5 s.

@@ -16,7 +16,7 @@ import ./processes { Jobs, JobsOrZero }
 import ./protocol
 import ./puzzle
 import ./runner { Runner }
-import ./state_folder { StateFolder }
+import ./state_folder { LockedFolder, StateFolder }
 import ./summary
 import ./tile_command
 
@@ -91,7 +91,7 @@ claim never uses files except [
   files.read,
   StateFolder.create,
   StateFolder.lock,
-  StateFolder.save_port,
+  LockedFolder.save_port,
   Runner.save,
   redo,
   exec.start,
@@ -107,7 +107,7 @@ fn read_key(file: cli.File) -> Key {
     else fail error.other("the key has to have at least {channel.min_key_bytes} bytes")
 }
 
-fn open_door(address: net.Address, terms: door.Terms, folder: StateFolder) -> Door {
+fn open_door(address: net.Address, terms: door.Terms, folder: LockedFolder) -> Door {
   opened = Door.open(address, terms)
   folder.save_port(opened.address.port)
   Log.line("tilesplit: listening on {opened.address.address}, port {opened.address.port}")
@@ -115,11 +115,13 @@ fn open_door(address: net.Address, terms: door.Terms, folder: StateFolder) -> Do
 }
 
 fn run(options: Run) -> u8 {
-  claim before StateFolder.load(folder) { StateFolder.lock(folder) returned _ }
+  claim before LockedFolder.load(from) {
+    any StateFolder.lock returned held { identical(from, held) }
+  }
 
   // A saved search goes on from what was saved, and under its saved name.
   claim before Coordinator.new(_, start, search_name) {
-    last StateFolder.load returned loaded
+    last LockedFolder.load returned loaded
       and if loaded is some(saved) {
         saved.describes(start) and search_name == saved.search_name
       } else {
@@ -141,11 +143,11 @@ fn run(options: Run) -> u8 {
 
   folder = StateFolder { path: options.state.path() }
   folder.create()
-  _lock = folder.lock() catch io.Error { reason: :busy, .. } {
+  locked = folder.lock() catch io.Error { reason: :busy, .. } {
     fail error.other("another run is using {folder.path.display()}")
   }
 
-  coordinator = if folder.load() is some(saved) {
+  coordinator = if locked.load() is some(saved) {
     if saved.command != command and not options.new_command {
       fail error.other(
         "the saved search was run by {saved.command.join(" ")}. If this is the same search, add --new-command"
@@ -161,12 +163,13 @@ fn run(options: Run) -> u8 {
   if options.listen is some(address) and key is some(shared_key) {
     max_connections = processes.affordable_connections(policy.jobs)
     terms = door.Terms { key: shared_key, lost_after: options.lost_after, max_connections }
-    entrance = open_door(address, terms, folder)
+    entrance = open_door(address, terms, locked)
   }
 
   var search = Runner.new(
     coordinator,
-    runner.Options { command, folder, is_verbose: options.verbose },
+    runner.Options { command, is_verbose: options.verbose },
+    locked,
     entrance,
   )
   sockets.receive_signals(stop_signals, signals => {
@@ -257,25 +260,27 @@ fn status(folder: StateFolder, options: Status) -> u8 {
 
 fn redo(folder: StateFolder, prefix_text: Str) -> u8 {
   claim never uses programs
-  claim never uses files except [files.read, StateFolder.lock, StateFolder.save]
+  claim never uses files except [files.read, StateFolder.lock, LockedFolder.save]
   claim io.make_folders never called
-  claim before StateFolder.load(from) { from == folder and StateFolder.lock(from) returned _ }
+  claim before LockedFolder.load(from) {
+    any StateFolder.lock(wanted) returned held { wanted == folder and identical(from, held) }
+  }
 
   // The whole job is one save, and a refusal makes none.
-  claim StateFolder.save.calls.size == Int(succeeds)
-  claim before StateFolder.save(to, snapshot) {
-    to == folder
-      and last StateFolder.load returned some(loaded)
+  claim LockedFolder.save.calls.size == Int(succeeds)
+  claim before LockedFolder.save(to, snapshot) {
+    (any StateFolder.lock(wanted) returned held { wanted == folder and identical(to, held) })
+      and last LockedFolder.load returned some(loaded)
       and protocol.parse_prefix(prefix_text) is some(top)
       and snapshot.reopens(loaded, top)
   }
 
   claim if succeeds {
-    result == if StateFolder.save returned _ { 0 } else { 3 }
+    result == if LockedFolder.save returned _ { 0 } else { 3 }
   }
 
-  claim if StateFolder.save returned _ {
-    any StateFolder.save(_, snapshot) returned _ {
+  claim if LockedFolder.save returned _ {
+    any LockedFolder.save(_, snapshot) returned _ {
       snapshot.restore() returns restored
         and io.printed() == printout(summary.counts_lines(restored))
     }
@@ -285,7 +290,7 @@ fn redo(folder: StateFolder, prefix_text: Str) -> u8 {
 
   prefix = protocol.parse_prefix(prefix_text)
     else fail error.other("{prefix_text} isn't a prefix, such as / or /3/0/12")
-  _lock = folder.lock() catch e {
+  locked = folder.lock() catch e {
     if e.reason is :missing { fail nothing_saved(folder) }
     if e.reason is :busy {
       fail error.other("a run or a redo is using {folder.path.display()}")
@@ -294,12 +299,12 @@ fn redo(folder: StateFolder, prefix_text: Str) -> u8 {
     fail e
   }
 
-  saved = folder.load() else fail nothing_saved(folder)
+  saved = locked.load() else fail nothing_saved(folder)
   reopened = saved.reopened(prefix)
   remaining = reopened.restore()
 
   // It's saved even if it's the same, since an earlier redo may have failed to sync it.
-  folder.save(reopened) catch e { return report_not_saved(e) }
+  locked.save(reopened) catch e { return report_not_saved(e) }
   print_lines(summary.counts_lines(remaining))
   0
 }

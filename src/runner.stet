@@ -3,6 +3,7 @@ part hosting
 
 import children { Children }
 import exec
+import io
 import sockets { SignalQueue }
 import system
 import tasks
@@ -13,12 +14,12 @@ import ./ledger { WorkerId }
 import ./processes { Grace, describe, signal_echo, wrap_up_grace }
 import ./protocol { Report, max_line_bytes, prefix_text }
 import ./resume { Snapshot }
-import ./state_folder { StateFolder }
+import ./state_folder { LockedFolder }
 
 const save_interval = 1s
 const longest_save_pause = 1m
 
-pub data Options { command: List<Text>, folder: StateFolder, is_verbose: Bool }
+pub data Options { command: List<Text>, is_verbose: Bool }
 
 // What's kept for each child that's still to be buried.
 type Reader {
@@ -32,6 +33,7 @@ type Reader {
 pub type Runner {
   pub readonly coordinator: Coordinator,
   options: Options,
+  folder: LockedFolder,
   children: Children<WorkerId>,
   guests: Guests,
   readers: Map<WorkerId, Reader> = Map(),
@@ -43,12 +45,18 @@ pub type Runner {
   is_save_failing: Bool = false,
 }
 
-pub fn Runner.new(take coordinator: Coordinator, options: Options, take door: Door?) -> Runner {
+pub fn Runner.new(
+  take coordinator: Coordinator,
+  options: Options,
+  take folder: LockedFolder,
+  take door: Door?,
+) -> Runner {
   claim identical(result.coordinator, coordinator)
 
   Runner {
     coordinator,
     options,
+    folder,
     children: Children<WorkerId>.new(system.no_limit),
     guests: Guests.new(door),
     warned_until: Clock.monotonic(),
@@ -120,8 +128,10 @@ pub fn Runner.save(edit self) {
   claim identical(@coordinator, old @coordinator)
 
   // What's written is the whole ledger, under the name that this run's children gave.
-  claim before StateFolder.save(folder, snapshot) {
-    folder == old @options.folder and (old self).is_current(snapshot)
+  claim before LockedFolder.save(to, snapshot) {
+    (identical(to, old @folder)
+        or any LockedFolder.lock_successor returned next { identical(to, next) })
+      and (old self).is_current(snapshot)
   }
 
   // A save is only skipped if the last one that was tried succeeded, and wrote the same.
@@ -129,7 +139,7 @@ pub fn Runner.save(edit self) {
   claim if succeeds and @coordinator.is_confirmed {
     @last_saved is some(snapshot)
       and @is_current(snapshot)
-      and (old @last_saved == snapshot or StateFolder.save returned _)
+      and (old @last_saved == snapshot or LockedFolder.save returned _)
   }
 
   if not @coordinator.is_confirmed { return }
@@ -137,16 +147,24 @@ pub fn Runner.save(edit self) {
   snapshot = Snapshot.of(@coordinator.ledger, @options.command, search_name)
   if @last_saved == snapshot { return }
   @last_saved = none  // A save that fails may leave either version.
+  @write(snapshot) catch io.Error { reason: :missing, .. } {
+    @folder = @folder.lock_successor()  // Ours was removed, but there may be a new one.
+    @write(snapshot)
+  }
+
+  @last_saved = snapshot
+}
+
+fn Runner.write(edit self, snapshot: Snapshot) {
   (_, failure) = tasks.race(
     () => @guests.keep_in_touch(),
     () => {
-      @options.folder.save(snapshot) catch e { return some(e) }
+      @folder.save(snapshot) catch e { return some(e) }
       none
     },
   )
 
   if failure is some(cause) { fail cause }
-  @last_saved = snapshot
 }
 
 // A full disk is no reason to throw away the work in hand.

@@ -106,6 +106,16 @@ def work_is_saved_when_the_terminal_closes():
     assert status("hangup") == "partial\na>=7\n", status("hangup")
 
 
+def a_run_keeps_to_its_folder(folder, change, code, saved):
+    """The run's child makes the change, and `saved` has what each folder should hold at the end."""
+    child = f"""echo ready s; read order; until [ -s {folder}/resume.jsonl ]; do sleep 0.05; done
+        {change}; echo done / a=7; read end"""
+    run = start(folder, "-j", "1", "sh", "-c", child)
+    output, log = run.communicate(timeout=60)
+    assert (output, run.returncode) == ("final\na=7\n", code), log
+    assert {name: status(name) for name in saved} == saved
+
+
 def a_childs_own_processes_die_with_it():
     run = start("helpers", "-j", "1", "sh", "-c", "sleep 60 & echo $$ $! >&2; wait")
     child, helper = map(int, run.stderr.readline().split())
@@ -162,6 +172,10 @@ the_coordinator_is_killed()
 an_edited_puzzle_is_noticed()
 work_is_saved_though_nobody_reads_the_output()
 work_is_saved_when_the_terminal_closes()
+a_run_keeps_to_its_folder("moved", "mkdir attic; mv moved attic; cp -r tiler moved", 0,
+                          {"attic/moved": "final\na=7\n", "moved": TOTAL})
+a_run_keeps_to_its_folder("removed", "rm -r removed; cp -r tiler removed", 3, {"removed": TOTAL})
+a_run_keeps_to_its_folder("rescued", "rm -r rescued; mkdir rescued", 0, {"rescued": "final\na=7\n"})
 a_childs_own_processes_die_with_it()
 nothing_outlives_the_coordinator()
 a_child_that_does_not_flush_is_warned_about()
