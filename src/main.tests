@@ -1061,6 +1061,60 @@ test "a guest's child that dies or breaks the protocol uses an attempt, like the
   })
 }
 
+test "a guest whose child dies at each order waits each time, and leaves the branch to the run" {
+  with_tool(() => {
+    home = start_host("--attempts 2", ["< search /0", "done /0 n=10\n"])
+    Exec.register("helper", script(["ready s\n", "< search /0"]))
+    guest = start_guest()
+    for children, pause in [900ms, 1900ms, 1s] {
+      _ = tasks.sleep(pause)
+      expect Exec.calls.count(call => call == ["helper"]) == children + 1
+    }
+
+    expect_total(home, 11)
+    expect guest.wait_for_exit(1s) == 0 and Exec.calls.size == 4 and Exec.stdin_of(3) == ""
+  })
+}
+
+// Only the guest can search /0, only the run can search /2, and neither can search /1.
+fn search_a_part(is_guest: Bool) -> u8 {
+  Console.print("ready s")
+  io.each_stdin_line(line => {
+    some(:search(prefix, _)) = Order.parse(line) else return
+    match prefix {
+      [] => {
+        _ = tasks.sleep(1s)
+        Console.print("give /0 /1 /2\ndone / n=1")
+      }
+      [0] if is_guest => Console.print("done /0 n=10")
+      [2] if not is_guest => Console.print("done /2 n=100")
+      else => fail error.other("this machine can't search that")
+    }
+  }) catch _ {
+    return 1
+  }
+
+  0
+}
+
+test "a run ends for used-up attempts once each machine has done all that it can" {
+  scenarios.run(
+    main,
+    autostart: false,
+    files: [("key", the_key)],
+    other_programs: program => search_a_part(is_guest: program == "helper"),
+    () => {
+      home = start_command(listening("-j 1 --attempts 1"))
+      _ = tasks.sleep(100ms)
+      guest = start_guest()
+      expect home.wait_for_exit(10s) == 1 and home.stdout() == "partial\nn>=111\n"
+      expect home.stderr().count("last attempt at /1") == 2
+      expect home.stderr().ends_with("have used up their attempts\n")
+      guest.signal(:kill)
+    },
+  )
+}
+
 test "a guest with the wrong key is told so, and starts nothing" {
   with_tool(() => {
     home = start_host("", ["< search /0", "done /0 n=2\n"])
