@@ -7,7 +7,7 @@ import ./tiler { Tiler }
 // A coordinator and a clock, driven by the protocol's own lines.
 type Bench { coordinator: Coordinator, now: MonotonicTime }
 
-fn Bench.new(jobs: Positive, search_name: Text? = none, is_listening: Bool = false) -> Bench {
+fn Bench.new(jobs: Size, search_name: Text? = none, is_listening: Bool = false) -> Bench {
   policy = Policy { jobs, attempts: 2, wrap_up_after: 1m, is_listening }
   Bench { coordinator: Coordinator.new(policy, Ledger.new(), search_name), now: Clock.monotonic() }
 }
@@ -319,6 +319,123 @@ test "whenever children die, workers start again on time and the run ends only w
     )
     expect (bench.coordinator.ending() == :no_workers) == is_hopeless
     if bench.coordinator.ending() is not none { break }
+  }
+}
+
+// A worker, as the rules for attempts see it. The run's own are on machine 0.
+data Seat {
+  machine: Int,
+  is_staying: Bool = true,
+  has_child: Bool = false,
+  is_ready: Bool = false,
+  held: Prefix? = none,
+  next_wait: Duration = 1s,
+  wait_left: Duration = 0s,
+}
+
+// What a run's lines say of its workers, its waiting branches and the deaths on each machine.
+data Record {
+  seats: Map<WorkerId, Seat> = Map(),
+  waiting: List<Prefix> = [[]],
+  deaths: List<(Int, Prefix)> = [],
+}
+
+fn Record.open_to(self, seat: Seat) -> List<Prefix> {
+  @waiting.filter(prefix => @deaths.count(death => death == (seat.machine, prefix)) < 2)
+}
+
+fn Record.expect_plan(edit self, edit bench: Bench, time: Duration) {
+  bench.now += time
+  for _, edit seat in @seats { seat.wait_left -= time }
+  for action in bench.coordinator.plan(bench.now) {
+    if action is :start(id) {
+      expect @seats[id].wait_left <= 0s
+      @seats[id].has_child = true
+    } else if action is :send(id, :search(prefix, _)) {
+      open = @open_to(@seats[id])
+      expect open.has(prefix) and open.all(other => other.size <= prefix.size)
+      @waiting.retain(other => other != prefix)
+      @seats[id].held = prefix
+    }
+  }
+
+  for seat in @seats.values().filter(seat => seat.is_staying) {
+    expect seat.has_child or seat.wait_left > 0s
+    if seat.is_ready and seat.held is none { expect @open_to(seat) == [] }
+  }
+}
+
+fn Record.note_death(edit self, id: WorkerId) {
+  edit seat = @seats[id]
+  if seat.held is none or seat.machine != 0 {
+    seat.wait_left = seat.next_wait
+    seat.next_wait = min(seat.next_wait * 2, 1m)
+  }
+
+  if seat.held is some(prefix) {
+    @waiting.push(prefix)
+    if seat.is_staying { @deaths.push((seat.machine, prefix)) }
+  }
+
+  seat = Seat { ..seat, has_child: false, is_ready: false, held: none }
+}
+
+fn Record.is_stuck(self) -> Bool {
+  there = @seats.values().filter(seat => seat.is_staying)
+  @seats.all((_, seat) => seat.held is none)
+    and not there.is_empty()
+    and there.all(seat => @open_to(seat).is_empty())
+}
+
+test "however guests come and go and children die, each machine has its own attempts" (seed: u32) {
+  var rng = random.new(seed), record = Record {}
+  jobs = rng.below(3)
+  var bench = Bench.new(jobs, is_listening: true)
+  for id, _ in bench.after(0s) {
+    expect bench.says(id, "ready s") is none
+    if jobs > 0 {
+      record.seats[id] = Seat { machine: 0, has_child: true, is_ready: true }
+    }
+  }
+
+  for step in 1..300 {
+    record.expect_plan(edit bench, [0s, 999ms, 1s, 1m][rng.below(4)])
+    if rng.below(1 + 10 * record.seats.size) == 0 {
+      for _ in 0..=rng.below(2) {
+        record.seats[bench.coordinator.admit()] = Seat { machine: step }
+      }
+    }
+
+    id = rng.choice(record.seats.keys()) else panic("a guest comes whenever there's nobody")
+    seat = record.seats[id]
+    if seat.machine != 0 and rng.below(15) == 0 {
+      is_lost = not seat.is_staying or rng.below(2) == 0
+      for mate in record.seats.keys().filter(other => record.seats[other].machine == seat.machine) {
+        if is_lost {
+          _ = bench.coordinator.release(mate)
+          if record.seats.swap_remove(mate)?.held is some(prefix) { record.waiting.push(prefix) }
+        } else {
+          bench.coordinator.excuse(mate)
+          record.seats[mate].is_staying = false
+        }
+      }
+    } else if seat.has_child and rng.below(if seat.held is none { 10 } else { 2 }) == 0 {
+      _ = bench.dies(id)
+      record.note_death(id)
+    } else if seat.has_child and not seat.is_ready {
+      expect bench.says(id, "ready s") is none
+      record.seats[id].is_ready = true
+    } else if seat.held is some(prefix) {
+      if record.waiting.is_empty() or rng.below(2) == 0 {
+        expect bench.says(id, "give {protocol.prefix_text(prefix + [step])}") is none
+        record.waiting.push(prefix + [step])
+      } else {
+        expect bench.says(id, "done {protocol.prefix_text(prefix)}") is none
+        record.seats[id] = Seat { ..seat, held: none, next_wait: 1s }
+      }
+    }
+
+    expect bench.coordinator.ending() == if record.is_stuck() { Ending.stuck } else { none }
   }
 }
 
