@@ -1,5 +1,6 @@
 // A branch is the unit of work: a part of the search tree that one child can search alone.
 import sorted { SortedMap }
+import ./machine { Deaths, Machine }
 
 // The choices that lead from the root of the search to one of its nodes.
 pub type Prefix = List<Int>
@@ -7,7 +8,11 @@ pub type Prefix = List<Int>
 // The node at `prefix` and all that's below it, apart from the subtrees at its holes. Those were
 // handed over, and are the branch's children in the tree of branches. They're kept in order, where
 // a prefix comes just before all that's below it.
-pub type Branch { pub readonly prefix: Prefix, holes: SortedMap<Prefix, ()> }
+pub type Branch {
+  pub readonly prefix: Prefix,
+  holes: SortedMap<Prefix, ()>,
+  pub readonly deaths: Deaths = Map(),
+}
   claim @holes.is_valid()
   claim every hole: Prefix {
     if @skips(hole) { @prefix.is_prefix_of(hole) and hole != @prefix }
@@ -29,6 +34,20 @@ pub fn Branch.skipped(self) -> List<Prefix> {
   claim every hole: Prefix { result.has(hole) == @skips(hole) }
 
   @holes.keys()
+}
+
+pub fn Branch.deaths_on(self, machine: Machine) -> Int { @deaths.get(machine) else 0 }
+
+pub fn Branch.after_death_on(self, machine: Machine) -> Branch {
+  claim result.prefix == @prefix and identical(result.holes, @holes)
+
+  // It uses one attempt on that machine, and none on any other.
+  claim result.deaths_on(machine) == min(@deaths_on(machine) + 1, Int.max_value())
+  claim every other: Machine { other == machine or result.deaths_on(other) == @deaths_on(other) }
+
+  var branch = self
+  branch.deaths.increment(machine)
+  branch
 }
 
 // Whether `path` is `prefix` or is below it.

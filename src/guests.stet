@@ -4,10 +4,8 @@ import tasks
 import ./door { Arrival, Door }
 import ./ledger { WorkerId }
 import ./link { Link, Watch }
+import ./machine { GuestId }
 import ./messages { FromGuest, FromRun }
-
-// Each connection gets a new one, so a guest that returns is a new guest.
-pub type GuestId = distinct Int
 
 pub data Guest { link: Link, address: Endpoint, workers: List<WorkerId> }
 

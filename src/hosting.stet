@@ -1,7 +1,8 @@
 // What the event loop does about guests.
 part of runner
 
-import ./guests { Guest, GuestId }
+import ./guests { Guest }
+import ./machine { GuestId }
 import ./messages { ChildNews, FromGuest }
 
 fn Runner.hear_guests(edit self) {
