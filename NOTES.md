@@ -1,10 +1,11 @@
 # Notes
 
 ## Open questions about the spec
+- **Is a machine "there to search" while none of its children can start?** It's taken to be, since its workers go on trying, and deaths elsewhere mustn't keep a branch from it. So a listening run can wait without end for its own workers, or for a guest that once had a ready child. Only `-j 0` and a guest that's leaving or lost aren't there.
 - **Which search program?** The spec names none, and gives no way to talk to one. Any program that speaks the line protocol in README.md will do, and one for polyominoes comes built in. A program that the mathematician already has needs to be taught that protocol.
 - **What is a choice?** It's taken to be a 64-bit integer, whose meaning is up to the search program.
 - **Why "counts", in the plural?** A search may report several named counts, such as one for each size of patch. Each is added up separately, and may be of any size.
-- **What about a branch that kills every child?** It's set aside after a few attempts. The rest is still searched, and the run ends without a final total.
+- **What about a branch that kills every child?** It gets a few attempts on each machine. The rest is still searched, and the run ends without a final total.
 
 ## Rules that must always hold
 1. No part of my search is lost or searched for the total twice: every path is in exactly one finished, assigned or waiting branch.
@@ -23,13 +24,15 @@
 14. A `redo` that's cut short at any moment has either done all of its job or none of it.
 15. After a `redo`, my final total is what a new folder would give, if my mend changed nothing outside its prefix.
 16. A run never overwrites a search in a folder that has replaced its own.
+17. Deaths on one machine never keep a branch from another.
 
 ## Other rules
 - A child reports counts only when it's done, so its partial count dies with it. A last line that has no newline is ignored.
 - A line may end in CR LF, and the CR counts toward its limit.
 - A prefix that's too long for a line can't be spread, so the child that prints it is killed like any other.
-- The deepest waiting branch is assigned first.
-- While a worker is idle and nothing can be assigned, every child that has had its branch for 20 ms is asked to split, with one request outstanding at a time.
+- A worker gets the deepest waiting branch that has attempts left on its machine.
+- A gift is a new branch, with all its attempts. Attempts aren't saved, so each run starts afresh.
+- While a worker is idle and nothing can be assigned to it, every child that has had its branch for 20 ms is asked to split, with one request outstanding at a time.
 - A worker that used up its attempts before the search had its name starts a child again as soon as another gives the name. Its first wait after that is 1 s.
 - A worker that has used up its attempts gets one back when its child dies with a branch, so that the run doesn't end before the replacement has been tried.
 - Once every worker has used up its attempts, a child that's yet to say `ready` doesn't keep the run going.
@@ -50,13 +53,13 @@
 - `tile` counts rotated and reflected tilings separately, and takes a shape that's listed twice for two different tiles. Its `nodes` is the number of partial tilings that it visited.
 - A guest only has children while it has a run whose search is named. `--attempts`, `--wrap-up` and `--lost-after` are the run's.
 - A guest's workers get the lowest free numbers after the run's own, and fresh attempts and waits each time that it connects. Warnings about them go to the run's log.
-- A guest's workers have the same waits as the run's own in a named search, so with three attempts a mistyped `join` takes 3 s to fail.
+- After a death without a branch, a guest's workers wait as the run's own do in a named search, so with three attempts a mistyped `join` takes 3 s to fail.
 - A stopped `join` whose wrap-up finishes the search exits with 0.
 - Once any of its children has been ready, in any run, `join` never exits for want of attempts.
 - A child that dies while its guest is leaving uses no attempt of its branch. One that's killed just before its `join` is signaled does.
 - A guest's children get `wrap-up` from the run. If that's frozen or saving for the whole 10 s, their work is searched again.
 - `join` tries to connect at once when it starts, and 1 s after it loses a run. Its last wait is cut short, for one more try when `--retry-for` is up. Something that answers but isn't a run counts as no run.
 - With `-j 0`, the child's input is closed once it has given the name, and it has 1 s to exit.
-- A listening run still ends when the only branches left have been set aside.
+- A listening run doesn't wait for another guest once the machines that are there have used up their attempts. So with `-j 0`, a faulty guest that's alone ends the run.
 - If HOST has several addresses, the run listens on the first that it can. FOLDER/port stays when the run ends, and a run that can't write it exits with 2.
 - Connections only get the open files that the run's children and saves leave, but at least 8. When those are taken, or 1,024 strangers are waiting, the oldest stranger makes way for the next. If guests have them all, a new one has to try again later.

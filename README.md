@@ -17,7 +17,7 @@ Stop it with Ctrl-C, and give the same command to resume. Until every branch is 
 |-|-|-|
 | `-j N` | How many children to run | one for each CPU |
 | `--wrap-up TIME` | How long a child may search before it's asked for its counts. A death or a power cut costs about that much of its work | 1m |
-| `--attempts N` | How many children may die on a branch before it's set aside until the next run. A worker has as many attempts (see below) | 3 |
+| `--attempts N` | How many children may die on a branch on each machine. That machine doesn't get it again until the next run. A worker has as many attempts (see below) | 3 |
 | `--new-command` | Resume though the command has changed, as when the program has moved | |
 | `-v` | Log each child's process id, and every line to and from it | |
 | `--listen HOST:PORT --key FILE` | Accept guests (see below). Each option needs the other | |
@@ -65,10 +65,12 @@ A run that listens accepts *guests*, such as a cluster's batch jobs, which may c
 
 HOST is a name or an address, and port 0 picks a free one. The run also writes its port to FOLDER/port. Only its own child can give or confirm the search's name, and guests wait for that. With `-j 0`, it starts a child just for the name.
 
-`join --to HOST:PORT --key FILE [-j N] [--retry-for TIME] PROGRAM [ARGUMENT...]` runs N children, by default one for each CPU. Its command may differ from the run's. They're workers like the run's own, with the same orders, line limit, warnings, attempts and waits. It exits with:
+`join --to HOST:PORT --key FILE [-j N] [--retry-for TIME] PROGRAM [ARGUMENT...]` runs N children, by default one for each CPU. Its command may differ from the run's. They're workers like the run's own, with the same orders, line limit, warnings, attempts and waits, except that they also wait after a death with a branch. It exits with:
 - 0 when the run tells it that the search is final;
 - 1 if it's stopped, gives up connecting, or uses up its attempts before any of its children is ready;
 - 2 for a wrong command line, a wrong key, or a child that names a different search.
+
+**Attempts.** A branch has `--attempts` on each *machine*. The run's own workers are one machine, and each guest is another, afresh whenever it connects. A machine that has used them up still gets other work, and any other may get that branch. A run ends for used-up attempts just when every machine that's there to search has used them up on every branch that's left. A machine whose workers are waiting is still there. A guest that's leaving isn't, and nor is the run's own with `-j 0`. With none there, the run waits for guests.
 
 **Leaving.** At SIGINT, SIGTERM or SIGHUP, a guest's children get 10 s to wrap up, and their counts are kept. So have your batch system signal just `join`, and not its children too. Stopping the run wraps them up as well.
 

@@ -43,7 +43,9 @@ pub fn Branch.after_death_on(self, machine: Machine) -> Branch {
 
   // It uses one attempt on that machine, and none on any other.
   claim result.deaths_on(machine) == min(@deaths_on(machine) + 1, Int.max_value())
-  claim every other: Machine { other == machine or result.deaths_on(other) == @deaths_on(other) }
+  claim every other: Machine {
+    other == machine or result.deaths_on(other) == @deaths_on(other)
+  }
 
   var branch = self
   branch.deaths.increment(machine)

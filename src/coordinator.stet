@@ -5,6 +5,7 @@ import ./counts { Name }
 import ./ledger {
   Finished, Ledger, WorkerId, others_keep_theirs, stays_exact, times_counted, total_of,
 }
+import ./machine { GuestId, Machine }
 import ./protocol { Order, Report }
 
 // A worker counts as loaded once it has had a branch for this long. One that had nothing to give is
@@ -48,11 +49,11 @@ pub table Answer | description: LogLine {
   to_wrap_up     | "`done` after `wrap-up`"
 }
 
-// What came of a child's death.
+// What came of a child's death. Only a guest's worker waits after one with a branch.
 pub type Loss =
   | nothing
-  | retry(Prefix)
-  | set_aside(Prefix)
+  | retry(Prefix, wait: Duration?)
+  | last_attempt(Prefix, wait: Duration?)
   | worker_waits(Duration)
   | worker_retired
 
@@ -85,13 +86,24 @@ type Role =
 
 data Worker {
   role: Role = :own,
+  machine: Machine = :home,
   stage: Stage = :vacant,
   // How many children have died here without a branch, since one last finished a branch.
   false_starts: Int = 0,
   next_wait: Wait = first_wait,
 }
 
-fn Worker.wants_work(self) -> Bool { @stage is :idle and @role is :own | :guest }
+// Its machine is there to search, whether or not it has a child just now.
+fn Worker.is_staying(self) -> Bool { @role is :own | :guest }
+
+fn Worker.wants_work(self) -> Bool { @stage is :idle and @is_staying() }
+
+fn Worker.begin_wait(edit self, now: MonotonicTime) -> Wait {
+  wait = @next_wait
+  @stage = :waiting(now + wait)
+  @next_wait = min(wait * 2, longest_wait)
+  wait
+}
 
 fn Worker.is_due_to_start(self, now: MonotonicTime, is_confirmed: Bool) -> Bool {
   if @role is :leaving | :gone or (@role is :guest and not is_confirmed) { return false }
@@ -127,7 +139,6 @@ pub type Coordinator {
   is_stopping: Bool = false,
   policy: Policy,
   workers: List<Worker>,
-  deaths: Map<Prefix, Int> = Map(),
 }
   claim not @is_confirmed or @search_name is not none
 
@@ -182,6 +193,18 @@ spec fn Coordinator.is_anyone_idle(self) -> Bool {
   any worker in @workers { worker.stage is :idle and worker.role is not :leaving }
 }
 
+spec fn has_used_up(worker: Worker, branches: [Branch], attempts: Int) -> Bool {
+  every branch in branches { branch.deaths_on(worker.machine) >= attempts }
+}
+
+spec fn Coordinator.has_nothing_for_the_idle(self) -> Bool {
+  every worker in @workers {
+    if worker.stage is :idle and worker.role is not :leaving {
+      has_used_up(worker, @ledger.waiting.items(), @policy.attempts)
+    }
+  }
+}
+
 pub fn Coordinator.is_idle(self, id: WorkerId) -> Bool { @workers[id].stage is :idle }
 
 pub fn Coordinator.is_out_of_attempts(self, id: WorkerId) -> Bool {
@@ -209,21 +232,22 @@ pub fn Coordinator.stop(edit self) {
 }
 
 // Makes a place for one of a guest's workers, and returns its number.
-pub fn Coordinator.admit(edit self) -> WorkerId {
+pub fn Coordinator.admit(edit self, guest: GuestId) -> WorkerId {
   claim identical(@ledger, old @ledger)
-  claim @workers.get(result) == Worker { role: :guest }
+  claim @workers.get(result) == Worker { role: :guest, machine: :guest(guest) }
 
   // It's never the number of a worker that's still here.
   claim every id, worker in old @workers {
     worker.role is :gone or (id != result and @workers.get(id) == worker)
   }
 
+  newcomer = Worker { role: :guest, machine: :guest(guest) }
   if @workers.find_where(worker => worker.role is :gone) is some(free) {
-    @workers[free] = Worker { role: :guest }
+    @workers[free] = newcomer
     return free
   }
 
-  @workers.push(Worker { role: :guest })
+  @workers.push(newcomer)
   @workers.size - 1
 }
 
@@ -249,10 +273,10 @@ pub fn Coordinator.release(edit self, id: WorkerId) -> Prefix? {
 spec fn waits_again_for_free(before: Coordinator, after: Coordinator, id: WorkerId) -> Bool {
   not after.ledger.assigned.has(id)
     and others_keep_theirs(before.ledger.assigned, after.ledger.assigned, id)
-    and identical(after.deaths, before.deaths)
-    and identical(after.ledger.set_aside, before.ledger.set_aside)
     and if before.ledger.assigned.get(id) is some(held) {
       is_permutation(after.ledger.waiting.items(), before.ledger.waiting.items() + [held])
+    } else {
+      identical(after.ledger, before.ledger)
     }
 }
 
@@ -275,6 +299,15 @@ spec fn orders_match(
           and every hole: Prefix { skipped.has(hole) == branch.skips(hole) }
       }
     }
+}
+
+// No worker gains a branch whose attempts are used up on its machine.
+spec fn respects_attempts(before: Coordinator, after: Coordinator) -> Bool {
+  every id, worker in before.workers {
+    if after.ledger.assigned.get(id) is some(branch) and not before.ledger.assigned.has(id) {
+      branch.deaths_on(worker.machine) < before.policy.attempts
+    }
+  }
 }
 
 // Each worker that's due to be asked for work, and isn't wrapping up already, is asked.
@@ -318,13 +351,14 @@ spec fn notes_what_is_owed(
 
 pub fn Coordinator.plan(edit self, now: MonotonicTime) -> List<Action> {
   claim orders_match(result, old @ledger.assigned, @ledger.assigned)
+  claim respects_attempts(old self, self)
   claim notes_what_is_owed(result, old @workers, @workers, now)
   claim every action in result {
     if action is :send(id, _) { (old self).is_trusted(id) }
   }
 
   // No worker is left idle while there's a branch for it, or a loaded worker that could be asked.
-  claim @is_stopping or @ledger.waiting.is_empty() or not @is_anyone_idle()
+  claim @is_stopping or @has_nothing_for_the_idle()
   claim if @is_anyone_idle() { asks_the_loaded(result, old @workers, now) }
 
   // Once the search is confirmed, a worker is only without a child while its wait lasts.
@@ -343,7 +377,8 @@ pub fn Coordinator.plan(edit self, now: MonotonicTime) -> List<Action> {
 
 fn Coordinator.hand_out_work(edit self, now: MonotonicTime) -> List<Action> {
   claim orders_match(result, old @ledger.assigned, @ledger.assigned)
-  claim @ledger.waiting.is_empty() or not @is_anyone_idle()
+  claim respects_attempts(old self, self)
+  claim @has_nothing_for_the_idle()
   claim notes_what_is_owed(result, old @workers, @workers, now)
   claim if @is_confirmed { starts_the_rested(result, old @workers, now) }
   claim every id, worker in old @workers {
@@ -352,13 +387,17 @@ fn Coordinator.hand_out_work(edit self, now: MonotonicTime) -> List<Action> {
 
   var actions = List<Action>()
   for id, edit worker in @workers {
-    invariant @ledger.waiting.is_empty()
-      or every earlier in @workers[..id] { not earlier.wants_work() }
+    invariant every earlier in @workers[..id] {
+      if earlier.wants_work() {
+        has_used_up(earlier, @ledger.waiting.items(), @policy.attempts)
+      }
+    }
 
     if worker.is_due_to_start(now, @is_confirmed) {
       worker.stage = :starting(now)
       actions.push(:start(id))
-    } else if worker.wants_work() and @ledger.assign(id) is some(branch) {
+    } else if worker.wants_work()
+        and @ledger.assign(id, worker.machine, @policy.attempts) is some(branch) {
       worker.stage =
         :busy(Job { split: :due(now + split_delay), wrap_up: :due(now + @policy.wrap_up_after) })
       actions.push(:send(id, :search(branch.prefix, branch.skipped())))
@@ -525,8 +564,7 @@ fn Coordinator.accept(edit self, id: WorkerId, report: Report, now: MonotonicTim
         return :not_its_branch
       }
 
-      _ = @deaths.swap_remove(prefix)
-      worker = Worker { role: worker.role, stage: :idle }
+      worker = Worker { role: worker.role, machine: worker.machine, stage: :idle }
     }
   }
 
@@ -578,23 +616,28 @@ pub fn Coordinator.overdue(
 // Notes that a worker's child has ended, or never started.
 pub fn Coordinator.bury(edit self, id: WorkerId, now: MonotonicTime) -> Loss {
   claim not @ledger.assigned.has(id) and not @is_trusted(id)
-  claim if (old @ledger.assigned).get(id) is some(held) {
-    @ledger.waiting.items().has(held) or @ledger.set_aside.has(held)
-  }
-
   claim others_keep_theirs(old @ledger.assigned, @ledger.assigned, id)
   claim every other: WorkerId {
     other == id or @workers.get(other) == (old @workers).get(other)
   }
 
-  // Unless its worker is leaving, a child that had a branch is replaced at once. Once the search is
-  // confirmed, any other is replaced after a wait of at most a minute.
-  claim if old @workers[id].role is :leaving {
+  // Unless its worker is leaving, a death with a branch uses an attempt on that worker's machine.
+  spec buried = old @workers[id]
+  claim if buried.role is not :leaving and (old @ledger.assigned).get(id) is some(held) {
+    is_permutation(
+      @ledger.waiting.items(),
+      (old @ledger.waiting).items() + [held.after_death_on(buried.machine)],
+    )
+  } else {
     waits_again_for_free(old self, self, id)
-  } else if (old @ledger.assigned).has(id) {
+  }
+
+  // The run's own child is replaced at once if it had a branch. Once the search is confirmed, any
+  // other that's staying is replaced after a wait of at most a minute.
+  claim if buried.role is :own and (old @ledger.assigned).has(id) {
     @workers[id].stage is :vacant
-  } else if @is_confirmed and not @is_stopping {
-    result is :worker_waits(wait)
+  } else if buried.role is not :leaving and @is_confirmed and not @is_stopping {
+    result is :worker_waits(wait) | :retry(_, some(wait)) | :last_attempt(_, some(wait))
       and 1s <= wait <= 1m
       and @workers[id].stage == :waiting(now + wait)
   }
@@ -606,25 +649,27 @@ pub fn Coordinator.bury(edit self, id: WorkerId, now: MonotonicTime) -> Loss {
   if worker.role is :leaving {
     held = @ledger.assigned.get(id)?.prefix else return :nothing
     @ledger.recover(id)
-    return :retry(held)
+    return :retry(held, none)
   }
 
-  if @ledger.assigned.get(id)?.prefix is some(prefix) {
+  if @ledger.assigned.get(id) is some(branch) {
     // The run mustn't end before the replacement has had its chance.
     worker.false_starts = min(worker.false_starts, @policy.attempts - 1)
-    @deaths.increment(prefix)
-    may_retry = @deaths[prefix] < @policy.attempts
-    @ledger.recover(id, may_retry)
-    return if may_retry { :retry(prefix) } else { :set_aside(prefix) }
+    wait: Duration? = if worker.role is :guest and not @is_stopping {
+      worker.begin_wait(now)
+    } else {
+      none
+    }
+
+    is_last = branch.deaths_on(worker.machine) >= @policy.attempts - 1
+    prefix = copy branch.prefix
+    @ledger.recover(id, died_on: worker.machine)
+    return if is_last { :last_attempt(prefix, wait) } else { :retry(prefix, wait) }
   }
 
   worker.false_starts += 1
   if @is_confirmed {
-    if @is_stopping { return :nothing }
-    wait = worker.next_wait
-    worker.stage = :waiting(now + wait)
-    worker.next_wait = min(wait * 2, longest_wait)
-    return :worker_waits(wait)
+    return if @is_stopping { :nothing } else { :worker_waits(worker.begin_wait(now)) }
   }
 
   if worker.false_starts < @policy.attempts { return :nothing }
@@ -639,8 +684,20 @@ pub fn Coordinator.ending(self) -> Ending? {
   // A run never ends with work in hand, and never gives up on a branch that a worker could take.
   claim result is none or @ledger.assigned.is_empty()
   claim if result is not none and not @is_stopping {
-    @ledger.waiting.is_empty() or result == :no_workers
+    @ledger.waiting.is_empty() or result is some(:stuck | :no_workers)
   }
+
+  // It's stuck just when some machine is there, and each has used up every branch that's left.
+  claim (result == :stuck)
+    == (@is_confirmed
+      and not @is_stopping
+      and @ledger.assigned.is_empty()
+      and not @ledger.waiting.is_empty()
+      and (any worker in @workers { worker.role is :own | :guest })
+      and every worker in @workers {
+        worker.role is :leaving | :gone
+          or has_used_up(worker, @ledger.waiting.items(), @policy.attempts)
+      })
 
   claim if result == :no_workers {
     every id, worker in @workers {
@@ -665,12 +722,17 @@ pub fn Coordinator.ending(self) -> Ending? {
   if not @ledger.assigned.is_empty() { return none }
   if @is_confirmed and @ledger.is_final() { return :final }
   if @is_stopping { return :stopped }
+  if @is_confirmed and @is_stuck() { return :stuck }
   may_get_guests = @policy.is_listening and @is_confirmed
   if not may_get_guests and @workers.all(worker => worker.is_spent(@policy.attempts)) {
     return :no_workers
   }
 
-  if @is_confirmed and @ledger.waiting.is_empty() { return :stuck }
-
   none
+}
+
+fn Coordinator.is_stuck(self) -> Bool {
+  @workers.any(worker => worker.is_staying()) and not @workers.any(worker => {
+    worker.is_staying() and @ledger.waiting.has_work_for(worker.machine, @policy.attempts)
+  })
 }

@@ -62,7 +62,7 @@ test "a child that breaks the protocol isn't listened to again" {
   var bench = two_workers()
   expect bench.says(0, line) == fault
   expect bench.says(0, "done / a=1") is none and bench.coordinator.ledger.finished.is_empty()
-  expect bench.dies(0) == :retry([])
+  expect bench.dies(0) == :retry([], none)
 }
 
 test "a repeated done isn't counted for the next branch" {
@@ -73,13 +73,13 @@ test "a repeated done isn't counted for the next branch" {
   expect bench.coordinator.ledger.totals().words() == ["a=1"]
 }
 
-test "a branch that keeps killing children is set aside, and the rest is finished" {
+test "a branch that keeps killing children uses up its attempts, and the rest is finished" {
   var bench = two_workers()
   expect bench.says(0, "give /1") is none and bench.after(0s) == ["1: search /1"]
-  expect bench.dies(0) == :retry([])
+  expect bench.dies(0) == :retry([], none)
   expect bench.after(0s) == ["start 0"] and bench.says(0, "ready s") is none
   expect bench.after(0s) == ["0: search / skip /1"]
-  expect bench.dies(0) == :set_aside([]) and bench.coordinator.ending() is none
+  expect bench.dies(0) == :last_attempt([], none) and bench.coordinator.ending() is none
   expect bench.says(1, "done /1 a=1") is none and bench.coordinator.ending() == :stuck
 }
 
@@ -138,7 +138,7 @@ test "a ready child keeps a run going though its worker has no attempts left, as
   expect bench.after(1s) == ["start 0", "start 1"] and bench.dies(0) == :worker_waits(2s)
   expect bench.after(2s) == ["start 0"] and bench.says(0, "ready s") is none
   expect bench.dies(1) == :worker_waits(2s) and bench.coordinator.ending() is none
-  expect bench.after(0s) == ["0: search /1"] and bench.dies(0) == :retry([1])
+  expect bench.after(0s) == ["0: search /1"] and bench.dies(0) == :retry([1], none)
   expect bench.coordinator.ending() is none and bench.after(0s) == ["start 0"]
   expect bench.dies(0) == :worker_waits(4s) and bench.coordinator.ending() == :no_workers
 }
@@ -160,7 +160,7 @@ test "a stop keeps what was counted, and begins nothing new" {
 // Worker 0 is the run's own, and has just been started. Worker 1 is a guest's.
 fn with_a_guest(search_name: Text? = none) -> Bench {
   var bench = Bench.new(1, search_name, is_listening: true)
-  expect bench.coordinator.admit() == 1 and bench.after(0s) == ["start 0"]
+  expect bench.coordinator.admit(GuestId(1)) == 1 and bench.after(0s) == ["start 0"]
   bench
 }
 
@@ -182,7 +182,7 @@ test "a guest can't name the search, or keep a mistyped command from failing" {
 
 test "once its search is named, a listening run outlasts all its workers" {
   var bench = with_a_guest_on_a_branch()
-  expect bench.coordinator.release(1) == [1] and bench.dies(0) == :retry([])
+  expect bench.coordinator.release(1) == [1] and bench.dies(0) == :retry([], none)
   for wait in [1s, 2s, 4s] {
     expect bench.after(1m) == ["start 0"] and bench.dies(0) == :worker_waits(wait)
     expect bench.coordinator.ending() is none
@@ -195,16 +195,17 @@ test "a lost guest's branch waits again without its gifts, and keeps all its att
   expect bench.after(0s) == ["0: search /1/5"]
   for _ in 0..5 {
     expect bench.coordinator.release(1) == [1] and bench.after(0s).is_empty()
-    expect bench.coordinator.admit() == 1 and bench.after(0s) == ["start 1"]
+    expect bench.coordinator.admit(GuestId(1)) == 1 and bench.after(0s) == ["start 1"]
     expect bench.says(1, "ready s") is none and bench.after(0s) == ["1: search /1 skip /1/5"]
   }
 
-  expect bench.dies(1) == :retry([1]) and bench.after(0s) == ["start 1"]
+  expect bench.dies(1) == :retry([1], 1s) and bench.after(1s) == ["start 1"]
   expect bench.says(1, "ready s") is none and bench.after(0s) == ["1: search /1 skip /1/5"]
   is_leaving = each(true, false)
   if is_leaving { bench.coordinator.excuse(1) }
-  expect bench.dies(1) == if is_leaving { Loss.retry([1]) } else { Loss.set_aside([1]) }
-  expect bench.after(0s).has("start 1") == not is_leaving
+  expect bench.dies(1)
+    == if is_leaving { Loss.retry([1], none) } else { Loss.last_attempt([1], 2s) }
+  expect bench.after(2s).has("start 1") == not is_leaving
 }
 
 test "a leaving guest wraps up, and nothing more is given to it or split for it" {
@@ -402,7 +403,7 @@ test "however guests come and go and children die, each machine has its own atte
     record.expect_plan(edit bench, [0s, 999ms, 1s, 1m][rng.below(4)])
     if rng.below(1 + 10 * record.seats.size) == 0 {
       for _ in 0..=rng.below(2) {
-        record.seats[bench.coordinator.admit()] = Seat { machine: step }
+        record.seats[bench.coordinator.admit(GuestId(step))] = Seat { machine: step }
       }
     }
 
@@ -537,11 +538,11 @@ test "however children race and die, the counts are those of one unbroken search
 
 fn expect_unbroken_counts_with_guests(seed: u32) {
   var race = Race.new(seed, is_listening: true), guests = List<WorkerId>()
-  for _ in 0..100 {
+  for round in 0..100 {
     for _ in 0..race.rng.below(40) { race.step(may_die: true) }
     at = race.rng.below(4)
     if at >= guests.size {
-      guests.push(race.coordinator.admit())
+      guests.push(race.coordinator.admit(GuestId(round)))
     } else if race.rng.below(2) == 0 {
       race.coordinator.excuse(guests[at])
     } else {

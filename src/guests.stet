@@ -21,6 +21,8 @@ pub type Guests {
 
 pub fn Guests.new(take door: Door?) -> Guests { Guests { door } }
 
+pub fn Guests.is_listening(self) -> Bool { @door is not none }
+
 // Answers the door, and writes what's due to each guest.
 pub fn Guests.tend(edit self) {
   if edit @door is some(open) { @arrivals.append(open.sweep(@arrivals.size + @present.size)) }
@@ -44,9 +46,12 @@ pub fn Guests.watch(self) -> Watch {
 
 pub fn Guests.take_arrivals(edit self) -> List<Arrival> { replace(edit @arrivals, []) }
 
-pub fn Guests.add(edit self, take guest: Guest) {
+pub fn Guests.new_id(edit self) -> GuestId {
   @ever_admitted += 1
-  id = GuestId(@ever_admitted)
+  GuestId(@ever_admitted)
+}
+
+pub fn Guests.add(edit self, id: GuestId, take guest: Guest) {
   for worker in guest.workers { @by_worker[worker] = id }
   @present[id] = guest
 }

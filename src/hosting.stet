@@ -62,13 +62,14 @@ fn Runner.answer_ready(edit self, id: WorkerId, name: Text, verdict: Fault?) {
 
 fn Runner.admit(edit self, take arrival: door.Arrival) {
   door.Arrival { link, address, jobs } = take arrival
+  guest = @guests.new_id()
   var workers = List<WorkerId>()
-  for _ in 0..jobs { workers.push(@coordinator.admit()) }
+  for _ in 0..jobs { workers.push(@coordinator.admit(guest)) }
 
   numbers = system.unquoted_line(workers.map(id => "{id}").join(", "))
   noun = if jobs == 1 { "worker" } else { "workers" }
   Log.line("tilesplit: guest {address} has joined with {noun} {numbers}")
-  @guests.add(Guest { link, address, workers })
+  @guests.add(guest, Guest { link, address, workers })
 }
 
 fn Runner.see_off_leavers(edit self) {

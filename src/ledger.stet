@@ -1,7 +1,9 @@
 // The tree of who owns what. Every change to it goes through this module.
 import sorted { SortedMap }
+import ./backlog { Backlog }
 import ./branch { Branch, Prefix, leads_to }
 import ./counts { Counts, Name }
+import ./machine { Machine }
 
 pub type WorkerId = Int
 
@@ -9,16 +11,13 @@ pub data Finished { branch: Branch, counts: Counts }
 pub type FinishedByPrefix = SortedMap<Prefix, Finished>
 
 pub type Ledger {
-  pub readonly waiting: Heap<Branch>,
-  // These wait too, but for the next run.
-  pub readonly set_aside: List<Branch>,
+  pub readonly waiting: Backlog,
   pub readonly assigned: Map<WorkerId, Branch>,
   pub readonly finished: FinishedByPrefix,
 }
   // The branches cover the search without overlap.
   claim every path: Prefix {
     @waiting.items().count(branch => branch.covers(path))
-        + @set_aside.count(branch => branch.covers(path))
         + @assigned.values().count(branch => branch.covers(path))
         + times_counted(@finished, path)
       == 1
@@ -28,9 +27,6 @@ pub type Ledger {
 
   // Nothing else adds to the counts. In particular, a death doesn't.
   claim every method except [finish] { identical(@finished, old @finished) }
-
-// Taking the deepest first keeps the waiting branches few, as it does in any depth-first search.
-fn is_deeper(a: Branch, b: Branch) -> Bool { a.prefix.size > b.prefix.size }
 
 spec fn is_well_kept(finished: FinishedByPrefix) -> Bool {
   finished.is_valid()
@@ -78,7 +74,9 @@ pub spec fn others_keep_theirs(
   after: Map<WorkerId, Branch>,
   worker: WorkerId,
 ) -> Bool {
-  every other: WorkerId { other == worker or after.get(other) == before.get(other) }
+  every other: WorkerId {
+    other == worker or identical(after.get(other), before.get(other))
+  }
 }
 
 pub fn Ledger.new() -> Ledger {
@@ -87,22 +85,26 @@ pub fn Ledger.new() -> Ledger {
     every solutions: List<Solution> { is_exact(result.finished, name, solutions) }
   }
 
-  waiting = Heap.of([Branch.whole_search()], is_deeper)
-  Ledger { waiting, set_aside: [], assigned: Map(), finished: SortedMap.new() }
+  var waiting = Backlog.new()
+  waiting.push(Branch.whole_search())
+  Ledger { waiting, assigned: Map(), finished: SortedMap.new() }
 }
 
-// Gives an idle worker the deepest waiting branch, if there is one.
-pub fn Ledger.assign(edit self, worker: WorkerId) -> Branch? {
+// Gives an idle worker the deepest waiting branch that has attempts left on its machine, if any.
+pub fn Ledger.assign(edit self, worker: WorkerId, machine: Machine, attempts: Int) -> Branch? {
   require not @assigned.has(worker)
-  claim (result is none) == (old @waiting).is_empty()
+  claim (result is not none) == (old @waiting).has_work_for(machine, attempts)
   claim @assigned.get(worker) == result
   claim if result is some(taken) {
-    is_permutation(@waiting.items() + [taken], (old @waiting).items())
+    taken.deaths_on(machine) < attempts
+      and is_permutation(@waiting.items() + [taken], (old @waiting).items())
+  } else {
+    identical(self, old self)
   }
 
   claim others_keep_theirs(old @assigned, @assigned, worker)
 
-  branch = try @waiting.pop(is_deeper)
+  branch = try @waiting.pop(machine, attempts)
   @assigned[worker] = branch
   branch
 }
@@ -125,27 +127,27 @@ pub fn Ledger.hand_over(edit self, worker: WorkerId, gift: Prefix) -> Bool {
 
   edit branch = @assigned.get(worker) else return false
   given = branch.split_off(gift) else return false
-  @waiting.push(given, is_deeper)
+  @waiting.push(given)
   true
 }
 
-// Puts what a dead worker still owned back among the waiting branches, or sets it aside.
-pub fn Ledger.recover(edit self, worker: WorkerId, may_retry: Bool = true) {
+// Puts what a worker still owned back among the waiting branches. That only uses an attempt if
+// `died_on` is given.
+pub fn Ledger.recover(edit self, worker: WorkerId, died_on: Machine? = none) {
   claim not @assigned.has(worker)
   claim others_keep_theirs(old @assigned, @assigned, worker)
   claim if (old @assigned).get(worker) is some(held) {
-    if may_retry {
-      is_permutation(@waiting.items(), (old @waiting).items() + [held])
-        and identical(@set_aside, old @set_aside)
-    } else {
-      identical(@waiting, old @waiting) and identical(@set_aside, old @set_aside + [held])
-    }
+    is_permutation(
+      @waiting.items(),
+      (old @waiting).items()
+        + [if died_on is some(machine) { held.after_death_on(machine) } else { held }],
+    )
   } else {
     identical(self, old self)
   }
 
   branch = @assigned.swap_remove(worker) else return
-  if may_retry { @waiting.push(branch, is_deeper) } else { @set_aside.push(branch) }
+  @waiting.push(if died_on is some(machine) { branch.after_death_on(machine) } else { branch })
 }
 
 // Records the counts of a worker's branch. Returns false if it has none.
@@ -153,7 +155,7 @@ pub fn Ledger.finish(edit self, worker: WorkerId, counts: Counts) -> Bool {
   claim result == (old @assigned).has(worker)
   claim result or identical(self, old self)
   claim not @assigned.has(worker)
-  claim identical(@waiting, old @waiting) and identical(@set_aside, old @set_aside)
+  claim identical(@waiting, old @waiting)
   claim others_keep_theirs(old @assigned, @assigned, worker)
   claim if (old @assigned).get(worker) is some(held) {
     every path: Prefix {
@@ -251,12 +253,12 @@ fn Finished.absorb(edit self, child: Finished) -> Bool {
 }
 
 pub fn Ledger.is_final(self) -> Bool {
-  claim result == (@waiting.is_empty() and @set_aside.is_empty() and @assigned.is_empty())
+  claim result == (@waiting.is_empty() and @assigned.is_empty())
   claim if result {
     every path: Prefix { times_counted(@finished, path) == 1 }
   }
 
-  @waiting.is_empty() and @set_aside.is_empty() and @assigned.is_empty()
+  @waiting.is_empty() and @assigned.is_empty()
 }
 
 pub fn Ledger.totals(self) -> Counts {

@@ -6,14 +6,14 @@ fn tilings(count: u64) -> Counts {
 
 test "a dead worker's branch is searched again without what it handed over" {
   var ledger = Ledger.new()
-  expect ledger.assign(1) == Branch.whole_search()
+  expect ledger.assign(1, :home, attempts: 1) == Branch.whole_search()
   expect ledger.hand_over(1, [4])
-  expect ledger.assign(2)?.prefix == [4]
+  expect ledger.assign(2, :home, attempts: 1)?.prefix == [4]
   ledger.recover(1)
-  expect ledger.waiting.unordered().map(branch => branch.prefix) == [[]]
+  expect ledger.waiting.map(branch => branch.prefix) == [[]]
   expect not ledger.finish(1, tilings(99))
   expect ledger.finish(2, tilings(5)) and not ledger.is_final()
-  expect ledger.assign(2)?.skipped() == [[4]]
+  expect ledger.assign(2, :home, attempts: 1)?.skipped() == [[4]]
   expect ledger.finish(2, tilings(7)) and ledger.is_final()
   expect ledger.totals() == tilings(12)
 }
@@ -21,9 +21,9 @@ test "a dead worker's branch is searched again without what it handed over" {
 test "finished branches join up, whichever is last" {
   last = each(1..=3)
   var ledger = Ledger.new()
-  expect ledger.assign(1) is not none and ledger.hand_over(1, [0])
-  expect ledger.assign(2) is not none and ledger.hand_over(2, [0, 0])
-  expect ledger.assign(3) is not none
+  expect ledger.assign(1, :home, attempts: 1) is not none and ledger.hand_over(1, [0])
+  expect ledger.assign(2, :home, attempts: 1) is not none and ledger.hand_over(2, [0, 0])
+  expect ledger.assign(3, :home, attempts: 1) is not none
   for worker in 1..=3 {
     if worker != last { expect ledger.finish(worker, tilings(1)) }
   }
@@ -33,16 +33,16 @@ test "finished branches join up, whichever is last" {
     == [Finished { branch: Branch.whole_search(), counts: tilings(3) }]
 }
 
-test "the deepest branch goes first, unless it's set aside" {
+test "the deepest branch goes first, unless its attempts are used up" {
   var ledger = Ledger.new()
-  _ = ledger.assign(1)
+  _ = ledger.assign(1, :home, attempts: 1)
   gifts: List<Prefix> = [[0], [1, 1, 1], [2, 2]]
   for gift in gifts { expect ledger.hand_over(1, gift) }
-  expect ledger.assign(2)?.prefix == [1, 1, 1]
-  ledger.recover(2, may_retry: false)
-  expect ledger.assign(2)?.prefix == [2, 2]
-  expect ledger.assign(3)?.prefix == [0]
-  expect ledger.assign(4) is none
+  expect ledger.assign(2, :home, attempts: 1)?.prefix == [1, 1, 1]
+  ledger.recover(2, died_on: :home)
+  expect ledger.assign(2, :home, attempts: 1)?.prefix == [2, 2]
+  expect ledger.assign(3, :home, attempts: 1)?.prefix == [0]
+  expect ledger.assign(4, :home, attempts: 1) is none
   for worker in 1..=3 { expect ledger.finish(worker, tilings(1)) }
   expect not ledger.is_final()
 }

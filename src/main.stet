@@ -31,7 +31,7 @@ type Command =
 data Run {
   state: cli.File,           // where the resume file is kept
   jobs: JobsOrZero?,         // how many copies to run (default: one for each CPU)
-  attempts: Positive = 3,    // how many children may die on a branch before it's set aside
+  attempts: Positive = 3,    // how many children may die on a branch on each machine
   wrap_up: Interval = 1m,    // how long a child may search before it has to report its counts
   new_command: Bool,         // resume though PROGRAM or its arguments have changed
   verbose: Bool,             // log every line to and from the children

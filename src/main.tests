@@ -1046,16 +1046,17 @@ test "a guest that's frozen or cut off is lost on time, and comes back without i
 
 test "a guest's child that dies or breaks the protocol uses an attempt, like the run's own" {
   with_tool(() => {
-    home = start_host("--attempts 2")
+    home = start_host("--attempts 2", ["< search /0", "oops\n"])
+    next_child(["ready s\n", "< search /0"])
     next_guest_child(["ready s\n", "< search /0", "done /0 n=5"])
     next_guest_child(["ready s\n", "< search /0", "oops\ndone /0 n=5\n", "..."])
     next_guest_child(["ready s\n", "..."])
     guest = start_guest("-j 1 --retry-for 5s")
     expect home.wait_for_exit(1m) == 1 and home.stdout() == "partial\nn>=1\n"
     expect home.stderr().lines()[2..5] == [
-      "tilesplit: worker 1 exited with code 9, so /0 is waiting again",
+      "tilesplit: worker 1 exited with code 9, so /0 is waiting again. The worker waits 1s to start again",
       "tilesplit: worker 1 printed a line that isn't a report: oops",
-      "tilesplit: worker 1 was stopped, and that was the last attempt at /0",
+      "tilesplit: worker 1 was stopped, and that was the last attempt at /0 on its machine. The worker waits 2s to start again",
     ]
     expect guest.wait_for_exit(4900ms) is none and guest.wait_for_exit(300ms) == 1
   })

@@ -79,17 +79,19 @@ pub fn Snapshot.of(ledger: Ledger, command: List<Text>, search_name: Text) -> Sn
   claim result.describes(ledger)
   claim result.command == command and result.search_name == search_name
 
-  waiting = ledger.waiting.unordered().map(branch => entry(branch, :waiting))
-    + ledger.set_aside.map(branch => entry(branch, :waiting))
+  waiting = ledger.waiting.map(branch => entry(branch, :waiting))
+  prove waiting.size == ledger.waiting.items().size
+  prove every path: Prefix {
+    every at, branch in ledger.waiting.items() { waiting[at].covers(path) == branch.covers(path) }
+  }
+
   assigned = ledger.assigned.entry_list().map(held => entry(held.value, :assigned(held.key)))
   finished =
     ledger.finished.values().map(part => entry(part.branch, :finished(part.counts.words())))
 
   // Each list stands for its own part of the ledger.
   prove every path: Prefix {
-    times_saved(waiting, path)
-        == ledger.waiting.items().count(branch => branch.covers(path))
-          + ledger.set_aside.count(branch => branch.covers(path))
+    times_saved(waiting, path) == ledger.waiting.items().count(branch => branch.covers(path))
       and times_saved(assigned, path)
         == ledger.assigned.values().count(branch => branch.covers(path))
       and times_saved(finished, path) == times_counted(ledger.finished, path)
@@ -140,7 +142,7 @@ pub fn Snapshot.restore(self) -> Ledger {
         == saved_total(unused.values(), name) + total_of(ledger.finished, name)
     }
 
-    branch = ledger.assign(id) else fail Damage.bad_tree
+    branch = ledger.assign(id, :home, attempts: 1) else fail Damage.bad_tree
     saved = unused.swap_remove(branch.prefix) else fail Damage.bad_tree
 
     // It only skips something already if its parent listed a skip inside it, which is an overlap.

@@ -5,9 +5,9 @@ fn random_ledger(seed: u32) -> Ledger {
   for _ in 0..rng.below(80) {
     id = rng.below(3)
     if not ledger.assigned.has(id) {
-      _ = ledger.assign(id)
+      _ = ledger.assign(id, :home, attempts: 1)
     } else if rng.below(10) == 0 {
-      ledger.recover(id, may_retry: rng.below(2) == 0)
+      ledger.recover(id, died_on: if rng.below(2) == 0 { none } else { :home })
     } else if rng.below(3) > 0 {
       gift = ledger.assigned[id].prefix + List.filled_by(1 + rng.below(2), _ => rng.below(3))
       _ = ledger.hand_over(id, gift)
@@ -20,12 +20,14 @@ fn random_ledger(seed: u32) -> Ledger {
   ledger
 }
 
+fn waiting_count(ledger: Ledger) -> Int { ledger.waiting.map(branch => branch.prefix).size }
+
 test "a ledger comes back the same, but with its assigned branches waiting" (seed: u32) {
   ledger = random_ledger(seed)
   var snapshot = Snapshot.of(ledger, ["prog", "a\nb"], "s")
   restored = Snapshot.decode(snapshot.encode()).restore()
   expect restored.totals() == ledger.totals() and restored.assigned.is_empty()
-  expect restored.waiting.size == ledger.waiting.size + ledger.set_aside.size + ledger.assigned.size
+  expect waiting_count(restored) == waiting_count(ledger) + ledger.assigned.size
 
   for edit saved in snapshot.branches {
     if saved.state is :assigned(_) { saved.state = :waiting }
@@ -147,14 +149,14 @@ fn search_model(
   dead_ends: [Prefix] = [],
 ) -> List<Prefix> {
   var counted = List<Prefix>()
-  while ledger.assign(0) is some(ordered) {
+  while ledger.assign(0, :home, attempts: 1) is some(ordered) {
     nodes = nodes_from(ordered.prefix, dead_ends)
     for node in nodes {
       if rng.below(3) == 0 { _ = ledger.hand_over(0, node) }
     }
 
     if may_set_aside and rng.below(3) == 0 {
-      ledger.recover(0, may_retry: false)
+      ledger.recover(0, died_on: :home)
       continue
     }
 

@@ -311,17 +311,22 @@ fn Runner.bury(edit self, id: WorkerId, how_it_ended: LogLine) {
   claim identical(@coordinator.ledger.finished, old @coordinator.ledger.finished)
 
   _ = @readers.swap_remove(id)
+  scope: LogLine = if @guests.is_listening() { " on its machine" } else { "" }
   consequence: LogLine = match @coordinator.bury(id, Clock.monotonic()) {
     :nothing => ""
-    :retry(prefix) => ", so {system.unquoted_line(prefix_text(prefix))} is waiting again"
-    :set_aside(prefix) =>
-      ", and that was the last attempt at {system.unquoted_line(prefix_text(prefix))}"
+    :retry(prefix, wait) =>
+      ", so {system.unquoted_line(prefix_text(prefix))} is waiting again{describe_wait(wait)}"
+    :last_attempt(prefix, wait) => ", and that was the last attempt at {system.unquoted_line(prefix_text(prefix))}{scope}{describe_wait(wait)}"
     :worker_waits(wait) => ", and waits {wait} to start again"
     :worker_retired => ", and won't be started again unless another is ready"
   }
 
   if @is_only_for_name(id) { return }
   Log.line("tilesplit: worker {id} {how_it_ended}{consequence}")
+}
+
+fn describe_wait(wait: Duration?) -> LogLine {
+  if wait is some(time) { ". The worker waits {time} to start again" } else { "" }
 }
 
 // The first signal lets the children wrap up, and another kills them.

@@ -103,6 +103,17 @@ def guests_come_and_go_and_the_run_is_resumed():
     wait_until(lambda: any(guest.poll() == 0 for guest in frozen))
 
 
+def a_faulty_guest_does_not_end_the_run():
+    run = Run("-j", "1", "--attempts", "1", *child(
+        "read order", "echo give /0", "until [ -e failed ]; do sleep 0.05; done", "echo done / n=1",
+        "until [ \"$order\" = 'search /0' ]; do read order; done", "echo done /0 n=10"))
+    for guests in [1, 2]:
+        join(run.port, *child("read order", "exit 1"))
+        wait_until(lambda: run.log().count("last attempt at /0") == guests)
+    open("failed", "w").close()
+    run.expect(0, "final\nn=11\n")
+
+
 def no_child_outlives_its_join_or_its_run(victim, fate):
     run = Run("-j", "0", "--lost-after", "2s", *child())
     guest = join(run.port, *child("sleep 60 & echo pids $$ $! >&2", "wait"))
@@ -217,6 +228,7 @@ def check(test, *arguments):
 
 
 check(guests_come_and_go_and_the_run_is_resumed)
+check(a_faulty_guest_does_not_end_the_run)
 check(no_child_outlives_its_join_or_its_run, "guest", signal.SIGKILL)
 check(no_child_outlives_its_join_or_its_run, "run", signal.SIGKILL)
 check(no_child_outlives_its_join_or_its_run, "run", signal.SIGSTOP)
