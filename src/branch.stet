@@ -68,6 +68,7 @@ pub fn leads_to(prefix: [Int], path: [Int]) -> Bool {
 
 pub fn Branch.whole_search() -> Branch {
   claim every path: Prefix { result.covers(path) }
+  claim result.deaths.is_empty()
 
   Branch { prefix: [], holes: SortedMap.new() }
 }
@@ -103,6 +104,9 @@ pub fn Branch.split_off(edit self, gift: Prefix) -> Branch? {
         and @covers(path) == ((old self).covers(path) and not gift.is_prefix_of(path))
     }
   }
+
+  // The gift has all its attempts, and the giver's are as they were.
+  claim identical(@deaths, old @deaths) and if result is some(given) { given.deaths.is_empty() }
 
   if gift == @prefix or not leads_to(@prefix, gift) or @has_hole_at(gift) { return none }
 

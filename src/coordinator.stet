@@ -161,6 +161,15 @@ pub type Coordinator {
     }
   }
 
+  // A death can't be put down to the wrong machine: a worker keeps its own until its guest goes.
+  claim every worker in @workers {
+    if worker.role is :own | :guest { (worker.machine is :home) == (worker.role is :own) }
+  }
+
+  claim every method except [admit, release] {
+    every id: WorkerId { @workers.get(id)?.machine == (old @workers).get(id)?.machine }
+  }
+
   // A search never changes its name.
   claim every method { old @search_name is none or @search_name == old @search_name }
 
