@@ -19,6 +19,15 @@ for jobs in 1 64; do
     run -s "scott$jobs" -j $jobs --wrap-up 50ms "$PROGRAM" tile "$project/puzzles/pentominoes.txt"
 done
 
+# With its patch this board is square, but the gap is still filled along its own short side.
+{
+  echo board
+  yes '###############' | head -n 11
+  yes '...............' | head -n 4
+  sed -n '/^tile/,$p' "$project/puzzles/pentominoes.txt"
+} > gap.txt
+expect_output "final nodes=1789678 tilings=1472" run -s gap "$PROGRAM" tile gap.txt
+
 expect_output "final solutions=724" \
   run -s queens -j 3 --wrap-up 100ms python3 "$project/examples/queens.py" 10
 
