@@ -1,3 +1,5 @@
+import random
+
 fn name_of(text: Str) -> Text { search_name(puzzle.parse(text)) }
 
 // The first two have the same number of placements at each cell, and so do the last two.
@@ -41,4 +43,32 @@ test "comments, blank lines and line endings don't change the name" {
 test "a puzzle with blank lines and comments wherever they're allowed has the name it always had" {
   text = "\nboard\n\n....\n// the second row\n....\n  \n\n// an L\ntile\n\n##\n// its foot\n#.\ntile once\n##\n\n\n"
   expect name_of(text) == "polyominoes-dbba51c030e4273e73ab72d4abfce4a7"
+}
+
+test "so does a wide, a tall or a square board with cells to fill on all four sides" {
+  (board, digest) = each(
+    ("...\n..#", "5f69b070f31e57db01ca832418dc545a"),
+    ("..\n..\n.#", "5f69b070f31e57db01ca832418dc545a"),
+    ("..#\n...\n...", "3ae79ed2632b9457d32ab1b238b46c44"),
+  )
+  expect name_of("board\n{board}\ntile\n##") == "polyominoes-{digest}"
+}
+
+fn puzzle_on(rows: [Text]) -> Puzzle {
+  puzzle.parse("board\n{rows.join("\n")}\ntile\n##\ntile once\n##\n#.")
+}
+
+test "however much patch surrounds the cells to fill, the search is the same" (seed: u32) {
+  var rng = random.new(seed)
+  rows = List.filled_by(1 + rng.below(5), _ => {
+    List.filled_by(1 + rng.below(5), _ => if rng.below(4) == 0 { "#" } else { "." }).join("")
+  })
+
+  margin = "#".repeat(rng.below(6))
+  var padded = rows.map(row => margin + row + "#".repeat(rng.below(6)))
+  for _ in 0..rng.below(12) {
+    padded.insert(if rng.below(2) == 0 { 0 } else { padded.size }, "#".repeat(1 + rng.below(12)))
+  }
+
+  expect puzzle_on(padded) == puzzle_on(rows)
 }
