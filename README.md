@@ -102,6 +102,10 @@ These aren't protected:
     tile once
     #
 
+The cells are filled along the short side of the smallest rectangle around them, so patch outside that rectangle changes neither the search's name, its counts nor its speed. Other shapes can still be slow, such as a thin L, one of whose arms has to be filled the long way.
+
+Earlier versions went by the whole board. Where that gave a puzzle another name, its old saved search is refused as another search's. Start it again in a new folder.
+
 ## Your own search program
 It reads orders on standard input, writes reports on standard output, and exits when its input ends. **Flush each line**, or the run waits for it. Print anything else to standard error. examples/queens.py is a whole one:
 

@@ -82,13 +82,25 @@ fn orientations(tile: [Cell]) -> List<List<Cell>> {
   shapes
 }
 
-// Numbers the empty cells in the order that they're filled. Dead ends show up much sooner along the
-// board's short side, so a wide board is reflected, which doesn't change its tilings' number.
+// Whether the smallest rectangle around the cells is wider than it's tall.
+fn is_wide(cells: [Cell]) -> Bool {
+  var (top, left) = cells.first() else return false
+  var bottom = top, right = left
+  for (row, column) in cells {
+    top = min(top, row)
+    bottom = max(bottom, row)
+    left = min(left, column)
+    right = max(right, column)
+  }
+
+  right - left > bottom - top
+}
+
+// Numbers the empty cells in the order that they're filled. Dead ends show up much sooner along
+// their short side, so a wide gap is reflected, which doesn't change its tilings' number.
 fn number_cells(board: Drawing) -> Map<Cell, Size> {
   var cells = board.cells('.')
-  if board.rows.any(row => row.size > board.rows.size) {
-    cells = cells.map(((row, column)) => (column, row)).sorted()
-  }
+  if is_wide(cells) { cells = cells.map(((row, column)) => (column, row)).sorted() }
 
   var numbers = Map<Cell, Size>()
   for number, cell in cells { numbers[cell] = number }
