@@ -58,7 +58,7 @@
 - Once any of its children has been ready, in any run, `join` never exits for want of attempts.
 - A child that dies while its guest is leaving uses no attempt of its branch. One that's killed just before its `join` is signaled does.
 - A guest's children get `wrap-up` from the run. If that's frozen or saving for the whole 10 s, their work is searched again.
-- `join` tries to connect at once when it starts, and 1 s after it loses a run. Its last wait is cut short, for one more try when `--retry-for` is up. Something that answers but isn't a run counts as no run.
+- `join` tries to connect at once when it starts, and 1 s after it loses a run. Its last wait is cut short, for one more try when `--retry-for` is up. Something that answers without a run's greeting counts as no run. An echo server sends the greeting back, so it's taken for a run with another key, and `join` exits with 2.
 - With `-j 0`, the child's input is closed once it has given the name, and it has 1 s to exit.
 - A listening run doesn't wait for another guest once the machines that are there have used up their attempts. So with `-j 0`, a faulty guest that's alone ends the run.
 - If HOST has several addresses, the run listens on the first that it can. FOLDER/port stays when the run ends, and a run that can't write it exits with 2.

@@ -32,7 +32,7 @@ A `run` or `redo` whose folder is moved goes on saving in that folder. If it's r
 Both exit with 0 if the counts are final, 1 if they aren't, and 2 for a wrong command line, or a folder or an address that can't be used. `run` exits with 3 if its last save failed. If the counts can't be printed, the exit is 101, or by SIGPIPE for a closed pipe, and `status` will still show them.
 
 ## Searching a prefix again
-If your search program miscounted below one choice, mend it without changing its name. `redo FOLDER PREFIX` then makes that node and all below it wait again, and takes their counts out. The mend may change anything below PREFIX, since no order names a node there until a child gives it anew. Finished work elsewhere is kept, and the same `run` resumes the search:
+If your search program miscounted below one choice, mend it without changing its name, on your guests' machines too. `redo FOLDER PREFIX` then makes that node and all below it wait again, and takes their counts out. The mend may change anything below PREFIX, since no order names a node there until a child gives it anew. Finished work elsewhere is kept, and the same `run` resumes the search:
 
     $ tmp/main status tmp/mine --tree
     partial
@@ -135,9 +135,19 @@ A child's line may have 67,108,864 bytes (64 MiB), not counting its newline, so 
 
 A child that breaks the protocol is killed, and treated like any other that died.
 
+## Known limits
+- **`redo` often can't take an early choice,** since a run has merged it into a larger finished branch (see above). The only way on is to redo all of that branch.
+- **An unmended guest spoils a `redo`.** The search's name stays, so a guest with the old program is accepted, and the final total can be wrong with no warning. Guests come back by themselves, so mend or stop each of them before you resume.
+- **A guest that's stopped can lose its work in hand,** if its children get the signal too, or the run is frozen for the guest's 10 s. Up to `--wrap-up` of each child's work is then searched again.
+- **Something that isn't a run can send guests away for good.** A plain echo server at the run's address makes `join` exit with 2 and "wrong key".
+- **A large save can lose a sound guest,** as a 196 MB file did with `--lost-after 1s`. Its branches wait again, and it rejoins.
+- **On a terminal with `stty tostop`, a child that prints to standard error is killed,** and the log says that it "needed the terminal". Give `stty -tostop`, or send standard error to a file.
+- **A folder that two machines share is untried.** On NFS and SMB, its lock may only keep out runs on the same machine.
+- **Stopping a very deep and wide search is costly.** A 100 by 100 board of dominoes with `-j 16` took 18 s and 9 GB of memory.
+
 ## What's proved
 **The tree of branches**
-- Every path of the search is always in exactly one finished, assigned or waiting branch. One that's set aside counts as waiting, for the next run.
+- Every path of the search is always in exactly one finished, assigned or waiting branch.
 - Each time a branch is assigned, one `search` order is made for that child, with the branch's prefix and all that it skips. No other `search` orders are made.
 - From a child that has kept to the protocol, a `give` is accepted exactly when each prefix is still its giver's to give, and then just those subtrees leave its branch.
 - A `done` is accepted exactly when it comes from the branch's owner, unless that child has broken the protocol. It adds just its counts, and marks just that branch's paths as counted. Nothing else in a run changes the counts.
@@ -146,12 +156,18 @@ A child that breaks the protocol is killed, and treated like any other that died
 
 **Keeping workers busy**
 
-These leave out a worker whose guest is leaving, and the one that `-j 0` has for the name. They also leave out branches that are set aside, and when that happens is only tested. So a run can end unfinished though it has sound workers, as when one guest's children die on every branch.
-- Until a run is told to stop, no worker is left idle while a branch is waiting. If one is still idle, every busy worker that's due for a `split` is asked for work. When one is due is only tested.
-- A run never ends while a branch is assigned. Unless it's told to stop or has no workers left, it doesn't end while one is waiting.
-- It only ends for want of workers when each of its own has used up its attempts, and no worker has a child that's ready and has kept to the protocol. A listening run never does once the search has its name. Counting the attempts is only tested.
-- Once the search has its name, and until the run is told to stop, a child is started for exactly the workers that have none and have no wait left. There's no wait after a death with a branch, and one of 1 s to a minute after any other. That it doubles and is reset is only tested.
+These leave out a worker whose guest is leaving, and the one that `-j 0` has for the name.
+- Until a run is told to stop, no worker is left idle while a waiting branch has attempts left on its machine. If one is still idle, every busy worker that's due for a `split` is asked for work. When one is due is only tested.
+- A run never ends while a branch is assigned. While one is waiting, it only ends if it's told to stop, has no workers left or has used up the attempts (see below).
+- It only ends for want of workers when each of its own has used up its attempts, and no worker has a child that's ready and has kept to the protocol. A listening run never does once the search has its name. Counting a worker's attempts is only tested.
+- Once the search has its name, and until the run is told to stop, a child is started for exactly the workers that have none and have no wait left. There's no wait after the run's own child dies with a branch, and one of 1 s to a minute after any other death. That it doubles and is reset is only tested.
 - Once no branch is assigned, waiting workers don't hold up a run that's told to stop or has nothing left to search.
+
+**A branch's attempts**
+- A death with a branch uses one of its attempts on that worker's machine, unless the worker is leaving, and none on any other machine. A gift starts with all of its own.
+- No worker is given a branch whose attempts are used up on its machine.
+- Once the search has its name, and until the run is told to stop, it ends for used-up attempts exactly when branches are waiting, none is assigned, some machine is there, and each that's there has used them up on every waiting branch.
+- A worker keeps its machine until its guest goes, and a guest's is never the run's own. That each connection is one new machine is only tested.
 
 **Who is listened to**
 - A child gets no orders and adds no counts until it has given the search's name, and that name never changes.
@@ -175,11 +191,13 @@ These leave out a worker whose guest is leaving, and the one that `-j 0` has for
 **Saving and resuming**
 - A save writes the whole tree, and only after a child has given the search's name. From then on it's only skipped if the run remembers having saved the same. That nothing but a successful save sets that memory is only tested.
 - If the resume file is accepted, its branches cover the search without overlap, and the run goes on with the saved name, the saved counts and the same paths left to search. That a file which `run` wrote is always accepted is only tested.
+- The resume file is saved through the open folder that was locked, and not by its path. A save only goes to another folder once the run has locked that and found no resume file there. That an open folder follows a move, and that a run only leaves one that was removed, are only tested.
 - The pause that's chosen after a save is at most a minute.
 
 **Searching a prefix again**
 - If the saved tree is sound, a prefix is refused exactly when it was counted as part of a larger finished branch, as most soon are (see above). That nothing else causes a needless refusal is only tested.
 - In what `redo` saves, nothing at or below the prefix is finished. Every other finished branch keeps its paths and its counts, all the rest wait, and the command and the search's name stay.
+- None of the branches that it saves starts at or skips a node below the prefix, or a node that the old file didn't name. That the next run's orders name only those nodes and new gifts is only tested.
 - So if the finished branches elsewhere have true counts, the total is exact, however wrong it was below the prefix. That a run saves each count with the right branch is only tested.
 - It starts no child. It tries just one save, or none if it refuses. That a save is all or nothing is only tested.
 - If the save succeeds, it prints the summary of what it saved, and otherwise nothing.
@@ -191,14 +209,14 @@ These leave out a worker whose guest is leaving, and the one that `-j 0` has for
 
 **Where the proofs stop.** They're about each step: planning, hearing a report, burying a child, saving, loading and printing. The event loop that takes those steps in turn is only tested, and so is all of this:
 - The text of orders, reports and prefixes, and cutting a child's output into lines and words.
-- Attempts, restarting children before the search has its name, asking them to wrap up, and that a run comes to an end.
+- A worker's attempts, that the deepest branch goes first, restarting children before the search has its name, asking them to wrap up, and that a run comes to an end.
 - That finished branches which adjoin are merged.
 - Processes, signals, open files, the folder's lock, that a save is made when it's due, and that a save survives a power cut.
 - Listening, keeping strangers out, the timers on a connection, and all of `join`, including that no child outlives it.
 - The command line, exit codes and `status --tree`.
 - Reading a puzzle, the built-in search, that its name changes with the puzzle, and that its lines are within the limit.
 
-Tests simulate children that race, die, fail to start and answer late, runs that are stopped and resumed, redos that race or are cut short, guests that are killed, frozen and cut off, power cuts and slow or failing disks, and compare the built-in search with a plain count on generated puzzles. Scripts kill and freeze real processes, replay and alter real connections, crowd a run with strangers, close a real terminal, limit the open files, print lines at and past the limit, time searches with 300,000 branches, resume and redo a file that an earlier version saved, and compare with published counts.
+Tests simulate children that race, die, fail to start and answer late, runs that are stopped and resumed, mends that add and remove dead ends, redos that race or are cut short, folders that are moved, removed and replaced, guests that are faulty, killed, frozen and cut off, power cuts and slow or failing disks, and compare the built-in search with a plain count on generated puzzles. Scripts kill and freeze real processes, replay and alter real connections, crowd a run with strangers, close a real terminal, limit the open files, print lines at and past the limit, replace real folders, time searches with 300,000 branches or 15,000 levels, resume and redo a file that an earlier version saved, and compare with published counts.
 
 **Checked at run time:** the resume file's checksum and tree, and that the command and the search's name are the saved ones.
 
