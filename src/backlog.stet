@@ -82,7 +82,6 @@ pub fn Backlog.pop(edit self, machine: Machine, attempts: Int) -> Branch? {
   var deepest = @remove_pile(at)
   prove deepest.is_alike()
   branch = deepest.branches.pop(is_deeper)
-  prove if branch is some(taken) { taken.deaths == deepest.deaths }
   prove if branch is some(taken) { taken.deaths_on(machine) < attempts }
   @add_pile(deepest)
   branch

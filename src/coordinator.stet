@@ -396,6 +396,7 @@ fn Coordinator.hand_out_work(edit self, now: MonotonicTime) -> List<Action> {
 
   var actions = List<Action>()
   for id, edit worker in @workers {
+    invariant if @is_confirmed { starts_the_rested(actions, (old @workers)[..id], now) }
     invariant every earlier in @workers[..id] {
       if earlier.wants_work() {
         has_used_up(earlier, @ledger.waiting.items(), @policy.attempts)
