@@ -125,6 +125,11 @@ pub fn Ledger.hand_over(edit self, worker: WorkerId, gift: Prefix) -> Bool {
     }
   }
 
+  // The gift waits with all its attempts.
+  claim every queued in @waiting.items() {
+    queued.deaths.is_empty() or any earlier in (old @waiting).items() { identical(earlier, queued) }
+  }
+
   edit branch = @assigned.get(worker) else return false
   given = branch.split_off(gift) else return false
   @waiting.push(given)

@@ -32,7 +32,9 @@ pub fn StateFolder.load(self) -> Snapshot? {
 
 // Keeps out any other run or redo. The system releases the lock however this process ends.
 pub fn StateFolder.lock(self) -> LockedFolder {
-  claim if succeeds { io.Folder.lock returned _ }
+  claim if succeeds {
+    any io.Folder.lock(locked, _, _) returned _ { identical(locked, result.opened) }
+  }
 
   opened = io.Folder.open_to_edit(@path)
   resume_file = @follow_link(opened, "resume.jsonl", @file())
@@ -67,8 +69,8 @@ pub fn LockedFolder.save_port(self, port: u16) {
 pub fn LockedFolder.load(self) -> Snapshot? {
   claim if succeeds {
     if result is some(saved) {
-      any io.Folder.read(path: from) returned contents {
-        from == @resume_file and Snapshot.decode(contents) == saved
+      any io.Folder.read(within, from, _) returned contents {
+        identical(within, @opened) and from == @resume_file and Snapshot.decode(contents) == saved
       }
     } else {
       io.Folder.read failed io.Error { reason: :missing, .. }
@@ -81,8 +83,8 @@ pub fn LockedFolder.load(self) -> Snapshot? {
 
 pub fn LockedFolder.save(self, snapshot: Snapshot) {
   claim if succeeds {
-    any io.Folder.save(path: to, data: contents) returned _ {
-      to == @resume_file and contents == snapshot.encode()
+    any io.Folder.save(within, to, contents, _, _) returned _ {
+      identical(within, @opened) and to == @resume_file and contents == snapshot.encode()
     }
   }
 
@@ -91,8 +93,15 @@ pub fn LockedFolder.save(self, snapshot: Snapshot) {
 
 // Locks the folder that has taken this one's name, unless it's in use or has a saved search.
 pub fn LockedFolder.lock_successor(self) -> LockedFolder {
-  claim if succeeds { last io.Folder.exists returned false }
-  claim before io.Folder.exists(_, _) { StateFolder.lock returned _ }
+  claim if succeeds {
+    any io.Folder.exists(within, file) returned false {
+      identical(within, result.opened) and file == result.resume_file
+    }
+  }
+
+  claim before io.Folder.exists(within, _) {
+    any StateFolder.lock returned held { identical(within, held.opened) }
+  }
 
   // Look first too, since holding another search's lock for even a moment could turn its run away.
   taken = io.error(@origin.file(), :exists)
