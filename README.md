@@ -51,6 +51,8 @@ If your search program miscounted below one choice, mend it without changing its
 
 Once it has saved, it prints the counts that remain and exits with 0, even if there was nothing to take out. A count's name goes when no finished branch has it. If the save fails, it prints no counts and exits with 3. When it refuses, it changes nothing and exits with 2, as it also does for a wrong prefix, a damaged resume file, a folder that's in use, or one with no saved search.
 
+An earlier version's `redo` kept the nodes below its prefix. If your mend removed any, give that `redo` again, or `redo /` if it's refused.
+
 ## Other machines
 A run that listens accepts *guests*, such as a cluster's batch jobs, which may come and go at any time. Make a key, copy it to each machine, and start the run:
 
