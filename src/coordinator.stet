@@ -396,6 +396,10 @@ fn Coordinator.hand_out_work(edit self, now: MonotonicTime) -> List<Action> {
 
   var actions = List<Action>()
   for id, edit worker in @workers {
+    invariant every later in id..@workers.size {
+      @workers[later] == (old @workers)[later] and not actions.has(:start(later))
+    }
+
     invariant if @is_confirmed { starts_the_rested(actions, (old @workers)[..id], now) }
     invariant every earlier in @workers[..id] {
       if earlier.wants_work() {

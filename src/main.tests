@@ -382,7 +382,7 @@ test "counts stay exact past 64 bits, through a save and a resume" {
     next_child(["ready s\n", "< search /", "give /1\ndone / a={nines} b=0\n", "< search /1"])
     expect run_command("run -s d -j 1 --attempts 1 prog").stdout == "partial\na>={nines}\nb>=0\n"
 
-    // The branch that was set aside gets new attempts.
+    // The branch that used up its attempts gets new ones.
     next_child(["ready s\n", "< search /1", "done /1 a=2\n", "..."])
     total = CommandResult { stdout: "final\na=1{"0".repeat(39)}1\nb=0\n" }
     expect run_command("run -s d -j 1 --attempts 1 prog") == total
