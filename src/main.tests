@@ -390,6 +390,42 @@ test "counts stay exact past 64 bits, through a save and a resume" {
   })
 }
 
+test "a branch whose children misreport is finished by another program, without its gifts" {
+  with_tool(() => {
+    next_child(["ready s\n", "< search /", "give /1 /2/0\r\ndone / n=1000"])
+    next_child([
+      "ready s\n",
+      "< search /2/0",
+      "done /2/0 zero=0 n=1\n",
+      "< search /1",
+      "done /1 n=18446744073709551615\n",
+      "< search / skip /1 /2/0",
+      "give /1/5\ndone / n=2000\n",
+      "...",
+    ])
+    partial = "partial\nn>=18446744073709551616\nzero>=0\n"
+    first = run_command("run -s d -j 1 --attempts 2 prog")
+    expect first.exit_code == 1 and first.stdout == partial
+    expect first.stderr.contains("isn't its own")
+    expect run_command("status d --tree") == CommandResult {
+      exit_code: 1,
+      stdout: "{partial}/ waiting\n  /1 finished n=18446744073709551615\n  /2/0 finished n=1 zero=0\n",
+    }
+
+    for (command, reason) in [
+      ("redo d /1/5", "finished branch /1"),
+      ("run -s d -j 2 second", "--new-command"),
+    ] {
+      refusal = run_command(command)
+      expect refusal.exit_code == 2 and refusal.stdout == "" and refusal.stderr.contains(reason)
+    }
+
+    Exec.register("second", script(["ready s\n", "< search / skip /1 /2/0", "done / n=4\n", "..."]))
+    expect run_command("run -s d -j 2 --new-command second")
+      == CommandResult { stdout: "final\nn=18446744073709551620\nzero=0\n" }
+  })
+}
+
 test "nothing is saved or printed until a child has named the search" {
   with_tool(() => {
     next_child(["..."])
@@ -1074,6 +1110,42 @@ test "a guest whose child dies at each order waits each time, and leaves the bra
 
     expect_total(home, 11)
     expect guest.wait_for_exit(1s) == 0 and Exec.calls.size == 4 and Exec.stdin_of(3) == ""
+  })
+}
+
+test "a new guest doesn't inherit the deaths of one that has gone, even on the same host" {
+  with_tool(() => {
+    home = start_host("--attempts 1")
+    next_guest_child(["ready s\n", "< search /0"])
+    next_guest_child(["ready s\n", "..."])
+    faulty = start_guest()
+    _ = tasks.sleep(2s)
+    expect home.stderr().count("last attempt at /0") == 1 and Exec.stdin_of(2) == ""
+    faulty.signal(each(:term, :kill))
+    _ = tasks.sleep(1s)
+
+    next_guest_child(["ready s\n", "< search /0", "done /0 n=10\n", "..."])
+    sound = start_guest(machine: each("node", "other"))
+    _ = tasks.sleep(2s)
+    expect run_command("status d").stdout == "partial\nn>=10\n"
+    expect_total(home, 11)
+    expect sound.wait_for_exit(1s) == 0
+  })
+}
+
+test "a guest whose child isn't ready yet keeps the run going, though another has no attempts" {
+  with_tool(() => {
+    next_child(["ready s\n", "..."])
+    home = start_command(listening("-j 0 --attempts 1"))
+    next_guest_child(["~ 4", "ready s\n", "< search /", "done / n=7\n", "..."])
+    late = start_guest(machine: "late")
+    _ = tasks.sleep(2s)
+
+    Exec.register("helper", script(["ready s\n", "< search /"]))
+    faulty = start_guest(machine: "faulty")
+    expect_total(home, 7)
+    expect home.stderr().count("last attempt at / on its machine") == 1
+    expect late.wait_for_exit(1s) == 0 and faulty.wait_for_exit(1s) == 0
   })
 }
 
