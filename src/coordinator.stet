@@ -24,12 +24,12 @@ type Wait = Duration where first_wait <= it <= longest_wait
 pub type Positive = Int where it >= 1, "has to be at least 1"
 
 pub data Policy {
-  // With none, a child is still started to give the search's name.
+  // With none, there's still one worker, to give the search's name.
   jobs: Size,
   attempts: Positive,
   wrap_up_after: Duration,
   is_listening: Bool = false,
-}
+} where jobs > 0 or is_listening
 
 pub type Action = start(WorkerId) | send(WorkerId, Order)
 
@@ -78,15 +78,17 @@ type Stage =
   | busy(Job)
   | condemned
 
-type Role =
-  | own
-  | guest
-  | leaving  // It wraps up any branch that it has, and gets no other.
-  | gone     // Its number is free for the next guest.
+// How long a worker is here for.
+type Presence =
+  | staying
+  | until_named  // The worker of `-j 0`. Its child gives the search's name, and gets no branch.
+  | leaving      // It wraps up any branch that it has, and gets no other.
+  | gone         // Its number is free for the next guest.
 
 data Worker {
-  role: Role = :own,
-  machine: Machine = :home,
+  // This alone says whose worker it is.
+  machine: Machine,
+  presence: Presence = :staying,
   stage: Stage = :vacant,
   // How many children have died here without a branch, since one last finished a branch.
   false_starts: Int = 0,
@@ -94,7 +96,7 @@ data Worker {
 }
 
 // Its machine is there to search, whether or not it has a child just now.
-fn Worker.is_staying(self) -> Bool { @role is :own | :guest }
+fn Worker.is_staying(self) -> Bool { @presence is :staying }
 
 fn Worker.wants_work(self) -> Bool { @stage is :idle and @is_staying() }
 
@@ -106,7 +108,8 @@ fn Worker.begin_wait(edit self, now: MonotonicTime) -> Wait {
 }
 
 fn Worker.is_due_to_start(self, now: MonotonicTime, is_confirmed: Bool) -> Bool {
-  if @role is :leaving | :gone or (@role is :guest and not is_confirmed) { return false }
+  is_wanted = if is_confirmed { @is_staying() } else { @machine is :home }
+  if not is_wanted { return false }
   match @stage {
     :vacant => true
     :waiting(until) => until <= now
@@ -119,7 +122,8 @@ fn Worker.is_due_to_start(self, now: MonotonicTime, is_confirmed: Bool) -> Bool 
 // has a child that's yet to say `ready`, or children that fail in turn could keep a run going for
 // ever. A guest's attempts don't count, since it can't name the search.
 fn Worker.is_spent(self, attempts: Positive) -> Bool {
-  (@false_starts >= attempts or @role is not :own) and @stage is not (:idle | :busy(_) | :condemned)
+  (@false_starts >= attempts or @machine is not :home)
+    and @stage is not (:idle | :busy(_) | :condemned)
 }
 
 fn Worker.owed_since(self, answer: Answer) -> MonotonicTime? {
@@ -152,21 +156,23 @@ pub type Coordinator {
 
   // Until the search is confirmed, only the run's own children are started.
   claim @is_confirmed
-    or every worker in @workers { worker.role is :own or worker.stage is not :starting(_) }
+    or every worker in @workers { worker.machine is :home or worker.stage is not :starting(_) }
 
   // A guest that has gone holds no branch, and has no child to be listened to.
   claim every id, worker in @workers {
-    if worker.role is :gone {
+    if worker.presence is :gone {
       not @ledger.assigned.has(id) and worker.stage is not (:starting(_) | :idle)
     }
   }
 
-  // A death can't be put down to the wrong machine: a worker keeps its own until its guest goes.
+  // Only guests leave.
   claim every worker in @workers {
-    if worker.role is :own | :guest { (worker.machine is :home) == (worker.role is :own) }
+    if worker.presence is :leaving | :gone { worker.machine is :guest(_) }
   }
 
-  claim every method except [admit, release] {
+  // A death can't be put down to the wrong machine: a worker keeps its own until its number is
+  // given to another guest's.
+  claim every method except [admit] {
     every id: WorkerId { @workers.get(id)?.machine == (old @workers).get(id)?.machine }
   }
 
@@ -199,7 +205,7 @@ pub spec fn Coordinator.is_condemned(self, id: WorkerId) -> Bool {
 }
 
 spec fn Coordinator.is_anyone_idle(self) -> Bool {
-  any worker in @workers { worker.stage is :idle and worker.role is not :leaving }
+  any worker in @workers { worker.stage is :idle and worker.presence is :staying }
 }
 
 spec fn has_used_up(worker: Worker, branches: [Branch], attempts: Int) -> Bool {
@@ -208,10 +214,21 @@ spec fn has_used_up(worker: Worker, branches: [Branch], attempts: Int) -> Bool {
 
 spec fn Coordinator.has_nothing_for_the_idle(self) -> Bool {
   every worker in @workers {
-    if worker.stage is :idle and worker.role is not :leaving {
+    if worker.stage is :idle and worker.presence is :staying {
       has_used_up(worker, @ledger.waiting.items(), @policy.attempts)
     }
   }
+}
+
+// Returns none if that number is the run's own, or nobody's.
+pub fn Coordinator.guest_of(self, id: WorkerId) -> GuestId? {
+  worker = try @workers.get(id)
+  if worker.machine is :guest(guest) and worker.presence is not :gone { guest } else { none }
+}
+
+// Whether this worker was only here to give the search's name, and has given it.
+pub fn Coordinator.is_done_naming(self, id: WorkerId) -> Bool {
+  @workers[id].presence is :until_named and @is_confirmed
 }
 
 pub fn Coordinator.is_idle(self, id: WorkerId) -> Bool { @workers[id].stage is :idle }
@@ -221,7 +238,7 @@ pub fn Coordinator.is_out_of_attempts(self, id: WorkerId) -> Bool {
 }
 
 pub fn Coordinator.is_free_to_go(self, id: WorkerId) -> Bool {
-  @workers[id].role is :leaving and not @ledger.assigned.has(id)
+  @workers[id].presence is :leaving and not @ledger.assigned.has(id)
 }
 
 // `search_name` is none for a new search, which is named by the first child that's ready.
@@ -230,7 +247,13 @@ pub fn Coordinator.new(policy: Policy, take ledger: Ledger, search_name: Text?) 
   claim identical(result.ledger, ledger) and result.search_name == search_name
   claim not result.is_confirmed and not result.is_stopping
 
-  Coordinator { ledger, search_name, policy, workers: List.filled(max(policy.jobs, 1), Worker {}) }
+  workers: List<Worker> = if policy.jobs == 0 {
+    [Worker { machine: :home, presence: :until_named }]
+  } else {
+    List.filled(policy.jobs, Worker { machine: :home })
+  }
+
+  Coordinator { ledger, search_name, policy, workers }
 }
 
 // From now on no work is begun, and busy workers are asked to wrap up.
@@ -243,15 +266,15 @@ pub fn Coordinator.stop(edit self) {
 // Makes a place for one of a guest's workers, and returns its number.
 pub fn Coordinator.admit(edit self, guest: GuestId) -> WorkerId {
   claim identical(@ledger, old @ledger)
-  claim @workers.get(result) == Worker { role: :guest, machine: :guest(guest) }
+  claim @workers.get(result) == Worker { machine: :guest(guest) }
 
   // It's never the number of a worker that's still here.
   claim every id, worker in old @workers {
-    worker.role is :gone or (id != result and @workers.get(id) == worker)
+    worker.presence is :gone or (id != result and @workers.get(id) == worker)
   }
 
-  newcomer = Worker { role: :guest, machine: :guest(guest) }
-  if @workers.find_where(worker => worker.role is :gone) is some(free) {
+  newcomer = Worker { machine: :guest(guest) }
+  if @workers.find_where(worker => worker.presence is :gone) is some(free) {
     @workers[free] = newcomer
     return free
   }
@@ -262,18 +285,20 @@ pub fn Coordinator.admit(edit self, guest: GuestId) -> WorkerId {
 
 // Notes that a worker's guest has been told to stop.
 pub fn Coordinator.excuse(edit self, id: WorkerId) {
+  require @guest_of(id) is not none
   claim identical(@ledger, old @ledger)
 
-  if @workers[id].role is :guest { @workers[id].role = :leaving }
+  @workers[id].presence = :leaving
 }
 
 // Notes that a worker's guest has left or is lost. Returns the prefix of the branch that it had.
 pub fn Coordinator.release(edit self, id: WorkerId) -> Prefix? {
-  claim @workers[id].role is :gone
+  require @guest_of(id) is not none
+  claim @workers[id].presence is :gone
   claim waits_again_for_free(old self, self, id)
 
   prefix = @ledger.assigned.get(id)?.prefix
-  @workers[id] = Worker { role: :gone }
+  @workers[id] = Worker { machine: @workers[id].machine, presence: :gone }
   @ledger.recover(id)
   prefix
 }
@@ -332,7 +357,7 @@ spec fn asks_the_loaded(actions: [Action], workers: [Worker], now: MonotonicTime
 spec fn starts_the_rested(actions: [Action], workers: [Worker], now: MonotonicTime) -> Bool {
   every id, worker in workers {
     actions.has(:start(id))
-      == (worker.role is :own | :guest
+      == (worker.presence is :staying
         and (worker.stage is :vacant | :retired
           or (worker.stage is :waiting(until) and until <= now)))
   }
@@ -373,9 +398,9 @@ pub fn Coordinator.plan(edit self, now: MonotonicTime) -> List<Action> {
   // Once the search is confirmed, a worker is only without a child while its wait lasts.
   claim if @is_confirmed and not @is_stopping { starts_the_rested(result, old @workers, now) }
 
-  // A guest that's leaving or gone gets no new branch.
+  // A worker that isn't staying gets no new branch.
   claim every id, worker in old @workers {
-    if worker.role is :leaving | :gone {
+    if worker.presence is not :staying {
       @ledger.assigned.has(id) == (old @ledger.assigned).has(id)
     }
   }
@@ -432,7 +457,7 @@ fn Coordinator.ask_for_work(edit self, now: MonotonicTime) -> List<Action> {
   for id, edit worker in @workers {
     :busy(job) = edit worker.stage else continue
     :due(wrap_up_at) = job.wrap_up else continue
-    if @is_stopping or worker.role is :leaving or wrap_up_at <= now {
+    if @is_stopping or worker.presence is :leaving or wrap_up_at <= now {
       job.wrap_up = :sent(now)
       actions.push(:send(id, :wrap_up))
     } else if is_anyone_idle and job.split is :due(time) and time <= now {
@@ -476,7 +501,7 @@ pub fn Coordinator.hear(edit self, id: WorkerId, report: Report?, now: Monotonic
   }
 
   // Only the run's own child can give or confirm the name.
-  claim if old @workers[id].role is not :own {
+  claim if old @workers[id].machine is not :home {
     @is_confirmed == old @is_confirmed and @search_name == old @search_name
   }
 
@@ -554,7 +579,6 @@ fn Coordinator.accept(edit self, id: WorkerId, report: Report, now: MonotonicTim
       @search_name = name
       @is_confirmed = true
       worker.stage = :idle
-      if @policy.jobs == 0 and worker.role is :own { worker.role = :leaving }
     }
     :give(gifts) => {
       for at, gift in gifts {
@@ -578,7 +602,7 @@ fn Coordinator.accept(edit self, id: WorkerId, report: Report, now: MonotonicTim
         return :not_its_branch
       }
 
-      worker = Worker { role: worker.role, machine: worker.machine, stage: :idle }
+      worker = Worker { machine: worker.machine, presence: worker.presence, stage: :idle }
     }
   }
 
@@ -627,8 +651,9 @@ pub fn Coordinator.overdue(
   late
 }
 
-// Notes that a worker's child has ended, or never started.
-pub fn Coordinator.bury(edit self, id: WorkerId, now: MonotonicTime) -> Loss {
+// Notes that a worker's child has ended, or never started. Returns none if that's no loss, since it
+// was only there to give the search's name.
+pub fn Coordinator.bury(edit self, id: WorkerId, now: MonotonicTime) -> Loss? {
   claim not @ledger.assigned.has(id) and not @is_trusted(id)
   claim others_keep_theirs(old @ledger.assigned, @ledger.assigned, id)
   claim every other: WorkerId {
@@ -637,7 +662,7 @@ pub fn Coordinator.bury(edit self, id: WorkerId, now: MonotonicTime) -> Loss {
 
   // Unless its worker is leaving, a death with a branch uses an attempt on that worker's machine.
   spec buried = old @workers[id]
-  claim if buried.role is not :leaving and (old @ledger.assigned).get(id) is some(held) {
+  claim if buried.presence is not :leaving and (old @ledger.assigned).get(id) is some(held) {
     is_permutation(
       @ledger.waiting.items(),
       (old @ledger.waiting).items() + [held.after_death_on(buried.machine)],
@@ -648,10 +673,10 @@ pub fn Coordinator.bury(edit self, id: WorkerId, now: MonotonicTime) -> Loss {
 
   // The run's own child is replaced at once if it had a branch. Once the search is confirmed, any
   // other that's staying is replaced after a wait of at most a minute.
-  claim if buried.role is :own and (old @ledger.assigned).has(id) {
+  claim if buried.machine is :home and (old @ledger.assigned).has(id) {
     @workers[id].stage is :vacant
-  } else if buried.role is not :leaving and @is_confirmed and not @is_stopping {
-    result is :worker_waits(wait) | :retry(_, some(wait)) | :last_attempt(_, some(wait))
+  } else if buried.presence is :staying and @is_confirmed and not @is_stopping {
+    result is some(:worker_waits(wait) | :retry(_, some(wait)) | :last_attempt(_, some(wait)))
       and 1s <= wait <= 1m
       and @workers[id].stage == :waiting(now + wait)
   }
@@ -660,7 +685,7 @@ pub fn Coordinator.bury(edit self, id: WorkerId, now: MonotonicTime) -> Loss {
   worker.stage = :vacant
 
   // Whatever stopped the guest may have killed the child, so its branch isn't to blame.
-  if worker.role is :leaving {
+  if worker.presence is :leaving {
     held = @ledger.assigned.get(id)?.prefix else return :nothing
     @ledger.recover(id)
     return :retry(held, none)
@@ -669,7 +694,7 @@ pub fn Coordinator.bury(edit self, id: WorkerId, now: MonotonicTime) -> Loss {
   if @ledger.assigned.get(id) is some(branch) {
     // The run mustn't end before the replacement has had its chance.
     worker.false_starts = min(worker.false_starts, @policy.attempts - 1)
-    wait: Duration? = if worker.role is :guest and not @is_stopping {
+    wait: Duration? = if worker.machine is :guest(_) and not @is_stopping {
       worker.begin_wait(now)
     } else {
       none
@@ -681,6 +706,7 @@ pub fn Coordinator.bury(edit self, id: WorkerId, now: MonotonicTime) -> Loss {
     return if is_last { :last_attempt(prefix, wait) } else { :retry(prefix, wait) }
   }
 
+  if worker.presence is :until_named and @is_confirmed { return none }
   worker.false_starts += 1
   if @is_confirmed {
     return if @is_stopping { :nothing } else { :worker_waits(worker.begin_wait(now)) }
@@ -707,15 +733,16 @@ pub fn Coordinator.ending(self) -> Ending? {
       and not @is_stopping
       and @ledger.assigned.is_empty()
       and not @ledger.waiting.is_empty()
-      and (any worker in @workers { worker.role is :own | :guest })
+      and (any worker in @workers { worker.presence is :staying })
       and every worker in @workers {
-        worker.role is :leaving | :gone
+        worker.presence is not :staying
           or has_used_up(worker, @ledger.waiting.items(), @policy.attempts)
       })
 
   claim if result == :no_workers {
     every id, worker in @workers {
-      (worker.role is not :own or worker.false_starts >= @policy.attempts) and not @is_trusted(id)
+      (worker.machine is not :home or worker.false_starts >= @policy.attempts)
+        and not @is_trusted(id)
     }
   }
 
@@ -723,7 +750,8 @@ pub fn Coordinator.ending(self) -> Ending? {
   claim if @policy.is_listening and @is_confirmed { result != :no_workers }
   claim if not @is_confirmed and result is none {
     any worker in @workers {
-      (worker.role is :own and worker.false_starts < @policy.attempts) or worker.stage is :condemned
+      (worker.machine is :home and worker.false_starts < @policy.attempts)
+        or worker.stage is :condemned
     }
   }
 

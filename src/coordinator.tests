@@ -24,7 +24,7 @@ fn Bench.says(edit self, id: WorkerId, line: Str) -> Fault? {
   @coordinator.hear(id, Report.parse(line), @now)
 }
 
-fn Bench.dies(edit self, id: WorkerId) -> Loss { @coordinator.bury(id, @now) }
+fn Bench.dies(edit self, id: WorkerId) -> Loss? { @coordinator.bury(id, @now) }
 
 // Worker 0 has the whole search, and worker 1 is idle.
 fn two_workers() -> Bench {
@@ -178,6 +178,15 @@ test "a guest can't name the search, or keep a mistyped command from failing" {
   expect bench.dies(0) == :nothing and bench.after(1h) == ["start 0"]
   expect bench.dies(0) == :worker_retired and bench.coordinator.ending() == :no_workers
   expect bench.says(1, "ready s") == :out_of_turn and not bench.coordinator.is_confirmed
+}
+
+test "the worker of -j 0 is replaced until it has given the name, and then isn't missed" {
+  var bench = Bench.new(0, is_listening: true)
+  expect bench.after(0s) == ["start 0"] and bench.dies(0) == :nothing
+  expect bench.after(0s) == ["start 0"] and not bench.coordinator.is_done_naming(0)
+  expect bench.says(0, "ready s") is none and bench.coordinator.is_done_naming(0)
+  expect bench.after(1h).is_empty() and bench.dies(0) is none
+  expect bench.after(1h).is_empty() and bench.coordinator.ending() is none
 }
 
 test "once its search is named, a listening run outlasts all its workers" {

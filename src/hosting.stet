@@ -44,16 +44,11 @@ fn Runner.hear_of_child(edit self, guest: GuestId, id: WorkerId, news: ChildNews
   }
 }
 
-// Whether this is the child of `-j 0`, and has given the name.
-fn Runner.is_only_for_name(self, id: WorkerId) -> Bool {
-  @coordinator.is_free_to_go(id) and not @guests.by_worker.has(id)
-}
-
 // A guest doesn't read its children's lines, so it's told what came of each `ready`.
 fn Runner.answer_ready(edit self, id: WorkerId, name: Text, verdict: Fault?) {
   if verdict == :other_search and @coordinator.search_name is some(expected) {
     _ = @guests.tell(id, :other_search(name, expected))
-  } else if @is_only_for_name(id) {
+  } else if @coordinator.is_done_naming(id) {
     processes.dismiss(edit @children, id)
   } else if @coordinator.is_idle(id) {
     _ = @guests.tell(id, :ready)

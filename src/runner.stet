@@ -311,8 +311,9 @@ fn Runner.bury(edit self, id: WorkerId, how_it_ended: LogLine) {
   claim identical(@coordinator.ledger.finished, old @coordinator.ledger.finished)
 
   _ = @readers.swap_remove(id)
+  loss = @coordinator.bury(id, Clock.monotonic()) else return
   scope: LogLine = if @guests.is_listening() { " on its machine" } else { "" }
-  consequence: LogLine = match @coordinator.bury(id, Clock.monotonic()) {
+  consequence: LogLine = match loss {
     :nothing => ""
     :retry(prefix, wait) =>
       ", so {system.unquoted_line(prefix_text(prefix))} is waiting again{describe_wait(wait)}"
@@ -321,7 +322,6 @@ fn Runner.bury(edit self, id: WorkerId, how_it_ended: LogLine) {
     :worker_retired => ", and won't be started again unless another is ready"
   }
 
-  if @is_only_for_name(id) { return }
   Log.line("tilesplit: worker {id} {how_it_ended}{consequence}")
 }
 
