@@ -98,6 +98,11 @@ data Worker {
 // Its machine is there to search, whether or not it has a child just now.
 fn Worker.is_staying(self) -> Bool { @presence is :staying }
 
+// Returns none if it's the run's own, or has gone.
+fn Worker.guest(self) -> GuestId? {
+  if @machine is :guest(guest) and @presence is not :gone { guest } else { none }
+}
+
 fn Worker.wants_work(self) -> Bool { @stage is :idle and @is_staying() }
 
 fn Worker.begin_wait(edit self, now: MonotonicTime) -> Wait {
@@ -221,9 +226,17 @@ spec fn Coordinator.has_nothing_for_the_idle(self) -> Bool {
 }
 
 // Returns none if that number is the run's own, or nobody's.
-pub fn Coordinator.guest_of(self, id: WorkerId) -> GuestId? {
-  worker = try @workers.get(id)
-  if worker.machine is :guest(guest) and worker.presence is not :gone { guest } else { none }
+pub fn Coordinator.guest_of(self, id: WorkerId) -> GuestId? { (try @workers.get(id)).guest() }
+
+pub fn Coordinator.workers_of(self, guest: GuestId) -> List<WorkerId> {
+  claim every id: WorkerId { result.has(id) == (@guest_of(id) == guest) }
+
+  var ids = List<WorkerId>()
+  for id, worker in @workers {
+    if worker.guest() == guest { ids.push(id) }
+  }
+
+  ids
 }
 
 // Whether this worker was only here to give the search's name, and has given it.
@@ -233,12 +246,21 @@ pub fn Coordinator.is_done_naming(self, id: WorkerId) -> Bool {
 
 pub fn Coordinator.is_idle(self, id: WorkerId) -> Bool { @workers[id].stage is :idle }
 
-pub fn Coordinator.is_out_of_attempts(self, id: WorkerId) -> Bool {
-  @workers[id].false_starts >= @policy.attempts
+pub fn Coordinator.is_out_of_attempts(self, guest: GuestId) -> Bool {
+  @workers.all(worker => worker.guest() != guest or worker.false_starts >= @policy.attempts)
 }
 
-pub fn Coordinator.is_free_to_go(self, id: WorkerId) -> Bool {
-  @workers[id].presence is :leaving and not @ledger.assigned.has(id)
+// Returns the guests that are leaving, and have no branch left to wrap up.
+pub fn Coordinator.guests_free_to_go(self) -> Set<GuestId> {
+  var leaving = Set<GuestId>(), busy = Set<GuestId>()
+  for id, worker in @workers {
+    if worker.presence is :leaving and worker.machine is :guest(guest) {
+      leaving.add(guest)
+      if @ledger.assigned.has(id) { busy.add(guest) }
+    }
+  }
+
+  leaving.difference(busy)
 }
 
 // `search_name` is none for a new search, which is named by the first child that's ready.

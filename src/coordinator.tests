@@ -225,6 +225,20 @@ test "a leaving guest wraps up, and nothing more is given to it or split for it"
   expect bench.after(1s).is_empty() and bench.coordinator.ledger.totals().words() == ["a=3"]
 }
 
+test "a guest is free to go once it's leaving and none of its workers has a branch" {
+  var bench = with_a_guest_on_a_branch()
+  expect bench.coordinator.admit(GuestId(2)) == 2 and bench.coordinator.admit(GuestId(1)) == 3
+  expect bench.coordinator.workers_of(GuestId(1)) == [1, 3]
+  for id in [1, 3] { bench.coordinator.excuse(id) }
+  expect bench.coordinator.guests_free_to_go().is_empty()
+  expect bench.says(1, "done /1") is none
+  expect bench.coordinator.guests_free_to_go().keys() == [GuestId(1)]
+
+  for id in [1, 3] { _ = bench.coordinator.release(id) }
+  expect bench.coordinator.guests_free_to_go().is_empty()
+  expect [0, 1, 2, 3, 4].filter(id => bench.coordinator.guest_of(id) is not none) == [2]
+}
+
 // Goes by the lines alone: what a child was sent, and what it has said since.
 test "however children answer, fail and die, what they've owed for 5 s is overdue just once" (
   seed: u32,

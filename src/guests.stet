@@ -1,13 +1,12 @@
-// The guests that are connected to a run, and which workers are whose.
+// The guests that are connected to a run. The coordinator knows which workers are whose.
 import addr { Endpoint }
 import tasks
 import ./door { Arrival, Door }
-import ./ledger { WorkerId }
 import ./link { Link, Watch }
 import ./machine { GuestId }
 import ./messages { FromGuest, FromRun }
 
-pub data Guest { link: Link, address: Endpoint, workers: List<WorkerId> }
+pub data Guest { link: Link, address: Endpoint }
 
 pub type Guests {
   // A run that isn't listening has none.
@@ -15,7 +14,6 @@ pub type Guests {
   // These have shown the key, and have no workers yet.
   arrivals: List<Arrival> = [],
   pub readonly present: Map<GuestId, Guest> = Map(),
-  pub readonly by_worker: Map<WorkerId, GuestId> = Map(),
   ever_admitted: Int = 0,
 }
 
@@ -46,21 +44,18 @@ pub fn Guests.watch(self) -> Watch {
 
 pub fn Guests.take_arrivals(edit self) -> List<Arrival> { replace(edit @arrivals, []) }
 
+// No id is used twice, or a new guest would inherit the deaths of one that has gone.
 pub fn Guests.new_id(edit self) -> GuestId {
   @ever_admitted += 1
   GuestId(@ever_admitted)
 }
 
-pub fn Guests.add(edit self, id: GuestId, take guest: Guest) {
-  for worker in guest.workers { @by_worker[worker] = id }
-  @present[id] = guest
-}
+pub fn Guests.add(edit self, id: GuestId, take guest: Guest) { @present[id] = guest }
 
 // Its connection closes when the result is dropped.
 pub fn Guests.remove(edit self, id: GuestId) -> Guest {
-  claim not @present.has(id) and every _, owner in @by_worker { owner != id }
+  claim not @present.has(id)
 
-  @by_worker.retain((_, owner) => owner != id)
   @present.swap_remove(id) else panic("a guest is only removed once")
 }
 
@@ -68,14 +63,8 @@ pub fn Guests.receive(edit self, id: GuestId) -> List<FromGuest> {
   @present[id].link.receive<FromGuest>()
 }
 
-// Queues a message for a worker's guest. Returns false if the worker is the run's own.
-pub fn Guests.tell(edit self, worker: WorkerId, message: FromRun) -> Bool {
-  claim result == (old @by_worker).has(worker)
-
-  id = @by_worker.get(worker) else return false
-  @present[id].link.send(message)
-  true
-}
+// Queues a message for a guest.
+pub fn Guests.tell(edit self, id: GuestId, message: FromRun) { @present[id].link.send(message) }
 
 // Closes the door and every connection. Unless the search is final, the guests will try again.
 pub fn Guests.dismiss_all(edit self, is_final: Bool) {

@@ -16,7 +16,7 @@ fn Runner.hear_guests(edit self) {
     for message in said {
       match message {
         :child(id, news) => @hear_of_child(guest, id, news)
-        :leaving => for id in @guests.present[guest].workers { @coordinator.excuse(id) }
+        :leaving => for id in @coordinator.workers_of(guest) { @coordinator.excuse(id) }
         :goodbye => {
           @see_off(guest, "has left")
           break
@@ -29,29 +29,26 @@ fn Runner.hear_guests(edit self) {
 
 fn Runner.hear_of_child(edit self, guest: GuestId, id: WorkerId, news: ChildNews) {
   // A guest only speaks for its own workers, and one that has gone has none.
-  claim (old @guests.by_worker).get(id) == guest or identical(@coordinator, old @coordinator)
+  claim (old @coordinator).guest_of(id) == guest or identical(@coordinator, old @coordinator)
 
-  if @guests.by_worker.get(id) != guest or not @readers.has(id) { return }
+  if @coordinator.guest_of(id) != guest or not @readers.has(id) { return }
   match news {
     :started(pid) => @note_process(id, pid)
     :printed(bytes) => @read(id, bytes)
     :ended(how) => {
       @bury(id, system.unquoted_line(how))
-      if @guests.present[guest].workers.all(worker => @coordinator.is_out_of_attempts(worker)) {
-        _ = @guests.tell(id, :out_of_attempts)
-      }
+      if @coordinator.is_out_of_attempts(guest) { @guests.tell(guest, :out_of_attempts) }
     }
   }
 }
 
 // A guest doesn't read its children's lines, so it's told what came of each `ready`.
 fn Runner.answer_ready(edit self, id: WorkerId, name: Text, verdict: Fault?) {
+  guest = @coordinator.guest_of(id) else return
   if verdict == :other_search and @coordinator.search_name is some(expected) {
-    _ = @guests.tell(id, :other_search(name, expected))
-  } else if @coordinator.is_done_naming(id) {
-    processes.dismiss(edit @children, id)
+    @guests.tell(guest, :other_search(name, expected))
   } else if @coordinator.is_idle(id) {
-    _ = @guests.tell(id, :ready)
+    @guests.tell(guest, :ready)
   }
 }
 
@@ -64,14 +61,13 @@ fn Runner.admit(edit self, take arrival: door.Arrival) {
   numbers = system.unquoted_line(workers.map(id => "{id}").join(", "))
   noun = if jobs == 1 { "worker" } else { "workers" }
   Log.line("tilesplit: guest {address} has joined with {noun} {numbers}")
-  @guests.add(guest, Guest { link, address, workers })
+  @guests.add(guest, Guest { link, address })
 }
 
 fn Runner.see_off_leavers(edit self) {
+  leavers = @coordinator.guests_free_to_go()
   for guest in @guests.present.keys() {
-    if @guests.present[guest].workers.all(id => @coordinator.is_free_to_go(id)) {
-      @see_off(guest, "has left")
-    }
+    if leavers.has(guest) { @see_off(guest, "has left") }
   }
 }
 
@@ -83,15 +79,15 @@ fn Runner.see_off_stragglers(edit self) {
 }
 
 fn Runner.see_off(edit self, guest: GuestId, what_happened: LogLine) {
-  claim not @guests.present.has(guest) and every _, owner in @guests.by_worker { owner != guest }
+  claim not @guests.present.has(guest) and every id: WorkerId { @coordinator.guest_of(id) != guest }
   claim identical(@coordinator.ledger.finished, old @coordinator.ledger.finished)
-  claim every id in (old @guests.present)[guest].workers {
-    not @coordinator.ledger.assigned.has(id)
+  claim every id: WorkerId {
+    if (old @coordinator).guest_of(id) == guest { not @coordinator.ledger.assigned.has(id) }
   }
 
   gone = @guests.remove(guest)
   Log.line("tilesplit: guest {gone.address} {what_happened}")
-  for id in gone.workers {
+  for id in @coordinator.workers_of(guest) {
     _ = @readers.swap_remove(id)
     prefix = @coordinator.release(id) else continue
     Log.line(

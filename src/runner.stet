@@ -182,9 +182,9 @@ fn Runner.save_or_warn(edit self) {
 fn Runner.perform(edit self, action: Action) {
   claim identical(@coordinator, old @coordinator)
   claim if action is :send(id, order) {
-    if (old @guests.by_worker).has(id) {
-      any Guests.tell(_, to, message) returned true {
-        to == id and message == :order(id, order.line())
+    if @coordinator.guest_of(id) is some(guest) {
+      any Guests.tell(_, to, message) returned _ {
+        to == guest and message == :order(id, order.line())
       }
     } else {
       any Children<WorkerId>.send(_, to, bytes) returned _ {
@@ -198,7 +198,7 @@ fn Runner.perform(edit self, action: Action) {
     :send(id, order) => {
       line = order.line()
       if @options.is_verbose { Log.line("worker {id} < {system.unquoted_line(line)}") }
-      if @guests.tell(id, :order(id, line)) { return }
+      if @coordinator.guest_of(id) is some(guest) { return @guests.tell(guest, :order(id, line)) }
 
       // If the child has died, its exit is about to be reported.
       _ = @children.send(id, "{line}\n")
@@ -208,7 +208,7 @@ fn Runner.perform(edit self, action: Action) {
 
 fn Runner.start(edit self, id: WorkerId) {
   @readers[id] = Reader {}
-  if @guests.tell(id, :start(id)) { return }
+  if @coordinator.guest_of(id) is some(guest) { return @guests.tell(guest, :start(id)) }
 
   started = processes.start(@options.command)
   if started is :started(child) { @note_process(id, Exec.pid(child)) }
@@ -221,7 +221,8 @@ fn Runner.note_process(edit self, id: WorkerId, pid: Int) {
 }
 
 fn Runner.kill(edit self, id: WorkerId) {
-  if not @guests.tell(id, :kill(id)) { @children.stop(id) }
+  if @coordinator.guest_of(id) is some(guest) { return @guests.tell(guest, :kill(id)) }
+  @children.stop(id)
 }
 
 fn Runner.read(edit self, id: WorkerId, bytes: [u8]) {
@@ -274,7 +275,11 @@ fn Runner.read(edit self, id: WorkerId, bytes: [u8]) {
 
     report = Report.parse(line)
     verdict = @coordinator.hear(id, report, Clock.monotonic())
-    if report is some(:ready(name)) { @answer_ready(id, name, verdict) }
+    if report is some(:ready(name)) {
+      @answer_ready(id, name, verdict)
+      if @coordinator.is_done_naming(id) { processes.dismiss(edit @children, id) }
+    }
+
     if verdict is some(fault) {
       Log.line("tilesplit: worker {id} {fault.message}: {line.utf8_lossy().first_bytes(200)}")
       @kill(id)
@@ -290,7 +295,7 @@ fn Runner.warn_of_silence(edit self, until: MonotonicTime) {
 
   for (id, answer) in @coordinator.overdue(after: @warned_until, until) {
     // If our own has died, that's about to be logged.
-    if not @guests.by_worker.has(id) and @children.child(id) is none { continue }
+    if @coordinator.guest_of(id) is none and @children.child(id) is none { continue }
     process: LogLine = if @readers[id].pid is some(pid) { " (process {pid})" } else { "" }
     branch: LogLine = if @coordinator.ledger.assigned.get(id)?.prefix is some(prefix) {
       " of {system.unquoted_line(prefix_text(prefix))}"
