@@ -26,7 +26,10 @@ pub type Positive = Int where it >= 1, "has to be at least 1"
 pub data Policy {
   // With none, there's still one worker, to give the search's name.
   jobs: Size,
-  attempts: Positive,
+  // How many children may die with one branch on one machine.
+  branch_attempts: Positive,
+  // How many of one worker's children may die without a branch.
+  worker_attempts: Positive,
   wrap_up_after: Duration,
   is_listening: Bool = false,
 } where jobs > 0 or is_listening
@@ -90,8 +93,9 @@ data Worker {
   machine: Machine,
   presence: Presence = :staying,
   stage: Stage = :vacant,
-  // How many children have died here without a branch, since one last finished a branch.
-  false_starts: Int = 0,
+  // Each child that dies here without a branch uses one, and finishing a branch gives them all
+  // back.
+  attempts_used: Int = 0,
   next_wait: Wait = first_wait,
 }
 
@@ -126,8 +130,8 @@ fn Worker.is_due_to_start(self, now: MonotonicTime, is_confirmed: Bool) -> Bool 
 // Such a worker goes on trying, but the run doesn't go on for its sake. That holds even while it
 // has a child that's yet to say `ready`, or children that fail in turn could keep a run going for
 // ever. A guest's attempts don't count, since it can't name the search.
-fn Worker.is_spent(self, attempts: Positive) -> Bool {
-  (@false_starts >= attempts or @machine is not :home)
+fn Worker.is_spent(self, worker_attempts: Positive) -> Bool {
+  (@attempts_used >= worker_attempts or @machine is not :home)
     and @stage is not (:idle | :busy(_) | :condemned)
 }
 
@@ -220,7 +224,7 @@ spec fn has_used_up(worker: Worker, branches: [Branch], attempts: Int) -> Bool {
 spec fn Coordinator.has_nothing_for_the_idle(self) -> Bool {
   every worker in @workers {
     if worker.stage is :idle and worker.presence is :staying {
-      has_used_up(worker, @ledger.waiting.items(), @policy.attempts)
+      has_used_up(worker, @ledger.waiting.items(), @policy.branch_attempts)
     }
   }
 }
@@ -247,7 +251,7 @@ pub fn Coordinator.is_done_naming(self, id: WorkerId) -> Bool {
 pub fn Coordinator.is_idle(self, id: WorkerId) -> Bool { @workers[id].stage is :idle }
 
 pub fn Coordinator.is_out_of_attempts(self, guest: GuestId) -> Bool {
-  @workers.all(worker => worker.guest() != guest or worker.false_starts >= @policy.attempts)
+  @workers.all(worker => worker.guest() != guest or worker.attempts_used >= @policy.worker_attempts)
 }
 
 // Returns the guests that are leaving, and have no branch left to wrap up.
@@ -361,7 +365,7 @@ spec fn orders_match(
 spec fn respects_attempts(before: Coordinator, after: Coordinator) -> Bool {
   every id, worker in before.workers {
     if after.ledger.assigned.get(id) is some(branch) and not before.ledger.assigned.has(id) {
-      branch.deaths_on(worker.machine) < before.policy.attempts
+      branch.deaths_on(worker.machine) < before.policy.branch_attempts
     }
   }
 }
@@ -450,7 +454,7 @@ fn Coordinator.hand_out_work(edit self, now: MonotonicTime) -> List<Action> {
     invariant if @is_confirmed { starts_the_rested(actions, (old @workers)[..id], now) }
     invariant every earlier in @workers[..id] {
       if earlier.wants_work() {
-        has_used_up(earlier, @ledger.waiting.items(), @policy.attempts)
+        has_used_up(earlier, @ledger.waiting.items(), @policy.branch_attempts)
       }
     }
 
@@ -458,7 +462,7 @@ fn Coordinator.hand_out_work(edit self, now: MonotonicTime) -> List<Action> {
       worker.stage = :starting(now)
       actions.push(:start(id))
     } else if worker.wants_work()
-        and @ledger.assign(id, worker.machine, @policy.attempts) is some(branch) {
+        and @ledger.assign(id, worker.machine, @policy.branch_attempts) is some(branch) {
       worker.stage =
         :busy(Job { split: :due(now + split_delay), wrap_up: :due(now + @policy.wrap_up_after) })
       actions.push(:send(id, :search(branch.prefix, branch.skipped())))
@@ -715,26 +719,26 @@ pub fn Coordinator.bury(edit self, id: WorkerId, now: MonotonicTime) -> Loss? {
 
   if @ledger.assigned.get(id) is some(branch) {
     // The run mustn't end before the replacement has had its chance.
-    worker.false_starts = min(worker.false_starts, @policy.attempts - 1)
+    worker.attempts_used = min(worker.attempts_used, @policy.worker_attempts - 1)
     wait: Duration? = if worker.machine is :guest(_) and not @is_stopping {
       worker.begin_wait(now)
     } else {
       none
     }
 
-    is_last = branch.deaths_on(worker.machine) >= @policy.attempts - 1
+    is_last = branch.deaths_on(worker.machine) >= @policy.branch_attempts - 1
     prefix = copy branch.prefix
     @ledger.recover(id, died_on: worker.machine)
     return if is_last { :last_attempt(prefix, wait) } else { :retry(prefix, wait) }
   }
 
   if worker.presence is :until_named and @is_confirmed { return none }
-  worker.false_starts += 1
+  worker.attempts_used += 1
   if @is_confirmed {
     return if @is_stopping { :nothing } else { :worker_waits(worker.begin_wait(now)) }
   }
 
-  if worker.false_starts < @policy.attempts { return :nothing }
+  if worker.attempts_used < @policy.worker_attempts { return :nothing }
   worker.stage = :retired
   :worker_retired
 }
@@ -758,12 +762,12 @@ pub fn Coordinator.ending(self) -> Ending? {
       and (any worker in @workers { worker.presence is :staying })
       and every worker in @workers {
         worker.presence is not :staying
-          or has_used_up(worker, @ledger.waiting.items(), @policy.attempts)
+          or has_used_up(worker, @ledger.waiting.items(), @policy.branch_attempts)
       })
 
   claim if result == :no_workers {
     every id, worker in @workers {
-      (worker.machine is not :home or worker.false_starts >= @policy.attempts)
+      (worker.machine is not :home or worker.attempts_used >= @policy.worker_attempts)
         and not @is_trusted(id)
     }
   }
@@ -772,7 +776,7 @@ pub fn Coordinator.ending(self) -> Ending? {
   claim if @policy.is_listening and @is_confirmed { result != :no_workers }
   claim if not @is_confirmed and result is none {
     any worker in @workers {
-      (worker.machine is :home and worker.false_starts < @policy.attempts)
+      (worker.machine is :home and worker.attempts_used < @policy.worker_attempts)
         or worker.stage is :condemned
     }
   }
@@ -788,7 +792,7 @@ pub fn Coordinator.ending(self) -> Ending? {
   if @is_stopping { return :stopped }
   if @is_confirmed and @is_stuck() { return :stuck }
   may_get_guests = @policy.is_listening and @is_confirmed
-  if not may_get_guests and @workers.all(worker => worker.is_spent(@policy.attempts)) {
+  if not may_get_guests and @workers.all(worker => worker.is_spent(@policy.worker_attempts)) {
     return :no_workers
   }
 
@@ -797,6 +801,6 @@ pub fn Coordinator.ending(self) -> Ending? {
 
 fn Coordinator.is_stuck(self) -> Bool {
   @workers.any(worker => worker.is_staying()) and not @workers.any(worker => {
-    worker.is_staying() and @ledger.waiting.has_work_for(worker.machine, @policy.attempts)
+    worker.is_staying() and @ledger.waiting.has_work_for(worker.machine, @policy.branch_attempts)
   })
 }

@@ -8,7 +8,7 @@ import ./tiler { Tiler }
 type Bench { coordinator: Coordinator, now: MonotonicTime }
 
 fn Bench.new(jobs: Size, search_name: Text? = none, is_listening: Bool = false) -> Bench {
-  policy = Policy { jobs, attempts: 2, wrap_up_after: 1m, is_listening }
+  policy = Policy { jobs, branch_attempts: 2, worker_attempts: 2, wrap_up_after: 1m, is_listening }
   Bench { coordinator: Coordinator.new(policy, Ledger.new(), search_name), now: Clock.monotonic() }
 }
 
@@ -108,7 +108,7 @@ test "a child can't report before it's ready, or for another's branch" {
     and bench.coordinator.ledger.finished.is_empty()
 }
 
-test "finishing a branch forgives a worker's false starts" {
+test "finishing a branch gives a worker back its attempts" {
   var bench = Bench.new(1)
   expect bench.after(0s) == ["start 0"] and bench.dies(0) == :nothing
   expect bench.after(0s) == ["start 0"] and bench.says(0, "ready s") is none
@@ -290,7 +290,7 @@ data ModelWorker {
   is_ready: Bool = false,
   // Its last child died with a branch, so the next one is to be given its chance.
   is_replacing: Bool = false,
-  false_starts: Int = 0,
+  attempts_used: Int = 0,
   next_wait_ms: Int = 1000,
   wait_left_ms: Int = 0,
 }
@@ -305,7 +305,7 @@ test "whenever children die, workers start again on time and the run ends only w
     var starts = List<Text>()
     for id, edit worker in workers {
       worker.wait_left_ms -= ms
-      is_due = if is_named { worker.wait_left_ms <= 0 } else { worker.false_starts < 2 }
+      is_due = if is_named { worker.wait_left_ms <= 0 } else { worker.attempts_used < 2 }
       if is_due and not worker.has_child {
         worker.has_child = true
         starts.push("start {id}")
@@ -323,7 +323,7 @@ test "whenever children die, workers start again on time and the run ends only w
       _ = bench.dies(id)
       worker = ModelWorker { ..worker, has_child: false, is_ready: false }
       worker.is_replacing = prefix is not none
-      if prefix is none { worker.false_starts += 1 }
+      if prefix is none { worker.attempts_used += 1 }
       if prefix is none and is_named {
         worker.wait_left_ms = worker.next_wait_ms
         worker.next_wait_ms = min(2 * worker.next_wait_ms, 60_000)
@@ -339,7 +339,7 @@ test "whenever children die, workers start again on time and the run ends only w
     }
 
     is_hopeless = workers.all(
-      other => other.false_starts >= 2 and not other.is_ready and not other.is_replacing
+      other => other.attempts_used >= 2 and not other.is_ready and not other.is_replacing
     )
     expect (bench.coordinator.ending() == :no_workers) == is_hopeless
     if bench.coordinator.ending() is not none { break }
@@ -504,7 +504,12 @@ type Race {
 }
 
 fn random_policy(edit rng: random.Rng) -> Policy {
-  Policy { jobs: 1 + rng.below(5), attempts: 1000, wrap_up_after: 1ms * rng.below(1000) }
+  Policy {
+    jobs: 1 + rng.below(5),
+    branch_attempts: 1000,
+    worker_attempts: 1000,
+    wrap_up_after: 1ms * rng.below(1000),
+  }
 }
 
 fn Race.new(seed: u32, is_listening: Bool = false) -> Race {

@@ -136,7 +136,8 @@ fn run(options: Run) -> u8 {
   command = [Text(options.program.text())] + options.arguments.texts()
   policy = Policy {
     jobs: processes.affordable_jobs(options.jobs else Process.cpu_count()),
-    attempts: options.attempts,
+    branch_attempts: options.attempts,
+    worker_attempts: options.attempts,
     wrap_up_after: options.wrap_up,
     is_listening: options.listen is not none,
   }
