@@ -15,8 +15,7 @@ pub const split_delay = 20ms
 // An answer that has been owed for this long is overdue.
 pub const patience = 5s
 
-// Once the search is confirmed, a worker whose child dies without a branch waits before it starts
-// another, and twice as long each time.
+// A worker that has to wait before it starts another child waits twice as long each time.
 const first_wait = 1s
 const longest_wait = 1m
 type Wait = Duration where first_wait <= it <= longest_wait
@@ -52,13 +51,13 @@ pub table Answer | description: LogLine {
   to_wrap_up     | "`done` after `wrap-up`"
 }
 
-// What came of a child's death. Only a guest's worker waits after one with a branch.
-pub type Loss =
-  | nothing
-  | retry(Prefix, wait: Duration?)
-  | last_attempt(Prefix, wait: Duration?)
-  | worker_waits(Duration)
-  | worker_retired
+// What came of a child's death, for the branch that it had and for its worker.
+pub data Loss { branch: BranchFate?, pause: Pause? }
+
+pub type BranchFate = retry(Prefix) | last_attempt(Prefix)
+
+// How long a worker goes without a child.
+pub type Pause = lasting(Duration) | until_named
 
 pub type Ending = final | stopped | stuck | no_workers
 
@@ -109,11 +108,23 @@ fn Worker.guest(self) -> GuestId? {
 
 fn Worker.wants_work(self) -> Bool { @stage is :idle and @is_staying() }
 
-fn Worker.begin_wait(edit self, now: MonotonicTime) -> Wait {
-  wait = @next_wait
-  @stage = :waiting(now + wait)
-  @next_wait = min(wait * 2, longest_wait)
-  wait
+fn Worker.count_death(edit self, had_branch: Bool, worker_attempts: Positive) {
+  if had_branch {
+    // The run mustn't end before the replacement has had its chance.
+    @attempts_used = min(@attempts_used, worker_attempts - 1)
+  } else {
+    @attempts_used += 1
+  }
+}
+
+fn Worker.begin_pause(edit self, pause: Pause, now: MonotonicTime) {
+  match pause {
+    :lasting(wait) => {
+      @stage = :waiting(now + wait)
+      @next_wait = min(@next_wait * 2, longest_wait)
+    }
+    :until_named => @stage = :retired
+  }
 }
 
 fn Worker.is_due_to_start(self, now: MonotonicTime, is_confirmed: Bool) -> Bool {
@@ -702,45 +713,62 @@ pub fn Coordinator.bury(edit self, id: WorkerId, now: MonotonicTime) -> Loss? {
   claim if buried.machine is :home and (old @ledger.assigned).has(id) {
     @workers[id].stage is :vacant
   } else if buried.presence is :staying and @is_confirmed and not @is_stopping {
-    result is some(:worker_waits(wait) | :retry(_, some(wait)) | :last_attempt(_, some(wait)))
+    result?.pause is some(:lasting(wait))
       and 1s <= wait <= 1m
       and @workers[id].stage == :waiting(now + wait)
   }
 
-  edit worker = @workers[id]
-  worker.stage = :vacant
+  @workers[id].stage = :vacant
+  branch = recover_branch(edit @ledger, id, @workers[id], @policy.branch_attempts)
+  if @is_done_naming(id) { return none }
+  Loss { branch, pause: @arrange_restart(id, had_branch: branch is not none, now) }
+}
+
+// Puts a dead child's branch back among the waiting ones. Returns none if it had none.
+fn recover_branch(
+  edit ledger: Ledger,
+  id: WorkerId,
+  worker: Worker,
+  branch_attempts: Positive,
+) -> BranchFate? {
+  held = try ledger.assigned.get(id)
+  prefix = copy held.prefix
 
   // Whatever stopped the guest may have killed the child, so its branch isn't to blame.
   if worker.presence is :leaving {
-    held = @ledger.assigned.get(id)?.prefix else return :nothing
-    @ledger.recover(id)
-    return :retry(held, none)
+    ledger.recover(id)
+    return :retry(prefix)
   }
 
-  if @ledger.assigned.get(id) is some(branch) {
-    // The run mustn't end before the replacement has had its chance.
-    worker.attempts_used = min(worker.attempts_used, @policy.worker_attempts - 1)
-    wait: Duration? = if worker.machine is :guest(_) and not @is_stopping {
-      worker.begin_wait(now)
-    } else {
-      none
-    }
+  is_last = held.deaths_on(worker.machine) >= branch_attempts - 1
+  ledger.recover(id, died_on: worker.machine)
+  if is_last { :last_attempt(prefix) } else { :retry(prefix) }
+}
 
-    is_last = branch.deaths_on(worker.machine) >= @policy.branch_attempts - 1
-    prefix = copy branch.prefix
-    @ledger.recover(id, died_on: worker.machine)
-    return if is_last { :last_attempt(prefix, wait) } else { :retry(prefix, wait) }
+// Decides when a worker whose child has died may start another. Returns none if it needn't pause.
+fn Coordinator.arrange_restart(
+  edit self,
+  id: WorkerId,
+  had_branch: Bool,
+  now: MonotonicTime,
+) -> Pause? {
+  proved require @workers.get(id)?.stage is some(:vacant)
+
+  if @workers[id].presence is :leaving { return none }
+  @workers[id].count_death(had_branch, @policy.worker_attempts)
+  pause = try @pause_after_death(@workers[id], had_branch)
+  @workers[id].begin_pause(pause, now)
+  pause
+}
+
+fn Coordinator.pause_after_death(self, worker: Worker, had_branch: Bool) -> Pause? {
+  // There are no waits before the search has its name, so a mistyped command fails at once.
+  if not @is_confirmed {
+    return if worker.attempts_used >= @policy.worker_attempts { :until_named } else { none }
   }
 
-  if worker.presence is :until_named and @is_confirmed { return none }
-  worker.attempts_used += 1
-  if @is_confirmed {
-    return if @is_stopping { :nothing } else { :worker_waits(worker.begin_wait(now)) }
-  }
-
-  if worker.attempts_used < @policy.worker_attempts { return :nothing }
-  worker.stage = :retired
-  :worker_retired
+  if @is_stopping or (had_branch and worker.machine is :home) { return none }
+  :lasting(worker.next_wait)
 }
 
 // Returns none while the run should go on.

@@ -26,6 +26,17 @@ fn Bench.says(edit self, id: WorkerId, line: Str) -> Fault? {
 
 fn Bench.dies(edit self, id: WorkerId) -> Loss? { @coordinator.bury(id, @now) }
 
+const no_consequence = Loss { branch: none, pause: none }
+const retirement = Loss { branch: none, pause: :until_named }
+
+fn wait_of(wait: Duration) -> Loss { Loss { branch: none, pause: :lasting(wait) } }
+
+fn retry(prefix: Prefix, pause: Pause? = none) -> Loss { Loss { branch: :retry(prefix), pause } }
+
+fn last_attempt(prefix: Prefix, pause: Pause? = none) -> Loss {
+  Loss { branch: :last_attempt(prefix), pause }
+}
+
 // Worker 0 has the whole search, and worker 1 is idle.
 fn two_workers() -> Bench {
   var bench = Bench.new(2)
@@ -62,7 +73,7 @@ test "a child that breaks the protocol isn't listened to again" {
   var bench = two_workers()
   expect bench.says(0, line) == fault
   expect bench.says(0, "done / a=1") is none and bench.coordinator.ledger.finished.is_empty()
-  expect bench.dies(0) == :retry([], none)
+  expect bench.dies(0) == retry([])
 }
 
 test "a repeated done isn't counted for the next branch" {
@@ -76,16 +87,16 @@ test "a repeated done isn't counted for the next branch" {
 test "a branch that keeps killing children uses up its attempts, and the rest is finished" {
   var bench = two_workers()
   expect bench.says(0, "give /1") is none and bench.after(0s) == ["1: search /1"]
-  expect bench.dies(0) == :retry([], none)
+  expect bench.dies(0) == retry([])
   expect bench.after(0s) == ["start 0"] and bench.says(0, "ready s") is none
   expect bench.after(0s) == ["0: search / skip /1"]
-  expect bench.dies(0) == :last_attempt([], none) and bench.coordinator.ending() is none
+  expect bench.dies(0) == last_attempt([]) and bench.coordinator.ending() is none
   expect bench.says(1, "done /1 a=1") is none and bench.coordinator.ending() == :stuck
 }
 
 test "a program for another search gets no work, and isn't started for ever" {
   var bench = Bench.new(1, "s")
-  for loss in [Loss.nothing, :worker_retired] {
+  for loss in [no_consequence, retirement] {
     expect bench.after(0s) == ["start 0"] and bench.says(0, "ready t") == :other_search
     expect bench.after(0s).is_empty() and bench.dies(0) == loss
   }
@@ -110,12 +121,12 @@ test "a child can't report before it's ready, or for another's branch" {
 
 test "finishing a branch gives a worker back its attempts" {
   var bench = Bench.new(1)
-  expect bench.after(0s) == ["start 0"] and bench.dies(0) == :nothing
+  expect bench.after(0s) == ["start 0"] and bench.dies(0) == no_consequence
   expect bench.after(0s) == ["start 0"] and bench.says(0, "ready s") is none
   expect bench.after(0s) == ["0: search /"] and bench.says(0, "give /1") is none
-  expect bench.says(0, "done / a=1") is none and bench.dies(0) == :worker_waits(1s)
+  expect bench.says(0, "done / a=1") is none and bench.dies(0) == wait_of(1s)
   expect bench.coordinator.ending() is none
-  expect bench.after(1s) == ["start 0"] and bench.dies(0) == :worker_waits(2s)
+  expect bench.after(1s) == ["start 0"] and bench.dies(0) == wait_of(2s)
   expect bench.coordinator.ending() == :no_workers
 }
 
@@ -123,24 +134,24 @@ test "a worker's wait doubles up to a minute, and finishing a branch resets it" 
   var bench = two_workers()
   expect bench.says(0, "give /1") is none
   for wait in [1s, 2s, 4s, 8s, 16s, 32s, 1m, 1m] {
-    expect bench.dies(1) == :worker_waits(wait) and bench.coordinator.ending() is none
+    expect bench.dies(1) == wait_of(wait) and bench.coordinator.ending() is none
     expect not bench.after(wait - 1ms).has("start 1") and bench.after(1ms).has("start 1")
   }
 
   expect bench.says(1, "ready s") is none and bench.after(0s) == ["1: search /1"]
-  expect bench.says(1, "done /1") is none and bench.dies(1) == :worker_waits(1s)
+  expect bench.says(1, "done /1") is none and bench.dies(1) == wait_of(1s)
 }
 
 test "a ready child keeps a run going though its worker has no attempts left, as does its heir" {
   var bench = two_workers()
   expect bench.says(0, "give /1") is none and bench.says(0, "done /") is none
-  expect bench.dies(0) == :worker_waits(1s) and bench.dies(1) == :worker_waits(1s)
-  expect bench.after(1s) == ["start 0", "start 1"] and bench.dies(0) == :worker_waits(2s)
+  expect bench.dies(0) == wait_of(1s) and bench.dies(1) == wait_of(1s)
+  expect bench.after(1s) == ["start 0", "start 1"] and bench.dies(0) == wait_of(2s)
   expect bench.after(2s) == ["start 0"] and bench.says(0, "ready s") is none
-  expect bench.dies(1) == :worker_waits(2s) and bench.coordinator.ending() is none
-  expect bench.after(0s) == ["0: search /1"] and bench.dies(0) == :retry([1], none)
+  expect bench.dies(1) == wait_of(2s) and bench.coordinator.ending() is none
+  expect bench.after(0s) == ["0: search /1"] and bench.dies(0) == retry([1])
   expect bench.coordinator.ending() is none and bench.after(0s) == ["start 0"]
-  expect bench.dies(0) == :worker_waits(4s) and bench.coordinator.ending() == :no_workers
+  expect bench.dies(0) == wait_of(4s) and bench.coordinator.ending() == :no_workers
 }
 
 test "a long search is asked to wrap up, once" {
@@ -153,7 +164,7 @@ test "a stop keeps what was counted, and begins nothing new" {
   bench.coordinator.stop()
   expect bench.after(0s) == ["0: wrap-up"] and bench.coordinator.ending() is none
   expect bench.says(0, "give /1") is none and bench.says(0, "done / a=1") is none
-  expect bench.dies(1) == :nothing and bench.after(0s).is_empty()
+  expect bench.dies(1) == no_consequence and bench.after(0s).is_empty()
   expect bench.coordinator.ending() == :stopped
 }
 
@@ -175,14 +186,14 @@ fn with_a_guest_on_a_branch() -> Bench {
 
 test "a guest can't name the search, or keep a mistyped command from failing" {
   var bench = with_a_guest(each(none, "s"))
-  expect bench.dies(0) == :nothing and bench.after(1h) == ["start 0"]
-  expect bench.dies(0) == :worker_retired and bench.coordinator.ending() == :no_workers
+  expect bench.dies(0) == no_consequence and bench.after(1h) == ["start 0"]
+  expect bench.dies(0) == retirement and bench.coordinator.ending() == :no_workers
   expect bench.says(1, "ready s") == :out_of_turn and not bench.coordinator.is_confirmed
 }
 
 test "the worker of -j 0 is replaced until it has given the name, and then isn't missed" {
   var bench = Bench.new(0, is_listening: true)
-  expect bench.after(0s) == ["start 0"] and bench.dies(0) == :nothing
+  expect bench.after(0s) == ["start 0"] and bench.dies(0) == no_consequence
   expect bench.after(0s) == ["start 0"] and not bench.coordinator.is_done_naming(0)
   expect bench.says(0, "ready s") is none and bench.coordinator.is_done_naming(0)
   expect bench.after(1h).is_empty() and bench.dies(0) is none
@@ -191,9 +202,9 @@ test "the worker of -j 0 is replaced until it has given the name, and then isn't
 
 test "once its search is named, a listening run outlasts all its workers" {
   var bench = with_a_guest_on_a_branch()
-  expect bench.coordinator.release(1) == [1] and bench.dies(0) == :retry([], none)
+  expect bench.coordinator.release(1) == [1] and bench.dies(0) == retry([])
   for wait in [1s, 2s, 4s] {
-    expect bench.after(1m) == ["start 0"] and bench.dies(0) == :worker_waits(wait)
+    expect bench.after(1m) == ["start 0"] and bench.dies(0) == wait_of(wait)
     expect bench.coordinator.ending() is none
   }
 }
@@ -208,12 +219,11 @@ test "a lost guest's branch waits again without its gifts, and keeps all its att
     expect bench.says(1, "ready s") is none and bench.after(0s) == ["1: search /1 skip /1/5"]
   }
 
-  expect bench.dies(1) == :retry([1], 1s) and bench.after(1s) == ["start 1"]
+  expect bench.dies(1) == retry([1], :lasting(1s)) and bench.after(1s) == ["start 1"]
   expect bench.says(1, "ready s") is none and bench.after(0s) == ["1: search /1 skip /1/5"]
   is_leaving = each(true, false)
   if is_leaving { bench.coordinator.excuse(1) }
-  expect bench.dies(1)
-    == if is_leaving { Loss.retry([1], none) } else { Loss.last_attempt([1], 2s) }
+  expect bench.dies(1) == if is_leaving { retry([1]) } else { last_attempt([1], :lasting(2s)) }
   expect bench.after(2s).has("start 1") == not is_leaving
 }
 

@@ -90,8 +90,6 @@ fn Runner.see_off(edit self, guest: GuestId, what_happened: LogLine) {
   for id in @coordinator.workers_of(guest) {
     _ = @readers.swap_remove(id)
     prefix = @coordinator.release(id) else continue
-    Log.line(
-      "tilesplit: worker {id} has gone, so {system.unquoted_line(prefix_text(prefix))} is waiting again"
-    )
+    Log.line("tilesplit: worker {id} has gone, so {logged(prefix)} is waiting again")
   }
 }

@@ -7,7 +7,8 @@ import io
 import sockets { SignalQueue }
 import system
 import tasks
-import ./coordinator { Action, Coordinator, Ending, Fault }
+import ./branch { Prefix }
+import ./coordinator { Action, Coordinator, Ending, Fault, Loss }
 import ./door { Door }
 import ./guests { Guests }
 import ./ledger { WorkerId }
@@ -298,7 +299,7 @@ fn Runner.warn_of_silence(edit self, until: MonotonicTime) {
     if @coordinator.guest_of(id) is none and @children.child(id) is none { continue }
     process: LogLine = if @readers[id].pid is some(pid) { " (process {pid})" } else { "" }
     branch: LogLine = if @coordinator.ledger.assigned.get(id)?.prefix is some(prefix) {
-      " of {system.unquoted_line(prefix_text(prefix))}"
+      " of {logged(prefix)}"
     } else {
       ""
     }
@@ -317,22 +318,29 @@ fn Runner.bury(edit self, id: WorkerId, how_it_ended: LogLine) {
 
   _ = @readers.swap_remove(id)
   loss = @coordinator.bury(id, Clock.monotonic()) else return
-  scope: LogLine = if @guests.is_listening() { " on its machine" } else { "" }
-  consequence: LogLine = match loss {
-    :nothing => ""
-    :retry(prefix, wait) =>
-      ", so {system.unquoted_line(prefix_text(prefix))} is waiting again{describe_wait(wait)}"
-    :last_attempt(prefix, wait) => ", and that was the last attempt at {system.unquoted_line(prefix_text(prefix))}{scope}{describe_wait(wait)}"
-    :worker_waits(wait) => ", and waits {wait} to start again"
-    :worker_retired => ", and won't be started again unless another is ready"
-  }
-
+  consequence = describe_loss(loss, names_machine: @guests.is_listening())
   Log.line("tilesplit: worker {id} {how_it_ended}{consequence}")
 }
 
-fn describe_wait(wait: Duration?) -> LogLine {
-  if wait is some(time) { ". The worker waits {time} to start again" } else { "" }
+// Continues a sentence that says how a worker's child ended.
+fn describe_loss(loss: Loss, names_machine: Bool) -> LogLine {
+  scope: LogLine = if names_machine { " on its machine" } else { "" }
+  branch: LogLine = match loss.branch {
+    none => ""
+    some(:retry(prefix)) => ", so {logged(prefix)} is waiting again"
+    some(:last_attempt(prefix)) => ", and that was the last attempt at {logged(prefix)}{scope}"
+  }
+
+  worker: LogLine = if loss.branch is none { ", and" } else { ". The worker" }
+  match loss.pause {
+    none => branch
+    some(:lasting(wait)) => "{branch}{worker} waits {wait} to start again"
+    some(:until_named) => "{branch}{worker} won't be started again unless another is ready"
+  }
 }
+
+// A log would put quotes around a long prefix.
+fn logged(prefix: Prefix) -> LogLine { system.unquoted_line(prefix_text(prefix)) }
 
 // The first signal lets the children wrap up, and another kills them.
 fn Runner.stop(edit self) {
