@@ -31,7 +31,7 @@ fn Runner.hear_of_child(edit self, guest: GuestId, id: WorkerId, news: ChildNews
   // A guest only speaks for its own workers, and one that has gone has none.
   claim (old @coordinator).guest_of(id) == guest or identical(@coordinator, old @coordinator)
 
-  if @coordinator.guest_of(id) != guest or not @readers.has(id) { return }
+  if @coordinator.guest_of(id) != guest or not @unburied.has(id) { return }
   match news {
     :started(pid) => @note_process(id, pid)
     :printed(bytes) => @read(id, bytes)
@@ -43,7 +43,7 @@ fn Runner.hear_of_child(edit self, guest: GuestId, id: WorkerId, news: ChildNews
 }
 
 // A guest doesn't read its children's lines, so it's told what came of each `ready`.
-fn Runner.answer_ready(edit self, id: WorkerId, name: Text, verdict: Fault?) {
+fn Runner.pass_on_verdict(edit self, id: WorkerId, name: Text, verdict: Fault?) {
   guest = @coordinator.guest_of(id) else return
   if verdict == :other_search and @coordinator.search_name is some(expected) {
     @guests.tell(guest, :other_search(name, expected))
@@ -88,7 +88,7 @@ fn Runner.see_off(edit self, guest: GuestId, what_happened: LogLine) {
   gone = @guests.remove(guest)
   Log.line("tilesplit: guest {gone.address} {what_happened}")
   for id in @coordinator.workers_of(guest) {
-    _ = @readers.swap_remove(id)
+    _ = @unburied.swap_remove(id)
     prefix = @coordinator.release(id) else continue
     Log.line("tilesplit: worker {id} has gone, so {logged(prefix)} is waiting again")
   }

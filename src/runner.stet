@@ -12,6 +12,7 @@ import ./coordinator { Action, Coordinator, Ending, Fault, Loss }
 import ./door { Door }
 import ./guests { Guests }
 import ./ledger { WorkerId }
+import ./line_reader { LineReader }
 import ./processes { Grace, describe, signal_echo, wrap_up_grace }
 import ./protocol { Report, max_line_bytes, prefix_text }
 import ./resume { Snapshot }
@@ -22,14 +23,12 @@ const longest_save_pause = 1m
 
 pub data Options { command: List<Text>, is_verbose: Bool }
 
-// What's kept for each child that's still to be buried.
-type Reader {
-  // What it has printed since its last newline.
-  unfinished: List<u8> = [],
+// A child that's still to be buried, here or on a guest.
+type Child {
+  output: LineReader = LineReader.new(),
   // This is none if it couldn't start, or its guest has yet to say that it has.
   pid: Int? = none,
 }
-  claim @unfinished.size <= 67_108_864
 
 pub type Runner {
   pub readonly coordinator: Coordinator,
@@ -37,7 +36,7 @@ pub type Runner {
   folder: LockedFolder,
   children: Children<WorkerId>,
   guests: Guests,
-  readers: Map<WorkerId, Reader> = Map(),
+  unburied: Map<WorkerId, Child> = Map(),
   grace: Grace? = none,
   // Each answer that was overdue by then has had its warning.
   warned_until: MonotonicTime,
@@ -71,7 +70,7 @@ pub fn Runner.run(edit self, signals: SignalQueue) -> Ending {
   loop {
     if @coordinator.ending() is some(ending) {
       @guests.dismiss_all(is_final: ending == :final)
-      processes.dismiss_all(edit @children, @readers.keys())
+      processes.dismiss_all(edit @children, @unburied.keys())
       return ending
     }
 
@@ -208,7 +207,7 @@ fn Runner.perform(edit self, action: Action) {
 }
 
 fn Runner.start(edit self, id: WorkerId) {
-  @readers[id] = Reader {}
+  @unburied[id] = Child {}
   if @coordinator.guest_of(id) is some(guest) { return @guests.tell(guest, :start(id)) }
 
   started = processes.start(@options.command)
@@ -217,13 +216,8 @@ fn Runner.start(edit self, id: WorkerId) {
 }
 
 fn Runner.note_process(edit self, id: WorkerId, pid: Int) {
-  @readers[id].pid = pid
+  @unburied[id].pid = pid
   if @options.is_verbose { Log.line("worker {id} is process {pid}") }
-}
-
-fn Runner.kill(edit self, id: WorkerId) {
-  if @coordinator.guest_of(id) is some(guest) { return @guests.tell(guest, :kill(id)) }
-  @children.stop(id)
 }
 
 fn Runner.read(edit self, id: WorkerId, bytes: [u8]) {
@@ -236,7 +230,7 @@ fn Runner.read(edit self, id: WorkerId, bytes: [u8]) {
   }
 
   // One byte more condemns the child, and nothing in that line or after it changes the tree.
-  spec bytes_held = (old @readers).get(id)?.unfinished.size else 0
+  spec bytes_held = (old @unburied).get(id)?.output.held.size else 0
   spec is_refused =
     bytes_held + bytes.cut('\n').0.size > 67_108_864 or (old @coordinator).is_condemned(id)
   claim if is_refused {
@@ -248,44 +242,47 @@ fn Runner.read(edit self, id: WorkerId, bytes: [u8]) {
     invariant if is_refused {
       identical(@coordinator.ledger, old @coordinator.ledger)
         and (@coordinator.is_condemned(id)
-          or (@readers.get(id)?.unfinished.size else 0) + rest.cut('\n').0.size > max_line_bytes)
+          or (@unburied.get(id)?.output.held.size else 0) + rest.cut('\n').0.size > max_line_bytes)
     }
 
-    edit reader = @readers.get(id) else panic("every child has a reader")
-    (piece, after_newline) = rest.cut('\n')
-    if reader.unfinished.size + piece.size > max_line_bytes {
-      if @coordinator.hear(id, none, Clock.monotonic()) is not none {
-        Log.line(
-          "tilesplit: worker {id} printed a line that's too long (over {max_line_bytes} bytes)"
-        )
-        @kill(id)
+    match @unburied[id].output.read(rest) {
+      :line(line, used) => {
+        @hear_line(id, line)
+        rest = rest[used..]
       }
-
-      return
-    }
-
-    // A last line with no newline is never read. Its writer died, so a number may have been cut
-    // short.
-    reader.unfinished.extend(piece)
-    rest = after_newline else return
-    finished = replace(edit reader.unfinished, [])
-    line = finished.strip_suffix("\r") else finished
-    if @options.is_verbose {
-      Log.line("worker {id} > {system.unquoted_line(line.utf8_lossy())}")
-    }
-
-    report = Report.parse(line)
-    verdict = @coordinator.hear(id, report, Clock.monotonic())
-    if report is some(:ready(name)) {
-      @answer_ready(id, name, verdict)
-      if @coordinator.is_done_naming(id) { processes.dismiss(edit @children, id) }
-    }
-
-    if verdict is some(fault) {
-      Log.line("tilesplit: worker {id} {fault.message}: {line.utf8_lossy().first_bytes(200)}")
-      @kill(id)
+      :unfinished => return
+      :too_long => return @hear_long_line(id)
     }
   }
+}
+
+fn Runner.hear_line(edit self, id: WorkerId, line: [u8]) {
+  if @options.is_verbose {
+    Log.line("worker {id} > {system.unquoted_line(line.utf8_lossy())}")
+  }
+
+  report = Report.parse(line)
+  verdict = @coordinator.hear(id, report, Clock.monotonic())
+  if report is some(:ready(name)) {
+    @pass_on_verdict(id, name, verdict)
+    if @coordinator.is_done_naming(id) { processes.dismiss(edit @children, id) }
+  }
+
+  if verdict is some(fault) {
+    @kill_for(id, "{fault.message}: {line.utf8_lossy().first_bytes(200)}")
+  }
+}
+
+fn Runner.hear_long_line(edit self, id: WorkerId) {
+  if @coordinator.hear(id, none, Clock.monotonic()) is not none {
+    @kill_for(id, "printed a line that's too long (over {max_line_bytes} bytes)")
+  }
+}
+
+fn Runner.kill_for(edit self, id: WorkerId, offense: LogLine) {
+  Log.line("tilesplit: worker {id} {offense}")
+  if @coordinator.guest_of(id) is some(guest) { return @guests.tell(guest, :kill(id)) }
+  @children.stop(id)
 }
 
 fn Runner.warn_of_silence(edit self, until: MonotonicTime) {
@@ -297,7 +294,7 @@ fn Runner.warn_of_silence(edit self, until: MonotonicTime) {
   for (id, answer) in @coordinator.overdue(after: @warned_until, until) {
     // If our own has died, that's about to be logged.
     if @coordinator.guest_of(id) is none and @children.child(id) is none { continue }
-    process: LogLine = if @readers[id].pid is some(pid) { " (process {pid})" } else { "" }
+    process: LogLine = if @unburied[id].pid is some(pid) { " (process {pid})" } else { "" }
     branch: LogLine = if @coordinator.ledger.assigned.get(id)?.prefix is some(prefix) {
       " of {logged(prefix)}"
     } else {
@@ -313,10 +310,10 @@ fn Runner.warn_of_silence(edit self, until: MonotonicTime) {
 }
 
 fn Runner.bury(edit self, id: WorkerId, how_it_ended: LogLine) {
-  claim not @coordinator.ledger.assigned.has(id) and not @readers.has(id)
+  claim not @coordinator.ledger.assigned.has(id) and not @unburied.has(id)
   claim identical(@coordinator.ledger.finished, old @coordinator.ledger.finished)
 
-  _ = @readers.swap_remove(id)
+  _ = @unburied.swap_remove(id)
   loss = @coordinator.bury(id, Clock.monotonic()) else return
   consequence = describe_loss(loss, names_machine: @guests.is_listening())
   Log.line("tilesplit: worker {id} {how_it_ended}{consequence}")
@@ -348,7 +345,7 @@ fn Runner.stop(edit self) {
   if edit @grace is some(grace) {
     grace.note_signal(now)
     if now < grace.ends { return }
-    for id, _ in @readers { @children.stop(id) }
+    for id, _ in @unburied { @children.stop(id) }
     return
   }
 
@@ -358,5 +355,5 @@ fn Runner.stop(edit self) {
 
   // A slow save would hold up the orders to wrap up, and make the echo look late.
   @save_at = max(@save_at, now + signal_echo)
-  for id, _ in @readers { @children.set_time_limit(id, wrap_up_grace) }
+  for id, _ in @unburied { @children.set_time_limit(id, wrap_up_grace) }
 }
