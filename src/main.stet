@@ -16,6 +16,7 @@ import ./processes { Jobs, JobsOrZero }
 import ./protocol
 import ./puzzle
 import ./runner { Runner }
+import ./saver { Saver }
 import ./state_folder { LockedFolder, StateFolder }
 import ./summary
 import ./tile_command
@@ -86,13 +87,13 @@ const exit_unfinished: u8 = 1
 const exit_cannot_start: u8 = 2
 const exit_not_saved: u8 = 3
 
-// Every save goes through `Runner.save` or `redo`. What the children do with files is up to them.
+// Every save goes through `Saver.save` or `redo`. What the children do with files is up to them.
 claim never uses files except [
   files.read,
   StateFolder.create,
   StateFolder.lock,
   LockedFolder.save_port,
-  Runner.save,
+  Saver.save,
   redo,
   exec.start,
 ]

@@ -3,7 +3,6 @@ part hosting
 
 import children { Children }
 import exec
-import io
 import sockets { SignalQueue }
 import system
 import tasks
@@ -15,11 +14,8 @@ import ./ledger { WorkerId }
 import ./line_reader { LineReader }
 import ./processes { Grace, describe, signal_echo, wrap_up_grace }
 import ./protocol { Report, max_line_bytes, prefix_text }
-import ./resume { Snapshot }
+import ./saver { Saver }
 import ./state_folder { LockedFolder }
-
-const save_interval = 1s
-const longest_save_pause = 1m
 
 pub data Options { command: List<Text>, is_verbose: Bool }
 
@@ -33,16 +29,13 @@ type Child {
 pub type Runner {
   pub readonly coordinator: Coordinator,
   options: Options,
-  folder: LockedFolder,
+  saver: Saver,
   children: Children<WorkerId>,
   guests: Guests,
   unburied: Map<WorkerId, Child> = Map(),
   grace: Grace? = none,
   // Each answer that was overdue by then has had its warning.
   warned_until: MonotonicTime,
-  save_at: MonotonicTime,
-  last_saved: Snapshot? = none,
-  is_save_failing: Bool = false,
 }
 
 pub fn Runner.new(
@@ -56,11 +49,10 @@ pub fn Runner.new(
   Runner {
     coordinator,
     options,
-    folder,
+    saver: Saver.new(folder, options.command),
     children: Children<WorkerId>.new(system.no_limit),
     guests: Guests.new(door),
     warned_until: Clock.monotonic(),
-    save_at: Clock.monotonic(),
   }
 }
 
@@ -98,85 +90,17 @@ pub fn Runner.run(edit self, signals: SignalQueue) -> Ending {
 
     // The pipes have been read since the round began, so a child isn't blamed for a slow save.
     @warn_of_silence(until: round_began)
-
-    now = Clock.monotonic()
-    if @coordinator.is_confirmed and @save_at <= now {
-      @save_or_warn()
-      ended = Clock.monotonic()
-      @save_at = ended + pause_after_save(took: ended - now)
-    }
+    @saver.save_if_due(@coordinator, meanwhile: () => @guests.keep_in_touch())
   }
 }
 
-// Idle children wait during a save, so a huge tree gets only a tenth of the time. But a save may
-// also be slow because the disk stalled or the run was suspended, which says nothing of the next.
-fn pause_after_save(took: Duration) -> Duration {
-  // However long a save took, the next one is never far off.
-  claim result <= 1m
-
-  min(max(save_interval - took, took * 9), longest_save_pause)
-}
-
-spec fn Runner.is_current(self, snapshot: Snapshot) -> Bool {
-  @coordinator.is_confirmed
-    and @coordinator.search_name is some(name)
-    and snapshot == Snapshot.of(@coordinator.ledger, @options.command, name)
-}
-
-// Nothing is saved until a child has named the search, so a mistyped command leaves no file behind.
 pub fn Runner.save(edit self) {
   claim identical(@coordinator, old @coordinator)
-
-  // What's written is the whole ledger, under the name that this run's children gave.
-  claim before LockedFolder.save(to, snapshot) {
-    (identical(to, old @folder)
-        or any LockedFolder.lock_successor returned next { identical(to, next) })
-      and (old self).is_current(snapshot)
+  claim if succeeds {
+    any Saver.save(search: saved) returned _ { identical(saved, @coordinator) }
   }
 
-  // A save is only skipped if the last one that was tried succeeded, and wrote the same.
-  claim if fails { @last_saved is none }
-  claim if succeeds and @coordinator.is_confirmed {
-    @last_saved is some(snapshot)
-      and @is_current(snapshot)
-      and (old @last_saved == snapshot or LockedFolder.save returned _)
-  }
-
-  if not @coordinator.is_confirmed { return }
-  search_name = @coordinator.search_name else panic("a confirmed search has a name")
-  snapshot = Snapshot.of(@coordinator.ledger, @options.command, search_name)
-  if @last_saved == snapshot { return }
-  @last_saved = none  // A save that fails may leave either version.
-  @write(snapshot) catch io.Error { reason: :missing, .. } {
-    @folder = @folder.lock_successor()  // Ours was removed, but there may be a new one.
-    @write(snapshot)
-  }
-
-  @last_saved = snapshot
-}
-
-fn Runner.write(edit self, snapshot: Snapshot) {
-  (_, failure) = tasks.race(
-    () => @guests.keep_in_touch(),
-    () => {
-      @folder.save(snapshot) catch e { return some(e) }
-      none
-    },
-  )
-
-  if failure is some(cause) { fail cause }
-}
-
-// A full disk is no reason to throw away the work in hand.
-fn Runner.save_or_warn(edit self) {
-  @save() catch e {
-    if not @is_save_failing { Log.line("tilesplit: can't save, but will keep trying: {e}") }
-    @is_save_failing = true
-    return
-  }
-
-  if @is_save_failing { Log.line("tilesplit: saving works again") }
-  @is_save_failing = false
+  @saver.save(@coordinator, meanwhile: () => @guests.keep_in_touch())
 }
 
 fn Runner.perform(edit self, action: Action) {
@@ -354,6 +278,6 @@ fn Runner.stop(edit self) {
   @coordinator.stop()
 
   // A slow save would hold up the orders to wrap up, and make the echo look late.
-  @save_at = max(@save_at, now + signal_echo)
+  @saver.put_off(until: now + signal_echo)
   for id, _ in @unburied { @children.set_time_limit(id, wrap_up_grace) }
 }
