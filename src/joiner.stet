@@ -1,6 +1,5 @@
 // A guest. It finds a run, and carries bytes between that and the children that it asks for.
 import children { Children }
-import exec
 import net
 import settings
 import sockets { SignalQueue }
@@ -156,9 +155,10 @@ fn Joiner.obey(edit self, message: FromRun, edit link: Link) -> Outcome? {
       Log.line("tilesplit: joined the run")
     }
     :start(id) => {
-      started = processes.start(@command)
-      if started is :started(child) { link.send(FromGuest.child(id, :started(Exec.pid(child)))) }
-      if not @children.add(id, started) { panic("a worker is only started while it has no child") }
+      if processes.start(edit @children, id, @command) is some(pid) {
+        link.send(FromGuest.child(id, :started(pid)))
+      }
+
       @running.add(id)
       link.flush()  // Starting many children takes long enough for the run to miss us.
     }

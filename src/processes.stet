@@ -49,7 +49,8 @@ pub fn Grace.note_signal(edit self, now: MonotonicTime) {
   if now - @began >= signal_echo { @ends = min(@ends, now) }
 }
 
-pub fn start(command: [Text]) -> exec.StartResult {
+// Returns the child's process id, or none if it couldn't start. `children` then reports an exit.
+pub fn start(edit children: Children<WorkerId>, id: WorkerId, command: [Text]) -> Int? {
   options = exec.Start {
     input: :pipe,
     output: :pipe,
@@ -59,7 +60,10 @@ pub fn start(command: [Text]) -> exec.StartResult {
     group: :tree(0s),
   }
 
-  exec.start(exec.any_program(command[0], command[1..]), options)
+  started = exec.start(exec.any_program(command[0], command[1..]), options)
+  pid: Int? = if started is :started(child) { Exec.pid(child) } else { none }
+  if not children.add(id, started) { panic("a worker is only started while it has no child") }
+  pid
 }
 
 pub fn describe(status: exec.ExitStatus) -> LogLine {

@@ -2,7 +2,6 @@
 part hosting
 
 import children { Children }
-import exec
 import sockets { SignalQueue }
 import system
 import tasks
@@ -133,10 +132,7 @@ fn Runner.perform(edit self, action: Action) {
 fn Runner.start(edit self, id: WorkerId) {
   @unburied[id] = Child {}
   if @coordinator.guest_of(id) is some(guest) { return @guests.tell(guest, :start(id)) }
-
-  started = processes.start(@options.command)
-  if started is :started(child) { @note_process(id, Exec.pid(child)) }
-  if not @children.add(id, started) { panic("a worker is only started while it has no child") }
+  if processes.start(edit @children, id, @options.command) is some(pid) { @note_process(id, pid) }
 }
 
 fn Runner.note_process(edit self, id: WorkerId, pid: Int) {
