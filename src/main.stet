@@ -15,6 +15,7 @@ import ./ledger { Ledger }
 import ./processes { Jobs, JobsOrZero }
 import ./protocol
 import ./puzzle
+import ./redo { after_redo, is_redo_of }
 import ./runner { Runner }
 import ./saver { Saver }
 import ./state_folder { LockedFolder, StateFolder }
@@ -274,7 +275,7 @@ fn redo(folder: StateFolder, prefix_text: Str) -> u8 {
     (any StateFolder.lock(wanted) returned held { wanted == folder and identical(to, held) })
       and last LockedFolder.load returned some(loaded)
       and protocol.parse_prefix(prefix_text) is some(top)
-      and snapshot.reopens(loaded, top)
+      and is_redo_of(snapshot, loaded, top)
   }
 
   claim if succeeds {
@@ -302,11 +303,11 @@ fn redo(folder: StateFolder, prefix_text: Str) -> u8 {
   }
 
   saved = locked.load() else fail nothing_saved(folder)
-  reopened = saved.reopened(prefix)
-  remaining = reopened.restore()
+  changed = after_redo(saved, prefix)
+  remaining = changed.restore()
 
   // It's saved even if it's the same, since an earlier redo may have failed to sync it.
-  locked.save(reopened) catch e { return report_not_saved(e) }
+  locked.save(changed) catch e { return report_not_saved(e) }
   print_lines(summary.counts_lines(remaining))
   0
 }

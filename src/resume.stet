@@ -2,7 +2,7 @@
 import codec
 import json { Json }
 import sha256
-import ./branch { Branch, Prefix, leads_to }
+import ./branch { Branch, Prefix }
 import ./counts { Name, stated_in }
 import ./ledger {
   Ledger, Solution, WorkerId, is_exact, others_keep_theirs, times_counted, total_of,
@@ -29,18 +29,7 @@ pub Damage is Shown {
   fn text(self) -> LogLine { "the resume file can't be used: {@message}" }
 }
 
-// A finished branch has one set of counts, which doesn't say how much came from any part of it.
-pub data Inseparable { part: Prefix, whole: Prefix }
-
-pub Inseparable is Shown {
-  fn text(self) -> LogLine {
-    part = protocol.prefix_text(@part)
-    whole = protocol.prefix_text(@whole)
-    "the counts for {part} can't be told from the rest of the finished branch {whole}. To search all of that again, redo {whole}"
-  }
-}
-
-spec fn Entry.covers(self, path: Prefix) -> Bool {
+pub spec fn Entry.covers(self, path: Prefix) -> Bool {
   @prefix.is_prefix_of(path) and every hole in @skipped { not hole.is_prefix_of(path) }
 }
 
@@ -48,11 +37,11 @@ spec fn times_saved(entries: [Entry], path: Prefix) -> Int {
   entries.count(saved => saved.covers(path))
 }
 
-spec fn times_saved_as_counted(entries: [Entry], path: Prefix) -> Int {
+pub spec fn times_saved_as_counted(entries: [Entry], path: Prefix) -> Int {
   entries.count(saved => saved.state is :finished(_) and saved.covers(path))
 }
 
-spec fn saved_total(entries: [Entry], name: Name) -> Int {
+pub spec fn saved_total(entries: [Entry], name: Name) -> Int {
   entries.sum(saved => if saved.state is :finished(words) { stated_in(words, name) } else { 0 })
 }
 
@@ -142,6 +131,9 @@ pub fn Snapshot.restore(self) -> Ledger {
         == saved_total(unused.values(), name) + total_of(ledger.finished, name)
     }
 
+    // No child has died in a new ledger, so every machine and every number of attempts gets the
+    // same branch. Each entry has a worker of its own, since an unfinished one is held until the
+    // end.
     branch = ledger.assign(id, :home, attempts: 1) else fail Damage.bad_tree
     saved = unused.swap_remove(branch.prefix) else fail Damage.bad_tree
 
@@ -220,174 +212,6 @@ pub proof fn resumes_exactly(before: Ledger, saved: Snapshot, after: Ledger) {
     every solutions: List<Solution> {
       is_exact(after.finished, name, solutions) == is_exact(before.finished, name, solutions)
     }
-  }
-}
-
-// Whether its counts are for the node at `prefix` and for something above it too.
-fn Entry.counts_more_than(self, prefix: Prefix) -> Bool {
-  @state is :finished(_)
-    and @prefix != prefix
-    and leads_to(@prefix, prefix)
-    and not @skipped.any(hole => leads_to(hole, prefix))
-}
-
-spec fn Entry.is_finished_outside(self, prefix: Prefix) -> Bool {
-  @state is :finished(_)
-    and not prefix.is_prefix_of(@prefix)
-    and every path: Prefix { not (@covers(path) and prefix.is_prefix_of(path)) }
-}
-
-fn is_below(node: Prefix, top: Prefix) -> Bool {
-  claim result == (top.is_prefix_of(node) and node != top)
-
-  node.size > top.size and leads_to(top, node)
-}
-
-// It's the same search, with the same branches apart from those below `prefix`. The finished ones
-// that have no path at or below `prefix` keep their paths and their counts, and all the others
-// wait. No other path stops being finished.
-pub spec fn Snapshot.reopens(self, before: Snapshot, prefix: Prefix) -> Bool {
-  kept = before.branches.filter(saved => not is_below(saved.prefix, prefix))
-  @command == before.command
-    and @search_name == before.search_name
-    and @branches.size == kept.size
-    and (every at, saved in kept { @branches[at].reopens(saved, prefix) })
-    and every path: Prefix {
-      times_saved_as_counted(@branches, path)
-        == if prefix.is_prefix_of(path) { 0 } else { times_saved_as_counted(before.branches, path) }
-    }
-}
-
-spec fn Entry.reopens(self, before: Entry, prefix: Prefix) -> Bool {
-  @prefix == before.prefix
-    and @skipped == before.skipped.filter(hole => not is_below(hole, prefix))
-    and if before.is_finished_outside(prefix) {
-      @state == before.state and every path: Prefix { @covers(path) == before.covers(path) }
-    } else {
-      @state is :waiting
-    }
-}
-
-// Whether the order to search this branch would name `node`.
-spec fn Entry.names(self, node: Prefix) -> Bool { @prefix == node or @skipped.has(node) }
-
-// Makes all that's at or below `prefix` wait again, along with whatever was left assigned. The
-// branches below it go back into the one that has its node.
-pub fn Snapshot.reopened(self, prefix: Prefix) -> Snapshot {
-  claim if succeeds { result.reopens(self, prefix) }
-
-  // The mended search may lack any node below the prefix, and any that no child gave.
-  claim if succeeds {
-    every saved in result.branches {
-      every node: Prefix {
-        if saved.names(node) {
-          not is_below(node, prefix) and any earlier in @branches { earlier.names(node) }
-        }
-      }
-    }
-  }
-
-  // A sound file is only refused if a finished branch has the prefix below its top.
-  claim succeeds
-    == (Snapshot.restore returned _ and every saved in @branches {
-      not (saved.state is :finished(_) and saved.covers(prefix) and saved.prefix != prefix)
-    })
-
-  _ = @restore()  // Dropping a branch's counts mustn't hide that they were damaged.
-  if @branches.first_where(saved => saved.counts_more_than(prefix)) is some(whole) {
-    fail Inseparable { part: prefix, whole: whole.prefix }
-  }
-
-  kept = @branches.filter(saved => not is_below(saved.prefix, prefix))
-  branches = kept.map(saved => saved.reopened(prefix))
-  prove every path: Prefix {
-    prefix.is_prefix_of(path)
-      or times_saved_as_counted(kept, path) == times_saved_as_counted(@branches, path)
-  }
-
-  prove every path: Prefix {
-    times_saved_as_counted(branches, path)
-      == if prefix.is_prefix_of(path) { 0 } else { times_saved_as_counted(kept, path) }
-  }
-
-  Snapshot { command: @command, search_name: @search_name, branches }
-}
-
-fn Entry.reopened(self, prefix: Prefix) -> Entry {
-  proved require not @counts_more_than(prefix)
-  claim result.reopens(self, prefix)
-  claim every path: Prefix {
-    (result.state is :finished(_) and result.covers(path))
-      == (@state is :finished(_) and @covers(path) and not prefix.is_prefix_of(path))
-  }
-
-  keeps_counts = @state is :finished(_) and not leads_to(prefix, @prefix)
-  Entry {
-    prefix: @prefix,
-    skipped: @skipped.filter(hole => not is_below(hole, prefix)),
-    state: if keeps_counts { @state } else { :waiting },
-  }
-}
-
-// However wrong the counts were at or below the prefix, none of that is left in the total. It's
-// exact if the finished branches elsewhere have true counts.
-pub proof fn redoes_exactly(before: Snapshot, prefix: Prefix, saved: Snapshot, after: Ledger) {
-  require saved.reopens(before, prefix), saved.describes(after)
-  claim every path: Prefix {
-    if prefix.is_prefix_of(path) { times_counted(after.finished, path) == 0 }
-  }
-
-  claim every name: Name {
-    every solutions: List<Solution> {
-      if every earlier in before.branches {
-        if earlier.is_finished_outside(prefix) { earlier.is_true(name, solutions) }
-      } {
-        is_exact(after.finished, name, solutions)
-      }
-    }
-  } by {
-    kept = before.branches.filter(earlier => not is_below(earlier.prefix, prefix))
-    prove every at, earlier in kept {
-      if not earlier.is_finished_outside(prefix) or earlier.is_true(name, solutions) {
-        saved.branches[at].is_true(name, solutions)
-      }
-    } by {
-      stays_true(earlier, prefix, saved.branches[at], name, solutions)
-    }
-
-    true_counts_add_up(saved.branches, name, solutions)
-  }
-}
-
-spec fn Entry.is_true(self, name: Name, solutions: [Solution]) -> Bool {
-  if @state is :finished(words) {
-    stated_in(words, name) == solutions.count(solution => @covers(solution.path))
-  } else {
-    true
-  }
-}
-
-proof fn stays_true(
-  before: Entry,
-  prefix: Prefix,
-  after: Entry,
-  name: Name,
-  solutions: [Solution],
-) {
-  require after.reopens(before, prefix)
-  claim if not before.is_finished_outside(prefix) or before.is_true(name, solutions) {
-    after.is_true(name, solutions)
-  }
-}
-
-proof fn true_counts_add_up(entries: [Entry], name: Name, solutions: [Solution]) {
-  claim if every saved in entries { saved.is_true(name, solutions) } {
-    saved_total(entries, name)
-      == solutions.sum(solution => times_saved_as_counted(entries, solution.path))
-  }
-
-  if entries.size > 0 {
-    true_counts_add_up(entries[..entries.size - 1], name, solutions)
   }
 }
 
