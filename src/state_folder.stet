@@ -7,27 +7,31 @@ import ./resume { Snapshot }
 // Whichever folder is at a path.
 pub data StateFolder { path: Path }
 
-fn StateFolder.file(self) -> Path { "{@path}/resume.jsonl" }
+fn StateFolder.resume_path(self) -> Path { "{@path}/resume.jsonl" }
 
-fn StateFolder.port_file(self) -> Path { "{@path}/port" }
+fn StateFolder.port_path(self) -> Path { "{@path}/port" }
+
+// Returns none if nothing has been saved yet.
+fn load_by(read_file: fn() -> List<u8> fails io.Error) -> Snapshot? {
+  contents = read_file() catch io.Error { reason: :missing, .. } { return none }
+  Snapshot.decode(contents)
+}
 
 // Makes the folder if it's new.
 pub fn StateFolder.create(self) { io.make_folders(@path) }
 
-// Returns none if nothing has been saved yet.
 pub fn StateFolder.load(self) -> Snapshot? {
   claim if succeeds {
     if result is some(saved) {
       any io.read(from, _) returned contents {
-        from == @file() and Snapshot.decode(contents) == saved
+        from == @resume_path() and Snapshot.decode(contents) == saved
       }
     } else {
       io.read failed io.Error { reason: :missing, .. }
     }
   }
 
-  contents = io.read(@file()) catch io.Error { reason: :missing, .. } { return none }
-  Snapshot.decode(contents)
+  load_by(() => io.read(@resume_path()))
 }
 
 // Keeps out any other run or redo. The system releases the lock however this process ends.
@@ -37,13 +41,15 @@ pub fn StateFolder.lock(self) -> LockedFolder {
   }
 
   opened = io.Folder.open_to_edit(@path)
-  resume_file = @follow_link(opened, "resume.jsonl", @file())
+  resume_file = @follow_link(opened, @resume_path())
   lock = opened.lock(0s)
   LockedFolder { origin: self, opened, lock, resume_file }
 }
 
-// A file may be a link to another in the folder, and an open folder doesn't follow links itself.
-fn StateFolder.follow_link(self, opened: io.Folder, name: Str, file: Path) -> Text {
+// Returns the name by which the open folder reaches one of its files. That may be a link to another
+// in the folder, and an open folder doesn't follow links itself.
+fn StateFolder.follow_link(self, opened: io.Folder, file: Path) -> Text {
+  name = system.decode_file_name((file.name() else panic("a file has a name")).bytes)
   if opened.stat(name)?.kind != :link { return name }
   target = io.real_path(file) catch io.Error { reason: :missing, .. } {
     system.decode_file_name(file_details.link_target_in(opened, name))
@@ -53,19 +59,26 @@ fn StateFolder.follow_link(self, opened: io.Folder, name: Str, file: Path) -> Te
 }
 
 // One folder, wherever it's moved to. Only this can save, so a save and its lock can't part ways.
-pub type LockedFolder { origin: StateFolder, opened: io.Folder, lock: io.Lock, resume_file: Text }
+pub type LockedFolder {
+  // Where it was when it was locked. This is only for following links and finding a successor.
+  origin: StateFolder,
+  opened: io.Folder,
+  lock: io.Lock,
+  resume_file: Text,
+}
 
 pub fn LockedFolder.save_port(self, port: u16) {
   claim before io.Folder.save(path: to) {
-    last StateFolder.follow_link(name: "port") returned found and to == found
+    last StateFolder.follow_link(file: wanted) returned found
+      and wanted == @origin.port_path()
+      and to == found
   }
 
   claim never uses files except [files.read, io.Folder.save]
 
-  @opened.save(@origin.follow_link(@opened, "port", @origin.port_file()), "{port}\n")
+  @opened.save(@origin.follow_link(@opened, @origin.port_path()), "{port}\n")
 }
 
-// Returns none if nothing has been saved yet.
 pub fn LockedFolder.load(self) -> Snapshot? {
   claim if succeeds {
     if result is some(saved) {
@@ -77,8 +90,7 @@ pub fn LockedFolder.load(self) -> Snapshot? {
     }
   }
 
-  contents = @opened.read(@resume_file) catch io.Error { reason: :missing, .. } { return none }
-  Snapshot.decode(contents)
+  load_by(() => @opened.read(@resume_file))
 }
 
 pub fn LockedFolder.save(self, snapshot: Snapshot) {
@@ -104,8 +116,8 @@ pub fn LockedFolder.lock_successor(self) -> LockedFolder {
   }
 
   // Look first too, since holding another search's lock for even a moment could turn its run away.
-  taken = io.error(@origin.file(), :exists)
-  if io.exists(@origin.file()) { fail taken }
+  taken = io.error(@origin.resume_path(), :exists)
+  if io.exists(@origin.resume_path()) { fail taken }
   successor = @origin.lock()
   if successor.opened.exists(successor.resume_file) { fail taken }
   successor
