@@ -248,6 +248,8 @@ pub fn Coordinator.workers_of(self, guest: GuestId) -> List<WorkerId> {
 
   var ids = List<WorkerId>()
   for id, worker in @workers {
+    invariant every other: WorkerId { ids.has(other) == (other < id and @guest_of(other) == guest) }
+
     if worker.guest() == guest { ids.push(id) }
   }
 

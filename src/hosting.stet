@@ -87,7 +87,16 @@ fn Runner.see_off(edit self, guest: GuestId, what_happened: LogLine) {
 
   gone = @guests.remove(guest)
   Log.line("tilesplit: guest {gone.address} {what_happened}")
-  for id in @coordinator.workers_of(guest) {
+  workers = @coordinator.workers_of(guest)
+  for at, id in workers {
+    invariant every other: WorkerId {
+      if workers[..at].has(other) {
+        @coordinator.guest_of(other) is none and not @coordinator.ledger.assigned.has(other)
+      } else {
+        @coordinator.guest_of(other) == (old @coordinator).guest_of(other)
+      }
+    }
+
     _ = @unburied.swap_remove(id)
     prefix = @coordinator.release(id) else continue
     Log.line("tilesplit: worker {id} has gone, so {logged(prefix)} is waiting again")
