@@ -4,6 +4,7 @@ import file_details
 import random
 import streams
 import tasks
+import time
 import server/scenarios {
   CommandResult, HostProcess, check_concurrent, heal_network, host, main_host, partition,
   check_all_or_nothing, read_file, run_command, set_disk_fault, start_command, write_file,
@@ -68,20 +69,25 @@ test "it says what's wrong with a puzzle or an order" {
   })
 }
 
-// A child that waits for each line that begins with "< ", and prints the others as
-// they are, except that "~ 3" sleeps for 3 s. Then it dies, unless the last is "...", which waits
-// for its input to end.
-fn script(lines: [Str]) -> Script {
+// A child that waits for each line that begins with "< ", and prints the others as they are, except
+// that one such as "~ 3s" sleeps. Then it exits, unless the last is "...", which first waits for
+// its input to end.
+fn script(lines: [Str], exit_code: Int = 9) -> Script {
   steps = lines.map(line => {
     if line == "..." { return ScriptStep.read_to_end }
-    if line.strip_prefix("~ ")?.to_int() is some(seconds) { return :sleep(1s * seconds) }
+    if line.strip_prefix("~ ") is some(pause) {
+      return :sleep(time.parse_duration(pause) else panic("{pause} isn't a duration"))
+    }
+
     if line.strip_prefix("< ") is some(order) { :read_until("{order}\n") } else { :stdout(line) }
   })
 
-  Script { steps, code: 9 }
+  Script { steps, code: exit_code }
 }
 
-fn next_child(lines: [Str]) { Exec.register_once("prog", script(lines)) }
+fn next_child(lines: [Str], exit_code: Int = 9) {
+  Exec.register_once("prog", script(lines, exit_code))
+}
 
 test "work is split between two children, and their counts are added" {
   with_tool(() => {
@@ -111,15 +117,7 @@ test "lines are read the same wherever a child's output is cut, and may end in C
   with_tool(() => {
     output = "give /1\r\ndone / a=12\noops\r\n"
     cut = each(0..=output.size)
-    steps: List<ScriptStep> = [
-      :stdout("ready s\n"),
-      :read_until("search /\n"),
-      :stdout(output[..cut]),
-      :sleep(1ms),
-      :stdout(output[cut..]),
-      :read_to_end,
-    ]
-    Exec.register_once("prog", Script { steps })
+    next_child(["ready s\n", "< search /", output[..cut], "~ 1ms", output[cut..], "..."])
     result = run_command("run -s d -j 1 --attempts 1 prog")
     expect result.stdout == "partial\na>=12\n"
     expect result.stderr.starts_with(
@@ -176,17 +174,8 @@ test "a program that can't start for two seconds is waited for, and the log give
 // The second child dies before the search has its name, or after.
 test "a worker that has used up its attempts comes back to help" {
   with_tool(() => {
-    steps: List<ScriptStep> = [
-      :sleep(200ms),
-      :stdout("ready s\n"),
-      :read_until("search /\n"),
-      :stdout("give /0\n"),
-      :sleep(3s),
-      :stdout("done / n=1\n"),
-      :read_to_end,
-    ]
-    Exec.register_once("prog", Script { steps })
-    Exec.register_once("prog", Script { steps: [:sleep(each(100ms, 300ms))], code: 1 })
+    next_child(["~ 200ms", "ready s\n", "< search /", "give /0\n", "~ 3s", "done / n=1\n", "..."])
+    next_child(["~ {each(100ms, 300ms)}"], exit_code: 1)
     next_child(["ready s\n", "< search /0", "done /0 n=2\n", "..."])
     process = start_command("run -s d -j 2 --attempts 1 prog")
     expect process.wait_for_exit(4s) == 0 and process.stdout() == "final\nn=3\n"
@@ -195,16 +184,15 @@ test "a worker that has used up its attempts comes back to help" {
 
 test "a waiting worker doesn't hold up another, a save, a stop or the end of the run" {
   with_tool(() => {
-    steps: List<ScriptStep> = [
-      :stdout("ready s\n"),
-      :sleep(40s),
-      :stdout("give /1\ndone / a=2\n"),
-      :read_until("search /1\nwrap-up\n"),
-      :stdout("done /1 a=3\n"),
-      :read_to_end,
-    ]
     Exec.only_scripts = true
-    Exec.register_once("prog", Script { steps })
+    next_child([
+      "ready s\n",
+      "~ 40s",
+      "give /1\ndone / a=2\n",
+      "< search /1\nwrap-up",
+      "done /1 a=3\n",
+      "...",
+    ])
     process = start_command("run -s d -j 2 --wrap-up 5s prog")
     _ = tasks.sleep(42s)
     expect process.stderr().contains("waits 32s")
@@ -216,14 +204,7 @@ test "a waiting worker doesn't hold up another, a save, a stop or the end of the
 
 test "a child that's slow to wrap up is warned about, and its late answer counts" {
   with_tool(() => {
-    steps: List<ScriptStep> = [
-      :stdout("ready slow\n"),
-      :read_until("wrap-up\n"),
-      :sleep(6s),
-      :stdout("done / n=4\n"),
-      :read_to_end,
-    ]
-    Exec.register_once("prog", Script { steps })
+    next_child(["ready slow\n", "< wrap-up", "~ 6s", "done / n=4\n", "..."])
     result = run_command("run -s d -j 1 --attempts 1 --wrap-up 10ms prog")
     expect result.exit_code == 0 and result.stdout == "final\nn=4\n"
     expect result.stderr.contains("flush")
@@ -244,22 +225,20 @@ test "each answer that takes 5 s gets one warning, and the run goes on as if non
       }
     }
 
-    steps: List<ScriptStep> = [
-      :sleep(delays[0]),
-      :stdout("ready s\n"),
-      :read_until("search /\n"),
-      :stdout("give /7\ndone / a=1\n"),
-      :read_until("search /7\nsplit\n"),
-      :sleep(delays[1]),
-      :stdout("give /7/0\n"),
-      :read_until("wrap-up\n"),
-      :sleep(delays[2]),
-      :stdout("done /7 a=2\n"),
-      :read_to_end,
-    ]
-    Exec.register_once("prog", Script { steps })
-    helper = script(["ready s\n", "< search /7/0", "< ", "done /7/0 a=4\n", "..."])
-    Exec.register_once("prog", Script { steps: [ScriptStep.sleep(15s)] + helper.steps })
+    next_child([
+      "~ {delays[0]}",
+      "ready s\n",
+      "< search /",
+      "give /7\ndone / a=1\n",
+      "< search /7\nsplit",
+      "~ {delays[1]}",
+      "give /7/0\n",
+      "< wrap-up",
+      "~ {delays[2]}",
+      "done /7 a=2\n",
+      "...",
+    ])
+    next_child(["~ 15s", "ready s\n", "< search /7/0", "< ", "done /7/0 a=4\n", "..."])
 
     result = run_command("run -s d -j 2 --attempts 1 prog")
     expect result.exit_code == 0 and result.stdout == "final\na=7\n" and Exec.calls.size == 2
@@ -273,17 +252,10 @@ test "each answer that takes 5 s gets one warning, and the run goes on as if non
 
 test "an answer that waits in its pipe during a slow save isn't warned about" {
   with_tool(() => {
-    steps: List<ScriptStep> = [
-      :stdout("ready s\n"),
-      :read_until("wrap-up\n"),
-      :stdout("give /1\n"),
-      :sleep(2s),
-      :stdout("done / a=2\n"),
-      :read_until("search /1\n"),
-      :stdout("done /1 a=3\n"),
-      :read_to_end,
-    ]
-    Exec.register_once("prog", Script { steps })
+    next_child([
+      "ready s\n", "< wrap-up", "give /1\n", "~ 2s", "done / a=2\n", "< search /1", "done /1 a=3\n",
+      "...",
+    ])
     process = start_command("run -s d -j 1 --wrap-up 3s prog")
     _ = tasks.sleep(2s)
     set_disk_fault(:slow(10s))
@@ -322,16 +294,15 @@ test "a second signal counts from 200 ms after the first" {
 // The child changes the tree at 510 ms, so there's something to save at 1 s.
 fn expect_wrap_up_on_slow_disk(sync_time: Duration, signal_at: Duration, echo_after: Duration) {
   with_tool(() => {
-    steps: List<ScriptStep> = [
-      :stdout("ready s\n"),
-      :sleep(510ms),
-      :stdout("give /1\n"),
-      :read_until("wrap-up\n"),
-      :sleep(1s),
-      :stdout("give /2\ndone / a=2\n"),
-      :read_to_end,
-    ]
-    Exec.register_once("prog", Script { steps })
+    next_child([
+      "ready s\n",
+      "~ 510ms",
+      "give /1\n",
+      "< wrap-up",
+      "~ 1s",
+      "give /2\ndone / a=2\n",
+      "...",
+    ])
     process = start_command("run -s d -j 1 prog")
     _ = tasks.sleep(500ms)
     set_disk_fault(:slow(sync_time))
@@ -452,13 +423,7 @@ test "a finished search isn't passed off as another's, even with --new-command" 
 test "a kill costs only the last second's reports" {
   with_tool(() => {
     report_at = 30s + 250ms * each(0..4)
-    steps: List<ScriptStep> = [
-      :stdout("ready s\n"),
-      :sleep(report_at),
-      :stdout("give /1\ndone / a=2\n"),
-      :read_to_end,
-    ]
-    Exec.register_once("prog", Script { steps })
+    next_child(["ready s\n", "~ {report_at}", "give /1\ndone / a=2\n", "..."])
     process = start_command("run -s d -j 1 prog")
     _ = tasks.sleep(report_at + 1100ms)
     process.signal(:kill)
@@ -468,14 +433,7 @@ test "a kill costs only the last second's reports" {
 
 test "a disk that stalls for ten minutes doesn't put off the next save for an hour" {
   with_tool(() => {
-    steps: List<ScriptStep> = [
-      :sleep(1s),
-      :stdout("ready s\n"),
-      :sleep(10m + 1s),
-      :stdout("give /1\ndone / a=2\n"),
-      :read_to_end,
-    ]
-    Exec.register_once("prog", Script { steps })
+    next_child(["~ 1s", "ready s\n", "~ 10m1s", "give /1\ndone / a=2\n", "..."])
     process = start_command("run -s d -j 1 prog")
     _ = tasks.sleep(500ms)
     set_disk_fault(:slow(5m))  // The first save syncs twice.
@@ -489,13 +447,7 @@ test "a disk that stalls for ten minutes doesn't put off the next save for an ho
 
 test "a child that won't exit doesn't hold up a finished run" {
   with_tool(() => {
-    steps: List<ScriptStep> = [
-      :stdout("ready s\n"),
-      :read_until("search /\n"),
-      :stdout("done / a=1\n"),
-      :sleep(1h),
-    ]
-    Exec.register_once("prog", Script { steps })
+    next_child(["ready s\n", "< search /", "done / a=1\n", "~ 1h"])
     process = start_command("run -s d -j 1 prog")
     expect process.wait_for_exit(10s) == 0 and process.stdout() == "final\na=1\n"
   })
@@ -544,7 +496,7 @@ test "two runs can't share a folder" {
 
 // Starts a run in d that counts 2 after 5 s, and finishes with 5 after 10 s.
 fn start_slow_run() -> HostProcess {
-  next_child(["ready s\n", "~ 5", "give /0\ndone / n=2\n", "~ 5", "done /0 n=3\n", "..."])
+  next_child(["ready s\n", "~ 5s", "give /0\ndone / n=2\n", "~ 5s", "done /0 n=3\n", "..."])
   process = start_command("run -s d -j 1 prog")
   _ = tasks.sleep(2s)
   process
@@ -725,8 +677,8 @@ test "a full disk doesn't stop the search, or hide its counts" {
 
 test "a save that failed is made again, even if the tree is back as it was last saved" {
   with_tool(() => {
-    Exec.register_once("prog", Script { steps: [:stdout("ready s\n"), :sleep(3s)] })
-    Exec.register_once("prog", Script { steps: [:sleep(3s), :stdout("ready s\n"), :read_to_end] })
+    next_child(["ready s\n", "~ 3s"], exit_code: 0)
+    next_child(["~ 3s", "ready s\n", "..."])
     process = start_command("run -s d -j 1 prog")
     _ = tasks.sleep(2s)
     expect run_command("status d --tree").stdout == "partial\n/ assigned to worker 0\n"
@@ -855,7 +807,7 @@ test "redo says why it refuses, and changes nothing" {
 
 test "redo refuses a folder that a run is using" {
   with_digits(() => {
-    Exec.register_once("sh", script(["~ 2"]))
+    Exec.register_once("sh", script(["~ 2s"]))
     process = start_command("run -s d -j 1 sh tree.sh")
     _ = tasks.sleep(1s)
     expect run_command("redo d /1")
@@ -1017,7 +969,7 @@ fn start_guest(options: Str = "-j 1", machine: Str = "node", key: Str = the_key)
 
 // The run's own child hands over /0, and keeps / for 30 s. Then it goes on with `later`.
 fn start_host(options: Str = "", later: [Str] = []) -> HostProcess {
-  first: List<Str> = ["ready s\n", "< search /", "give /0\n", "~ 30", "done / n=1\n"]
+  first: List<Str> = ["ready s\n", "< search /", "give /0\n", "~ 30s", "done / n=1\n"]
   next_child(first + later + ["..."])
   process = start_command(listening("-j 1 {options}"))
   _ = tasks.sleep(100ms)
@@ -1032,7 +984,7 @@ test "a guest's counts are added, however slow its child, and it's told when the
   with_tool(() => {
     home = start_host("--lost-after 1s", ["< search /0/1", "done /0/1 n=100\n"])
     next_guest_child([
-      "ready s\n", "< search /0", "< split", "~ 6", "give /0/1\n", "~ 3", "done /0 n=10\n", "...",
+      "ready s\n", "< search /0", "< split", "~ 6s", "give /0/1\n", "~ 3s", "done /0 n=10\n", "...",
     ])
     guest = start_guest()
     expect_total(home, 111)
@@ -1065,7 +1017,7 @@ test "a killed guest's branch waits again without its gifts, and uses no attempt
 test "a guest that's frozen or cut off is lost on time, and comes back without its late report" {
   with_tool(() => {
     home = start_host("--attempts 1 --lost-after 2s")
-    next_guest_child(["ready s\n", "< search /0", "~ 2", "done /0 n=1000\n", "..."])
+    next_guest_child(["ready s\n", "< search /0", "~ 2s", "done /0 n=1000\n", "..."])
     next_guest_child(["ready s\n", "< search /0", "done /0 n=30\n", "..."])
     guest = start_guest()
     _ = tasks.sleep(1s)
@@ -1137,7 +1089,7 @@ test "a guest whose child isn't ready yet keeps the run going, though another ha
   with_tool(() => {
     next_child(["ready s\n", "..."])
     home = start_command(listening("-j 0 --attempts 1"))
-    next_guest_child(["~ 4", "ready s\n", "< search /", "done / n=7\n", "..."])
+    next_guest_child(["~ 4s", "ready s\n", "< search /", "done / n=7\n", "..."])
     late = start_guest(machine: "late")
     _ = tasks.sleep(2s)
 
@@ -1216,13 +1168,13 @@ test "a guest with no run waits twice as long each time, up to a minute, and for
 test "a guest outlasts a run that's killed, and helps when it's resumed" {
   with_tool(() => {
     killed = start_host()
-    next_guest_child(["ready s\n", "< search /0", "~ 3", "done /0 n=1000\n", "..."])
+    next_guest_child(["ready s\n", "< search /0", "~ 3s", "done /0 n=1000\n", "..."])
     guest = start_guest()
     _ = tasks.sleep(2s)
     killed.signal(:kill)
     _ = tasks.sleep(9m + 30s)
 
-    next_child(["ready s\n", "< search /0", "~ 40", "done /0 n=2\n", "..."])
+    next_child(["ready s\n", "< search /0", "~ 40s", "done /0 n=2\n", "..."])
     next_guest_child(["ready s\n", "< search / skip /0", "done / n=1\n", "..."])
     expect_total(start_command(listening("-j 1")), 3)
     expect guest.wait_for_exit(1s) == 0
@@ -1262,7 +1214,7 @@ test "a guest that has had a ready child goes on trying, even after it has lost 
 
 test "a guest that comes before the search has its name waits for it" {
   with_tool(() => {
-    next_child(["~ 3", "ready s\n", "< search /", "~ 3", "done / n=1\n", "..."])
+    next_child(["~ 3s", "ready s\n", "< search /", "~ 3s", "done / n=1\n", "..."])
     home = start_command(listening("-j 1 --lost-after 1s"))
     next_guest_child(["ready other\n", "< search /", "done / n=1000\n", "..."])
     guest = start_guest()
@@ -1279,7 +1231,7 @@ test "a guest that's stopped wraps up and keeps its counts, and the run goes on"
       "ready s\n",
       "< search /0",
       "< wrap-up",
-      "~ 2",
+      "~ 2s",
       "give /0/1\ndone /0 n=40\n",
       "...",
     ])
@@ -1297,7 +1249,7 @@ test "a guest that's stopped wraps up and keeps its counts, and the run goes on"
 test "a guest's child that won't wrap up is killed after ten seconds, or at a second signal" {
   with_tool(() => {
     home = start_host("--attempts 1", ["< search /0", "done /0 n=2\n"])
-    next_guest_child(["ready s\n", "~ 3600"])
+    next_guest_child(["ready s\n", "~ 1h"])
     guest = start_guest()
     _ = tasks.sleep(1s)
     if each(true, false) { main_host().pause(20s) }
@@ -1322,14 +1274,14 @@ test "a guest with no run stops at once" {
 test "stopping a run wraps up its guests' children, and the guests wait for it to be resumed" {
   with_tool(() => {
     next_child(["ready s\n", "< search /", "give /0\n", "< wrap-up", "done / n=1\n", "..."])
-    next_guest_child(["ready s\n", "< wrap-up", "~ 9", "give /0/1\ndone /0 n=40\n", "..."])
+    next_guest_child(["ready s\n", "< wrap-up", "~ 9s", "give /0/1\ndone /0 n=40\n", "..."])
     home = start_command(listening("-j 1"))
     guest = start_guest()
     _ = tasks.sleep(2s)
     home.signal(:int)
     expect home.wait_for_exit(10s) == 1 and home.stdout() == "partial\nn>=41\n"
 
-    next_child(["ready s\n", "< search /0/1", "~ 5", "done /0/1 n=100\n", "..."])
+    next_child(["ready s\n", "< search /0/1", "~ 5s", "done /0/1 n=100\n", "..."])
     next_guest_child(["ready s\n", "..."])
     is_listening = each(true, false)
     expect_total(
@@ -1362,12 +1314,12 @@ test "with -j 0, the run's child only gives the name, and the run waits for gues
     mistyped = start_command(listening("-j 0"))
     expect mistyped.wait_for_exit(200ms) == 1 and mistyped.stderr().contains("no worker is left")
 
-    next_child(["ready s\n", each("...", "~ 7200")])
+    next_child(["ready s\n", each("...", "~ 2h")])
     home = start_command(listening("-j 0"))
     expect home.wait_for_exit(2m) is none and home.stderr().lines().size == 1
     expect run_command("status d --tree").stdout == "partial\n/ waiting\n"
 
-    next_guest_child(["ready s\n", "< search /", "~ 1", "done / n=7\n", "..."])
+    next_guest_child(["ready s\n", "< search /", "~ 1s", "done / n=7\n", "..."])
     guest = start_guest()
     expect_total(home, 7)
     expect guest.wait_for_exit(1s) == 0 and Exec.calls.size == 5
@@ -1383,7 +1335,7 @@ test "a slow disk loses no guest, and keeps none out" {
     expect scenarios.becomes_true(5m, () => not Exec.calls.is_empty())
     _ = tasks.sleep(1s)
 
-    next_guest_child(["ready s\n", "< search /", "~ 200", "done / n=7\n", "..."])
+    next_guest_child(["ready s\n", "< search /", "~ 200s", "done / n=7\n", "..."])
     guest = start_guest("-j 1 --retry-for 2s")
     expect guest.wait_for_exit(10m) == 0 and not guest.stderr().contains("lost")
     expect_total(home, 7)
