@@ -9,7 +9,7 @@ import server/scenarios {
   CommandResult, HostProcess, check_concurrent, heal_network, host, main_host, partition,
   check_all_or_nothing, read_file, run_command, set_disk_fault, start_command, write_file,
 }
-import ./branch { leads_to }
+import ./branch { Prefix, leads_to }
 import ./protocol { Order }
 import ./resume { Entry, Snapshot }
 import ./tiler { Tiler }
@@ -18,21 +18,40 @@ with scenarios
 
 const the_key = "exactly 16 bytes"
 
-fn with_tool(scene: fn()) {
+// A program that has no script is played by `other_programs`.
+fn with_tool(
+  files: [(Str, [u8])] = [],
+  other_programs: concurrent fn(Str) -> u8 = scenarios.no_other_programs,
+  scene: fn(),
+) {
   scenarios.run(
     main,
     autostart: false,
-    files: [
-      ("square", "board\n..\n..\ntile\n##\n"),
-      ("typo", "board\n..\ntiles\n"),
-      ("key", the_key),
-    ],
+    files: files + [("key", the_key.bytes)],
+    other_programs: other_programs,
     scene,
   )
 }
 
+fn with_puzzles(scene: fn()) {
+  with_tool(files: [("square", "board\n..\n..\ntile\n##\n"), ("typo", "board\n..\ntiles\n")], scene)
+}
+
+// Plays a search program that prints what `answer` returns for each branch, and dies at a none.
+fn answer_searches(search_name: Str, answer: fn(Prefix, [Prefix]) -> Text?) -> u8 {
+  Console.print("ready {search_name}")
+  io.each_stdin_line(line => {
+    some(:search(prefix, skipped)) = Order.parse(line) else return
+    Console.print(answer(prefix, skipped) else fail error.other("it can't search that"))
+  }) catch _ {
+    return 1
+  }
+
+  0
+}
+
 test "the built-in search program answers orders" {
-  with_tool(() => {
+  with_puzzles(() => {
     result = run_command("tile square", input: "split\nsearch /\nsplit\nwrap-up\n")
     lines = result.stdout.lines()
     expect result.exit_code == 0 and lines[0].starts_with("ready polyominoes-")
@@ -41,14 +60,14 @@ test "the built-in search program answers orders" {
 }
 
 test "it takes an order of any length" {
-  with_tool(() => {
+  with_puzzles(() => {
     result = run_command("tile square", input: "search / skip{" /0".repeat(40_000)}\nwrap-up\n")
     expect result.stdout.lines()[1..] == ["give /1", "done / nodes=1 tilings=0"]
   })
 }
 
 test "it says what's wrong with a puzzle or an order" {
-  with_tool(() => {
+  with_puzzles(() => {
     expect run_command("tile absent")
       == CommandResult { exit_code: 2, stderr: "tilesplit: \"absent\": no such file or folder\n" }
     expect run_command("tile typo") == CommandResult {
@@ -727,31 +746,22 @@ const digits_file = [
 const digit_nodes = "/ /0 /0/0 /1 /1/0 /1/0/2 /1/1 /10 /-2 /-2/5 /7"
 
 // The mended search program, which also counts the nodes that it visits as `fresh`.
-fn count_digits() -> u8 {
-  nodes = digit_nodes.words().filter_map(word => protocol.parse_prefix(word))
-  Console.print("ready digits")
-  io.each_stdin_line(line => {
-    some(:search(prefix, skipped)) = Order.parse(line) else return
-    var n = 0, fresh = 0
-    for digit, node in nodes {
-      if leads_to(prefix, node) and not skipped.any(hole => leads_to(hole, node)) {
-        n += 10.pow(digit)
-        fresh += 1
-      }
+fn count_digits(prefix: Prefix, skipped: [Prefix]) -> Text? {
+  var n = 0, fresh = 0
+  for digit, node in digit_nodes.words().filter_map(word => protocol.parse_prefix(word)) {
+    if leads_to(prefix, node) and not skipped.any(hole => leads_to(hole, node)) {
+      n += 10.pow(digit)
+      fresh += 1
     }
+  }
 
-    Console.print("done {protocol.prefix_text(prefix)} n={n} fresh={fresh}")
-  })
-
-  0
+  "done {protocol.prefix_text(prefix)} n={n} fresh={fresh}"
 }
 
 fn with_digits(scene: fn()) {
-  scenarios.run(
-    main,
-    autostart: false,
+  with_tool(
     files: [("d/resume.jsonl", digits_file)],
-    other_programs: _ => count_digits() catch _ { 1 },
+    other_programs: _ => answer_searches("digits", count_digits),
     scene,
   )
 }
@@ -839,30 +849,22 @@ test "two redos at once don't undo each other" {
 
 // This mended program no longer has the nodes that were saved below /1, and counts an order that
 // names one as `stale`.
-fn count_mended() -> u8 {
-  Console.print("ready demo")
-  io.each_stdin_line(line => {
-    some(:search(prefix, skipped)) = Order.parse(line) else return
-    count = match protocol.branch_text(prefix, skipped) {
-      "/1" => "n=10"
-      "/ skip /10/3" => "n=20"
-      "/10/3" => "n=100"
-      else => "stale=1"
-    }
+fn count_mended(prefix: Prefix, skipped: [Prefix]) -> Text? {
+  count = match protocol.branch_text(prefix, skipped) {
+    "/1" => "n=10"
+    "/ skip /10/3" => "n=20"
+    "/10/3" => "n=100"
+    else => "stale=1"
+  }
 
-    Console.print("done {protocol.prefix_text(prefix)} {count}")
-  })
-
-  0
+  "done {protocol.prefix_text(prefix)} {count}"
 }
 
 fn with_mended(branches: List<Entry>, scene: fn()) {
   saved = Snapshot { command: ["mended"], search_name: "demo", branches }
-  scenarios.run(
-    main,
-    autostart: false,
+  with_tool(
     files: [("d/resume.jsonl", saved.encode())],
-    other_programs: _ => count_mended() catch _ { 1 },
+    other_programs: _ => answer_searches("demo", count_mended),
     scene,
   )
 }
@@ -1103,41 +1105,27 @@ test "a guest whose child isn't ready yet keeps the run going, though another ha
 
 // Only the guest can search /0, only the run can search /2, and neither can search /1.
 fn search_a_part(is_guest: Bool) -> u8 {
-  Console.print("ready s")
-  io.each_stdin_line(line => {
-    some(:search(prefix, _)) = Order.parse(line) else return
-    match prefix {
-      [] => {
-        _ = tasks.sleep(1s)
-        Console.print("give /0 /1 /2\ndone / n=1")
-      }
-      [0] if is_guest => Console.print("done /0 n=10")
-      [2] if not is_guest => Console.print("done /2 n=100")
-      else => fail error.other("this machine can't search that")
+  answer_searches("s", (prefix, _) => match prefix {
+    [] => {
+      _ = tasks.sleep(1s)
+      "give /0 /1 /2\ndone / n=1"
     }
-  }) catch _ {
-    return 1
-  }
-
-  0
+    [0] if is_guest => "done /0 n=10"
+    [2] if not is_guest => "done /2 n=100"
+    else => none
+  })
 }
 
 test "a run ends for used-up attempts once each machine has done all that it can" {
-  scenarios.run(
-    main,
-    autostart: false,
-    files: [("key", the_key)],
-    other_programs: program => search_a_part(is_guest: program == "helper"),
-    () => {
-      home = start_command(listening("-j 1 --attempts 1"))
-      _ = tasks.sleep(100ms)
-      guest = start_guest()
-      expect home.wait_for_exit(10s) == 1 and home.stdout() == "partial\nn>=111\n"
-      expect home.stderr().count("last attempt at /1") == 2
-      expect home.stderr().ends_with("have used up their attempts\n")
-      guest.signal(:kill)
-    },
-  )
+  with_tool(other_programs: program => search_a_part(is_guest: program == "helper"), () => {
+    home = start_command(listening("-j 1 --attempts 1"))
+    _ = tasks.sleep(100ms)
+    guest = start_guest()
+    expect home.wait_for_exit(10s) == 1 and home.stdout() == "partial\nn>=111\n"
+    expect home.stderr().count("last attempt at /1") == 2
+    expect home.stderr().ends_with("have used up their attempts\n")
+    guest.signal(:kill)
+  })
 }
 
 test "a guest with the wrong key is told so, and starts nothing" {
@@ -1368,37 +1356,31 @@ fn slow_tiler() -> u8 {
 test "however guests come, go, freeze and return, and the run is resumed, the total is the same" {
   set_time_limit(120s)
   var rng = random.new(each(0..40))
-  scenarios.run(
-    main,
-    autostart: false,
-    files: [("key", the_key)],
-    other_programs: _ => slow_tiler() catch _ { 1 },
-    () => {
-      command = listening("-j {rng.below(2)} --attempts 1 --wrap-up 2s --lost-after 2s")
-      machines = ["a", "b", "c"]
-      var home = start_command(command), guests = machines.map(name => start_guest("-j 2", name))
-      while home.wait_for_exit(1ms * rng.below(3000)) != 0 {
-        if home.exit_code() is not none {
-          expect not home.stderr().contains("last attempt")
-          home = start_command(command)
-        }
-
-        at = rng.below(3)
-        if guests[at].exit_code() is not none { guests[at] = start_guest("-j 2", machines[at]) }
-        match rng.below(12) {
-          0 => home.signal(if rng.below(2) == 0 { :kill } else { :int })
-          1 => main_host().pause(1ms * rng.below(4000))
-          2 => guests[at].signal(:kill)
-          3 => guests[at].signal(:term)
-          4 | 5 => host(machines[at]).pause(1ms * rng.below(4000))
-          6 => host(machines[at]).block_traffic_to(main_host())
-          7 => main_host().block_traffic_to(host(machines[at]))
-          else => heal_network()
-        }
+  with_tool(other_programs: _ => slow_tiler() catch _ { 1 }, () => {
+    command = listening("-j {rng.below(2)} --attempts 1 --wrap-up 2s --lost-after 2s")
+    machines = ["a", "b", "c"]
+    var home = start_command(command), guests = machines.map(name => start_guest("-j 2", name))
+    while home.wait_for_exit(1ms * rng.below(3000)) != 0 {
+      if home.exit_code() is not none {
+        expect not home.stderr().contains("last attempt")
+        home = start_command(command)
       }
 
-      expect home.stdout().lines() == ["final", "nodes=1179", "tilings=281"]
-      for guest in guests { guest.signal(:kill) }
-    },
-  )
+      at = rng.below(3)
+      if guests[at].exit_code() is not none { guests[at] = start_guest("-j 2", machines[at]) }
+      match rng.below(12) {
+        0 => home.signal(if rng.below(2) == 0 { :kill } else { :int })
+        1 => main_host().pause(1ms * rng.below(4000))
+        2 => guests[at].signal(:kill)
+        3 => guests[at].signal(:term)
+        4 | 5 => host(machines[at]).pause(1ms * rng.below(4000))
+        6 => host(machines[at]).block_traffic_to(main_host())
+        7 => main_host().block_traffic_to(host(machines[at]))
+        else => heal_network()
+      }
+    }
+
+    expect home.stdout().lines() == ["final", "nodes=1179", "tilings=281"]
+    for guest in guests { guest.signal(:kill) }
+  })
 }
