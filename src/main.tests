@@ -1,4 +1,5 @@
-// These tests run the real main on a simulated machine. The scripts in test/ use real processes.
+// Runs the real main on a simulated machine, for the tests in end_to_end/, which has a file for
+// each feature. The scripts in test/ use real processes.
 import exec { Script, ScriptStep }
 import file_details
 import random
@@ -6,8 +7,8 @@ import streams
 import tasks
 import time
 import server/scenarios {
-  CommandResult, HostProcess, check_concurrent, heal_network, host, main_host, partition,
-  check_all_or_nothing, read_file, run_command, set_disk_fault, start_command, write_file,
+  CommandResult, HostProcess, check_all_or_nothing, check_concurrent, heal_network, host, main_host,
+  partition, read_file, run_command, set_disk_fault, start_command, write_file,
 }
 import ./branch { Prefix, leads_to }
 import ./protocol { Order }
@@ -16,10 +17,10 @@ import ./tiler { Tiler }
 
 with scenarios
 
-const the_key = "exactly 16 bytes"
+pub const the_key = "exactly 16 bytes"
 
 // A program that has no script is played by `other_programs`.
-fn with_tool(
+pub fn with_tool(
   files: [(Str, [u8])] = [],
   other_programs: concurrent fn(Str) -> u8 = scenarios.no_other_programs,
   scene: fn(),
@@ -33,65 +34,10 @@ fn with_tool(
   )
 }
 
-fn with_puzzles(scene: fn()) {
-  with_tool(files: [("square", "board\n..\n..\ntile\n##\n"), ("typo", "board\n..\ntiles\n")], scene)
-}
-
-// Plays a search program that prints what `answer` returns for each branch, and dies at a none.
-fn answer_searches(search_name: Str, answer: fn(Prefix, [Prefix]) -> Text?) -> u8 {
-  Console.print("ready {search_name}")
-  io.each_stdin_line(line => {
-    some(:search(prefix, skipped)) = Order.parse(line) else return
-    Console.print(answer(prefix, skipped) else fail error.other("it can't search that"))
-  }) catch _ {
-    return 1
-  }
-
-  0
-}
-
-test "the built-in search program answers orders" {
-  with_puzzles(() => {
-    result = run_command("tile square", input: "split\nsearch /\nsplit\nwrap-up\n")
-    lines = result.stdout.lines()
-    expect result.exit_code == 0 and lines[0].starts_with("ready polyominoes-")
-    expect lines[1..] == ["give /0", "give /1", "done / nodes=1 tilings=0"]
-  })
-}
-
-test "it takes an order of any length" {
-  with_puzzles(() => {
-    result = run_command("tile square", input: "search / skip{" /0".repeat(40_000)}\nwrap-up\n")
-    expect result.stdout.lines()[1..] == ["give /1", "done / nodes=1 tilings=0"]
-  })
-}
-
-test "it says what's wrong with a puzzle or an order" {
-  with_puzzles(() => {
-    expect run_command("tile absent")
-      == CommandResult { exit_code: 2, stderr: "tilesplit: \"absent\": no such file or folder\n" }
-    expect run_command("tile typo") == CommandResult {
-      exit_code: 2,
-      stderr: "tilesplit: typo, line 3: expected `tile`, `tile once` or a row of . and #\n",
-    }
-
-    write_file("joined", "board\n....\n....\n....\n....\n\ntile\n##\n\n#\n")
-    expect run_command("tile joined") == CommandResult {
-      exit_code: 2,
-      stderr: "tilesplit: joined, line 10: a blank line ended the last drawing, so this row needs a heading\n",
-    }
-
-    expect run_command("tile square", input: "hello\n").stderr
-      == "tilesplit: line 1 isn't an order\n"
-    expect run_command("tile square", input: "search /7\n").stderr
-      == "tilesplit: line 1: that prefix isn't in this puzzle's search\n"
-  })
-}
-
 // A child that waits for each line that begins with "< ", and prints the others as they are, except
 // that one such as "~ 3s" sleeps. Then it exits, unless the last is "...", which first waits for
 // its input to end.
-fn script(lines: [Str], exit_code: Int = 9) -> Script {
+pub fn script(lines: [Str], exit_code: Int = 9) -> Script {
   steps = lines.map(line => {
     if line == "..." { return ScriptStep.read_to_end }
     if line.strip_prefix("~ ") is some(pause) {
@@ -104,254 +50,56 @@ fn script(lines: [Str], exit_code: Int = 9) -> Script {
   Script { steps, code: exit_code }
 }
 
-fn next_child(lines: [Str], exit_code: Int = 9) {
+pub fn next_child(lines: [Str], exit_code: Int = 9) {
   Exec.register_once("prog", script(lines, exit_code))
 }
 
-test "work is split between two children, and their counts are added" {
-  with_tool(() => {
-    next_child([
-      "ready s\n", "< search /", "< split", "give /1\n", "< split", "done / a=", "2 b=1\n", "...",
-    ])
-    next_child(["ready s\n", "< search /1", "done /1 a=40\n", "..."])
-    expect run_command("run -s d -j 2 prog -x 1") == CommandResult { stdout: "final\na=42\nb=1\n" }
-    expect Exec.calls == [["prog", "-x", "1"], ["prog", "-x", "1"]]
-  })
+pub fn next_guest_child(lines: [Str]) { Exec.register_once("helper", script(lines)) }
+
+// Plays a search program that prints what `answer` returns for each branch, and dies at a none.
+pub fn answer_searches(search_name: Str, answer: fn(Prefix, [Prefix]) -> Text?) -> u8 {
+  Console.print("ready {search_name}")
+  io.each_stdin_line(line => {
+    some(:search(prefix, skipped)) = Order.parse(line) else return
+    Console.print(answer(prefix, skipped) else fail error.other("it can't search that"))
+  }) catch _ {
+    return 1
+  }
+
+  0
 }
 
-test "a dead child's gifts stand, but not the line that it died in" {
-  with_tool(() => {
-    next_child(["ready s\n", "< search /", "give /1\n", each("done / a=1000", "give /2")])
-    next_child([
-      "ready s\n", "< search /1", "done /1 a=1\n", "< search / skip /1", "done / a=2\n", "...",
-    ])
-    expect run_command("run -s d -j 1 prog") == CommandResult {
-      stdout: "final\na=3\n",
-      stderr: "tilesplit: worker 0 exited with code 9, so / is waiting again\n",
-    }
-  })
-}
-
-test "lines are read the same wherever a child's output is cut, and may end in CR LF" {
-  with_tool(() => {
-    output = "give /1\r\ndone / a=12\noops\r\n"
-    cut = each(0..=output.size)
-    next_child(["ready s\n", "< search /", output[..cut], "~ 1ms", output[cut..], "..."])
-    result = run_command("run -s d -j 1 --attempts 1 prog")
-    expect result.stdout == "partial\na>=12\n"
-    expect result.stderr.starts_with(
-      "tilesplit: worker 0 printed a line that isn't a report: oops\n"
-    )
-  })
-}
-
-test "a branch that can't be finished leaves the total partial" {
-  with_tool(() => {
-    next_child([
-      "ready s\n",
-      "< search /",
-      "give /1\ndone / a=2\n",
-      "< search /1",
-      "oops\ndone /1 a=1\n",
-      "...",
-    ])
-    result = run_command("run -s d -j 1 --attempts 1 prog")
-    expect result.exit_code == 1 and result.stdout == "partial\na>=2\n"
-    expect result.stderr.lines() == [
-      "tilesplit: worker 0 printed a line that isn't a report: oops",
-      "tilesplit: worker 0 was stopped, and that was the last attempt at /1",
-      "tilesplit: the search isn't finished: the branches that are left have used up their attempts",
-    ]
-  })
-}
-
-test "a program that can't start gives no counts" {
-  with_tool(() => {
-    Exec.only_scripts = true
-    process = start_command("run -s d -j 1 prog")
-    expect process.wait_for_exit(100ms) == 1 and process.stdout() == ""
-    expect process.stderr().count("couldn't start") == 3
-  })
-}
-
-test "a program that can't start for two seconds is waited for, and the log gives the wait" {
-  with_tool(() => {
-    Exec.only_scripts = true
-    next_child(["ready s\n", "< search /"])
-    process = start_command("run -s d -j 1 prog")
-    _ = tasks.sleep(2s)
-    next_child(["ready s\n", "< search /", "done / n=5\n", "..."])
-    expect process.wait_for_exit(2s) == 0 and process.stdout() == "final\nn=5\n"
-    expect process.stderr().lines() == [
-      "tilesplit: worker 0 exited with code 9, so / is waiting again",
-      "tilesplit: worker 0 couldn't start (no such file or folder), and waits 1s to start again",
-      "tilesplit: worker 0 couldn't start (no such file or folder), and waits 2s to start again",
-    ]
-  })
-}
-
-// The second child dies before the search has its name, or after.
-test "a worker that has used up its attempts comes back to help" {
-  with_tool(() => {
-    next_child(["~ 200ms", "ready s\n", "< search /", "give /0\n", "~ 3s", "done / n=1\n", "..."])
-    next_child(["~ {each(100ms, 300ms)}"], exit_code: 1)
-    next_child(["ready s\n", "< search /0", "done /0 n=2\n", "..."])
-    process = start_command("run -s d -j 2 --attempts 1 prog")
-    expect process.wait_for_exit(4s) == 0 and process.stdout() == "final\nn=3\n"
-  })
-}
-
-test "a waiting worker doesn't hold up another, a save, a stop or the end of the run" {
-  with_tool(() => {
-    Exec.only_scripts = true
-    next_child([
-      "ready s\n",
-      "~ 40s",
-      "give /1\ndone / a=2\n",
-      "< search /1\nwrap-up",
-      "done /1 a=3\n",
-      "...",
-    ])
-    process = start_command("run -s d -j 2 --wrap-up 5s prog")
-    _ = tasks.sleep(42s)
-    expect process.stderr().contains("waits 32s")
-    expect run_command("status d").stdout == "partial\na>=2\n"
-    if each(true, false) { process.signal(:int) } else { _ = tasks.sleep(3s) }
-    expect process.wait_for_exit(200ms) == 0 and process.stdout() == "final\na=5\n"
-  })
-}
-
-test "a child that's slow to wrap up is warned about, and its late answer counts" {
-  with_tool(() => {
-    next_child(["ready slow\n", "< wrap-up", "~ 6s", "done / n=4\n", "..."])
-    result = run_command("run -s d -j 1 --attempts 1 --wrap-up 10ms prog")
-    expect result.exit_code == 0 and result.stdout == "final\nn=4\n"
-    expect result.stderr.contains("flush")
-  })
-}
-
-// Worker 1 is ready after 15 s, so that worker 0 is asked to split. It answers its own requests at
-// once.
-test "each answer that takes 5 s gets one warning, and the run goes on as if none had" {
-  with_tool(() => {
-    owed = ["`ready`", "`give` or `done` after `split` of /7", "`done` after `wrap-up` of /7"]
-    var delays = List<Duration>(), expected = List<Text>()
-    for answer in owed {
-      delay = each(4900ms, 5100ms, 11s)
-      delays.push(delay)
-      if delay > 5s {
-        expected.push("{answer} for 5s: remember to flush each line")
-      }
-    }
-
-    next_child([
-      "~ {delays[0]}",
-      "ready s\n",
-      "< search /",
-      "give /7\ndone / a=1\n",
-      "< search /7\nsplit",
-      "~ {delays[1]}",
-      "give /7/0\n",
-      "< wrap-up",
-      "~ {delays[2]}",
-      "done /7 a=2\n",
-      "...",
-    ])
-    next_child(["~ 15s", "ready s\n", "< search /7/0", "< ", "done /7/0 a=4\n", "..."])
-
-    result = run_command("run -s d -j 2 --attempts 1 prog")
-    expect result.exit_code == 0 and result.stdout == "final\na=7\n" and Exec.calls.size == 2
-    warnings =
-      result.stderr.lines().filter(line => line.starts_with("tilesplit: worker 0 (process "))
-    expect warnings.filter_map(line => line.cut_text(") has owed ").1).join("\n")
-      == expected.join("\n")
-    expect result.stderr.lines().size == expected.size + 1
-  })
-}
-
-test "an answer that waits in its pipe during a slow save isn't warned about" {
-  with_tool(() => {
-    next_child([
-      "ready s\n", "< wrap-up", "give /1\n", "~ 2s", "done / a=2\n", "< search /1", "done /1 a=3\n",
-      "...",
-    ])
-    process = start_command("run -s d -j 1 --wrap-up 3s prog")
-    _ = tasks.sleep(2s)
-    set_disk_fault(:slow(10s))
-    expect process.wait_for_exit(5m) == 0 and process.stderr() == ""
-  })
-}
-
-test "a child that won't wrap up is killed after ten seconds, or at a second signal" {
-  with_tool(() => {
-    next_child(["ready s\n", "..."])
-    process = start_command("run -s d -j 1 prog")
-    _ = tasks.sleep(1s)
-    process.signal(:term)
-    _ = tasks.sleep(1ms)
-    process.signal(:term)
-    expect process.wait_for_exit(8s) is none
-    if each(true, false) { process.signal(:int) } else { _ = tasks.sleep(2s) }
-    expect process.wait_for_exit(1s) == 1 and process.stdout() == "partial\n"
-  })
-}
-
-test "a second signal counts from 200 ms after the first" {
-  with_tool(() => {
-    next_child(["ready s\n", "..."])
-    process = start_command("run -s d -j 1 prog")
-    _ = tasks.sleep(1s)
-    process.signal(:hup)
-    gap = each(190ms, 210ms)
-    _ = tasks.sleep(gap)
-    process.signal(:hup)
-    expect (process.wait_for_exit(1s) is not none) == (gap > 200ms)
-    expect process.wait_for_exit(10s) == 1
-  })
-}
-
-// The child changes the tree at 510 ms, so there's something to save at 1 s.
-fn expect_wrap_up_on_slow_disk(sync_time: Duration, signal_at: Duration, echo_after: Duration) {
-  with_tool(() => {
-    next_child([
-      "ready s\n",
-      "~ 510ms",
-      "give /1\n",
-      "< wrap-up",
-      "~ 1s",
-      "give /2\ndone / a=2\n",
-      "...",
-    ])
-    process = start_command("run -s d -j 1 prog")
-    _ = tasks.sleep(500ms)
-    set_disk_fault(:slow(sync_time))
-    _ = tasks.sleep(signal_at - 500ms)
-    process.signal(:hup)
-    _ = tasks.sleep(echo_after)
-    process.signal(:hup)
-    expect process.wait_for_exit(5m) == 1 and process.stdout() == "partial\na>=2\n"
-  })
-}
-
-test "a closing terminal's two signals are one request, even when a save is due" {
-  expect_wrap_up_on_slow_disk(sync_time: 300ms, signal_at: 1015ms, echo_after: 5ms)
-}
-
-test "one request to stop keeps the work in hand, whenever it comes and however slow the disk" {
-  expect_wrap_up_on_slow_disk(
-    sync_time: each(1ms, 300ms, 15s),
-    signal_at: 600ms + 15ms * each(0..40),
-    echo_after: each(5ms, 180ms),
-  )
+pub fn expect_total(process: HostProcess, total: Int) {
+  expect process.wait_for_exit(2m) == 0 and process.stdout() == "final\nn={total}\n"
 }
 
 // Leaves a search in d that has counted 2, and has /1 still to do.
-fn interrupted_run(signal: unix.SignalKind = :int) {
+pub fn interrupted_run(signal: unix.SignalKind = :int) {
   next_child(["ready s\n", "< wrap-up", "give /1\ndone / a=2\n", "..."])
   process = start_command("run -s d -j 1 prog")
   _ = tasks.sleep(1s)
   process.signal(signal)
   expect process.wait_for_exit(1s) == 1 and process.stdout() == "partial\na>=2\n"
+}
+
+pub fn listening(options: Str) -> Text { "run -s d --listen 0.0.0.0:7000 --key key {options} prog" }
+
+pub fn start_guest(
+  options: Str = "-j 1",
+  machine: Str = "node",
+  key: Str = the_key,
+) -> HostProcess {
+  host(machine).write_file("key", key)
+  host(machine).start_command("join --to server:7000 --key key {options} helper")
+}
+
+// The run's own child hands over /0, and keeps / for 30 s. Then it goes on with `later`.
+pub fn start_host(options: Str = "", later: [Str] = []) -> HostProcess {
+  first: List<Str> = ["ready s\n", "< search /", "give /0\n", "~ 30s", "done / n=1\n"]
+  next_child(first + later + ["..."])
+  process = start_command(listening("-j 1 {options}"))
+  _ = tasks.sleep(100ms)
+  process
 }
 
 test "an interrupted search resumes where it stopped, and a finished one isn't searched again" {
@@ -461,14 +209,6 @@ test "a disk that stalls for ten minutes doesn't put off the next save for an ho
     _ = tasks.sleep(63s)
     process.signal(:kill)
     expect run_command("status d").stdout == "partial\na>=2\n"
-  })
-}
-
-test "a child that won't exit doesn't hold up a finished run" {
-  with_tool(() => {
-    next_child(["ready s\n", "< search /", "done / a=1\n", "~ 1h"])
-    process = start_command("run -s d -j 1 prog")
-    expect process.wait_for_exit(10s) == 0 and process.stdout() == "final\na=1\n"
   })
 }
 
@@ -900,8 +640,6 @@ test "that holds if nothing there was finished, and a prefix that no child gave 
   })
 }
 
-fn listening(options: Str) -> Text { "run -s d --listen 0.0.0.0:7000 --key key {options} prog" }
-
 test "a listening run needs a key, an address that it can use and a second to hear from a guest" {
   with_tool(() => {
     write_file("short", "just 15 bytes!\n")
@@ -960,26 +698,6 @@ test "a stranger is only greeted, and is dropped after 5 s even if it keeps talk
     expect process.stderr().lines().size == 1
     process.signal(:kill)
   })
-}
-
-fn next_guest_child(lines: [Str]) { Exec.register_once("helper", script(lines)) }
-
-fn start_guest(options: Str = "-j 1", machine: Str = "node", key: Str = the_key) -> HostProcess {
-  host(machine).write_file("key", key)
-  host(machine).start_command("join --to server:7000 --key key {options} helper")
-}
-
-// The run's own child hands over /0, and keeps / for 30 s. Then it goes on with `later`.
-fn start_host(options: Str = "", later: [Str] = []) -> HostProcess {
-  first: List<Str> = ["ready s\n", "< search /", "give /0\n", "~ 30s", "done / n=1\n"]
-  next_child(first + later + ["..."])
-  process = start_command(listening("-j 1 {options}"))
-  _ = tasks.sleep(100ms)
-  process
-}
-
-fn expect_total(process: HostProcess, total: Int) {
-  expect process.wait_for_exit(2m) == 0 and process.stdout() == "final\nn={total}\n"
 }
 
 test "a guest's counts are added, however slow its child, and it's told when they're final" {
