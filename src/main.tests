@@ -1,18 +1,16 @@
 // Runs the real main on a simulated machine, for the tests in end_to_end/, which has a file for
 // each feature. The scripts in test/ use real processes.
 import exec { Script, ScriptStep }
-import file_details
 import random
 import streams
 import tasks
 import time
 import server/scenarios {
-  CommandResult, HostProcess, check_all_or_nothing, check_concurrent, heal_network, host, main_host,
-  partition, read_file, run_command, set_disk_fault, start_command, write_file,
+  HostProcess, heal_network, host, main_host, partition, read_file, run_command, set_disk_fault,
+  start_command, write_file,
 }
-import ./branch { Prefix, leads_to }
+import ./branch { Prefix }
 import ./protocol { Order }
-import ./resume { Entry, Snapshot }
 import ./tiler { Tiler }
 
 with scenarios
@@ -102,362 +100,6 @@ pub fn start_host(options: Str = "", later: [Str] = []) -> HostProcess {
   process
 }
 
-test "an interrupted search resumes where it stopped, and a finished one isn't searched again" {
-  with_tool(() => {
-    interrupted_run(each(:int, :term, :hup))
-    next_child(["ready s\n", "< search /1", "done /1 a=3\n", "..."])
-    expect run_command("run -s d -j 1 prog") == CommandResult { stdout: "final\na=5\n" }
-    next_child(["ready s\n", "..."])
-    expect run_command("run -s d -j 1 --new-command prog x")
-      == CommandResult { stdout: "final\na=5\n" }
-    expect Exec.stdin_of(1) == "search /1\n" and Exec.stdin_of(2) == ""
-  })
-}
-
-test "counts stay exact past 64 bits, through a save and a resume" {
-  with_tool(() => {
-    nines = "9".repeat(40)
-    next_child(["ready s\n", "< search /", "give /1\ndone / a={nines} b=0\n", "< search /1"])
-    expect run_command("run -s d -j 1 --attempts 1 prog").stdout == "partial\na>={nines}\nb>=0\n"
-
-    // The branch that used up its attempts gets new ones.
-    next_child(["ready s\n", "< search /1", "done /1 a=2\n", "..."])
-    total = CommandResult { stdout: "final\na=1{"0".repeat(39)}1\nb=0\n" }
-    expect run_command("run -s d -j 1 --attempts 1 prog") == total
-    expect run_command("status d") == total
-  })
-}
-
-test "a branch whose children misreport is finished by another program, without its gifts" {
-  with_tool(() => {
-    next_child(["ready s\n", "< search /", "give /1 /2/0\r\ndone / n=1000"])
-    next_child([
-      "ready s\n",
-      "< search /2/0",
-      "done /2/0 zero=0 n=1\n",
-      "< search /1",
-      "done /1 n=18446744073709551615\n",
-      "< search / skip /1 /2/0",
-      "give /1/5\ndone / n=2000\n",
-      "...",
-    ])
-    partial = "partial\nn>=18446744073709551616\nzero>=0\n"
-    first = run_command("run -s d -j 1 --attempts 2 prog")
-    expect first.exit_code == 1 and first.stdout == partial
-    expect first.stderr.contains("isn't its own")
-    expect run_command("status d --tree") == CommandResult {
-      exit_code: 1,
-      stdout: "{partial}/ waiting\n  /1 finished n=18446744073709551615\n  /2/0 finished n=1 zero=0\n",
-    }
-
-    for (command, reason) in [
-      ("redo d /1/5", "finished branch /1"),
-      ("run -s d -j 2 second", "--new-command"),
-    ] {
-      refusal = run_command(command)
-      expect refusal.exit_code == 2 and refusal.stdout == "" and refusal.stderr.contains(reason)
-    }
-
-    Exec.register("second", script(["ready s\n", "< search / skip /1 /2/0", "done / n=4\n", "..."]))
-    expect run_command("run -s d -j 2 --new-command second")
-      == CommandResult { stdout: "final\nn=18446744073709551620\nzero=0\n" }
-  })
-}
-
-test "nothing is saved or printed until a child has named the search" {
-  with_tool(() => {
-    next_child(["..."])
-    process = start_command("run -s d -j 1 prog")
-    _ = tasks.sleep(3s)
-    process.signal(:int)
-    expect process.wait_for_exit(1s) == 1 and process.stdout() == ""
-    expect read_file("d/resume.jsonl") is none
-  })
-}
-
-test "a finished search isn't passed off as another's, even with --new-command" {
-  with_tool(() => {
-    next_child(["ready s\n", "< search /", "done / a=1\n", "..."])
-    expect run_command("run -s d -j 1 prog").exit_code == 0
-    before = read_file("d/resume.jsonl")
-    next_child(["ready other\n", "..."])
-    result = run_command("run -s d -j 1 --attempts 1 --new-command prog x")
-    expect result.exit_code == 1 and result.stdout == ""
-    expect read_file("d/resume.jsonl") == before
-  })
-}
-
-test "a kill costs only the last second's reports" {
-  with_tool(() => {
-    report_at = 30s + 250ms * each(0..4)
-    next_child(["ready s\n", "~ {report_at}", "give /1\ndone / a=2\n", "..."])
-    process = start_command("run -s d -j 1 prog")
-    _ = tasks.sleep(report_at + 1100ms)
-    process.signal(:kill)
-    expect run_command("status d").stdout == "partial\na>=2\n"
-  })
-}
-
-test "a disk that stalls for ten minutes doesn't put off the next save for an hour" {
-  with_tool(() => {
-    next_child(["~ 1s", "ready s\n", "~ 10m1s", "give /1\ndone / a=2\n", "..."])
-    process = start_command("run -s d -j 1 prog")
-    _ = tasks.sleep(500ms)
-    set_disk_fault(:slow(5m))  // The first save syncs twice.
-    _ = tasks.sleep(10m)
-    set_disk_fault(:ok)
-    _ = tasks.sleep(63s)
-    process.signal(:kill)
-    expect run_command("status d").stdout == "partial\na>=2\n"
-  })
-}
-
-test "another search can't use the saved counts" {
-  with_tool(() => {
-    interrupted_run()
-    before = read_file("d/resume.jsonl")
-    expect run_command("run -s d prog 9") == CommandResult {
-      exit_code: 2,
-      stderr: "tilesplit: the saved search was run by prog. If this is the same search, add --new-command\n",
-    }
-
-    next_child(["ready other\n", "..."])
-    result = run_command("run -s d -j 1 --attempts 1 prog")
-    expect result.exit_code == 1
-      and result.stdout == ""
-      and result.stderr.contains("a different search")
-    expect read_file("d/resume.jsonl") == before
-  })
-}
-
-test "a damaged resume file is refused and left alone" {
-  with_tool(() => {
-    write_file("d/resume.jsonl", "junk")
-    expect run_command("run -s d prog") == CommandResult {
-      exit_code: 2,
-      stderr: "tilesplit: the resume file can't be used: its checksum is wrong\n",
-    }
-
-    expect read_file("d/resume.jsonl") == "junk"
-  })
-}
-
-test "two runs can't share a folder" {
-  with_tool(() => {
-    next_child(["ready s\n", "..."])
-    first = start_command("run -s d -j 1 prog")
-    _ = tasks.sleep(1s)
-    expect run_command("run -s d prog")
-      == CommandResult { exit_code: 2, stderr: "tilesplit: another run is using d\n" }
-    first.signal(:kill)
-  })
-}
-
-// Starts a run in d that counts 2 after 5 s, and finishes with 5 after 10 s.
-fn start_slow_run() -> HostProcess {
-  next_child(["ready s\n", "~ 5s", "give /0\ndone / n=2\n", "~ 5s", "done /0 n=3\n", "..."])
-  process = start_command("run -s d -j 1 prog")
-  _ = tasks.sleep(2s)
-  process
-}
-
-fn run_other_search(folder: Str = "d") -> CommandResult {
-  Exec.register("other", script(["ready other\n", "< search /", "done / other=7\n", "..."]))
-  run_command("run -s {folder} -j 1 other")
-}
-
-test "a run whose folder is moved goes on saving there, and not over another search" {
-  with_tool(() => {
-    process = start_slow_run()
-    io.rename("d", "d.old")
-    expect run_other_search().exit_code == 0
-    _ = tasks.sleep(5s)
-    expect run_command("status d.old").stdout == "partial\nn>=2\n"
-    expect_total(process, 5)
-    expect run_command("status d.old").stdout == "final\nn=5\n"
-    expect run_command("status d").stdout == "final\nother=7\n"
-  })
-}
-
-test "a run whose folder is removed doesn't save over another search" {
-  with_tool(() => {
-    process = start_slow_run()
-    io.remove_tree("d")
-    expect run_other_search().exit_code == 0
-    expect process.wait_for_exit(1m) == 3 and process.stdout() == "final\nn=5\n"
-    expect process.stderr().contains("wasn't saved")
-    expect run_command("status d").stdout == "final\nother=7\n"
-  })
-}
-
-type Fate = moved | removed | moved_and_removed
-
-// What takes the name of a run's folder. A run that has no name yet has saved nothing.
-type Successor = nothing | empty_folder | unnamed_run | finished_search | exact_copy | damaged_file
-
-test "whatever takes a folder's name, its run only saves where it keeps all others out" {
-  with_tool(() => {
-    fate = each(Fate.all)
-    successor = each(Successor.all)
-    process = start_slow_run()
-    original = io.read("d/resume.jsonl")
-    if fate == :removed { io.remove_tree("d") } else { io.rename("d", "d.old") }
-    if fate == :moved_and_removed { io.remove_tree("d.old") }
-
-    var rival: HostProcess? = none
-    match successor {
-      :nothing => {}
-      :empty_folder => io.make_folders("d")
-      :unnamed_run => {
-        next_child(["..."])
-        rival = start_command("run -s d -j 1 prog")
-      }
-      :finished_search => expect run_other_search().exit_code == 0
-      :exact_copy => write_file("d/resume.jsonl", original)
-      :damaged_file => write_file("d/resume.jsonl", "junk")
-    }
-
-    theirs = read_file("d/resume.jsonl")
-    home: Str? = if fate == :moved {
-      "d.old"
-    } else if successor == :empty_folder {
-      "d"
-    } else {
-      none
-    }
-
-    _ = tasks.sleep(5s)
-    expect process.stderr().count("can't save") == Int(home is none)
-    if home is some(folder) {
-      expect run_command("status {folder}").stdout == "partial\nn>=2\n"
-      expect run_other_search(folder).stderr == "tilesplit: another run is using {folder}\n"
-      expect run_command("redo {folder} /").stderr.contains("is using")
-    }
-
-    expect process.wait_for_exit(1m) == if home is none { 3 } else { 0 }
-    expect process.stdout() == "final\nn=5\n"
-    if home is some(folder) {
-      expect run_command("status {folder}").stdout == "final\nn=5\n"
-    }
-
-    if home != "d" { expect read_file("d/resume.jsonl") == theirs }
-    expect io.exists("d") == (successor != :nothing)
-    if rival is some(running) { running.signal(:kill) }
-  })
-}
-
-test "saves that have been failing work again once the new folder is free" {
-  with_tool(() => {
-    process = start_slow_run()
-    io.remove_tree("d")
-    expect run_other_search().exit_code == 0
-    _ = tasks.sleep(5s)
-    expect process.stderr().count("can't save") == 1
-    io.remove("d/resume.jsonl")
-    _ = tasks.sleep(2s)
-    expect process.stderr().count("saving works again") == 1
-    io.rename("d", "d.old")
-    expect_total(process, 5)
-    expect run_command("status d.old").stdout == "final\nn=5\n"
-  })
-}
-
-test "a resume file may be a link to another file in its folder" {
-  with_tool(() => {
-    interrupted_run()
-    io.make_folders("d/kept")
-    io.rename("d/resume.jsonl", "d/kept/monday")
-    file_details.make_symlink("kept/monday", "d/resume.jsonl")
-    expect run_command("redo d /") == CommandResult { stdout: "partial\n" }
-    if each(true, false) { io.remove("d/kept/monday") }
-    expect_total(start_slow_run(), 5)
-    expect io.read_text("d/kept/monday").contains("n=5")
-  })
-}
-
-test "status shows who owns what while the search runs" {
-  with_tool(() => {
-    expect run_command("status d")
-      == CommandResult { exit_code: 2, stderr: "tilesplit: no search is saved in d\n" }
-    next_child([
-      "ready s\n",
-      "< search /",
-      "give /1/0 /2\ndone / a=2\n",
-      "< search /1/0",
-      "give /1/0/7\n",
-      "...",
-    ])
-    process = start_command("run -s d -j 1 prog")
-    _ = tasks.sleep(2s)
-    result = run_command("status d --tree")
-    expect result.exit_code == 1
-    expect result.stdout.lines() == [
-      "partial",
-      "a>=2",
-      "/ finished a=2",
-      "  /1/0 assigned to worker 0",
-      "    /1/0/7 waiting",
-      "  /2 waiting",
-    ]
-    process.signal(:kill)
-  })
-}
-
-test "a kill, a power loss or a failing disk leaves a search that resumes to the same total" {
-  with_tool(() => {
-    interrupted_run()
-    Exec.register("prog", script(["ready s\n", "< search /1", "done /1 a=3\n", "..."]))
-    check_all_or_nothing("run -s d -j 1 prog", reads: ["status d"])
-  })
-}
-
-test "a full disk doesn't stop the search, or hide its counts" {
-  with_tool(() => {
-    next_child([
-      "ready s\n",
-      "< wrap-up",
-      "give /1\ndone / a=2\n",
-      "< wrap-up",
-      "done /1 a=3\n",
-      "...",
-    ])
-    process = start_command("run -s d -j 1 --wrap-up 5s prog")
-    _ = tasks.sleep(2s)
-    set_disk_fault(:full)
-    _ = tasks.sleep(6s)
-    expect process.stderr().count("can't save") == 1
-    is_mended = each(true, false)
-    if is_mended { set_disk_fault(:ok) }
-    expect process.wait_for_exit(5s) == if is_mended { 0 } else { 3 }
-    expect process.stdout() == "final\na=5\n"
-    expect run_command("status d").stdout == if is_mended { "final\na=5\n" } else { "partial\n" }
-  })
-}
-
-test "a save that failed is made again, even if the tree is back as it was last saved" {
-  with_tool(() => {
-    next_child(["ready s\n", "~ 3s"], exit_code: 0)
-    next_child(["~ 3s", "ready s\n", "..."])
-    process = start_command("run -s d -j 1 prog")
-    _ = tasks.sleep(2s)
-    expect run_command("status d --tree").stdout == "partial\n/ assigned to worker 0\n"
-
-    // The first child dies. The save that has / waiting replaces the file, and then fails to sync.
-    set_disk_fault(:error_after(1))
-    _ = tasks.sleep(3s)
-    expect process.stderr().count("can't save") == 1
-    expect run_command("status d --tree").stdout == "partial\n/ waiting\n"
-
-    _ = tasks.sleep(3s)
-    expect not process.stderr().contains("saving works again")
-    set_disk_fault(:ok)
-    _ = tasks.sleep(2s)
-    expect process.stderr().count("saving works again") == 1
-    expect run_command("status d --tree").stdout == "partial\n/ assigned to worker 0\n"
-    process.signal(:kill)
-  })
-}
-
 test "an option that's out of range is refused before anything starts" {
   with_tool(() => {
     for option in ["-j 0", "-j 9223372036854775807", "--attempts 0", "--wrap-up 0s"] {
@@ -465,178 +107,6 @@ test "an option that's out of range is refused before anything starts" {
     }
 
     expect Exec.calls.is_empty()
-  })
-}
-
-// A killed run left this. Its counts have a digit for each of `digit_nodes`, and a slip below /1.
-const digits_file = [
-  `{"command":["sh","tree.sh"],"search_name":"digits","branches":[`,
-  `{"prefix":[],"skipped":[[-2,5],[0],[1],[10]],"state":{"assigned":0}},`,
-  `{"prefix":[-2,5],"skipped":[],"state":{"finished":["n=1000000000"]}},`,
-  `{"prefix":[0],"skipped":[],"state":{"finished":["big=1000000000000000000000000000001",`,
-  `"n=110"]}},`,
-  `{"prefix":[1],"skipped":[[1,0]],"state":{"finished":["n=1001003","slip=3"]}},`,
-  `{"prefix":[1,0],"skipped":[[1,0,2]],"state":"waiting"},`,
-  `{"prefix":[1,0,2],"skipped":[],"state":{"finished":["big=20000000000000000000000000",`,
-  `"n=100004"]}},`,
-  `{"prefix":[10],"skipped":[],"state":{"finished":["n=10000000"]}}]}`,
-  "\n\"a0c5de29429b907fb6c657e1a4973f56085276ce4820b38ee6ca2385bf1df19a\"\n",
-].join("")
-
-const digit_nodes = "/ /0 /0/0 /1 /1/0 /1/0/2 /1/1 /10 /-2 /-2/5 /7"
-
-// The mended search program, which also counts the nodes that it visits as `fresh`.
-fn count_digits(prefix: Prefix, skipped: [Prefix]) -> Text? {
-  var n = 0, fresh = 0
-  for digit, node in digit_nodes.words().filter_map(word => protocol.parse_prefix(word)) {
-    if leads_to(prefix, node) and not skipped.any(hole => leads_to(hole, node)) {
-      n += 10.pow(digit)
-      fresh += 1
-    }
-  }
-
-  "done {protocol.prefix_text(prefix)} n={n} fresh={fresh}"
-}
-
-fn with_digits(scene: fn()) {
-  with_tool(
-    files: [("d/resume.jsonl", digits_file)],
-    other_programs: _ => answer_searches("digits", count_digits),
-    scene,
-  )
-}
-
-test "redo takes a prefix's counts out, and the next run searches it afresh" {
-  with_digits(() => {
-    remaining = "partial\nbig>=1000000000000000000000000000001\nn>=1010000110\n"
-    expect run_command("redo d /1") == CommandResult { stdout: remaining }
-    expect run_command("status d").stdout == remaining and Exec.calls.is_empty()
-    expect run_command("run -s d -j 2 sh tree.sh") == CommandResult {
-      stdout: "final\nbig=1000000000000000000000000000001\nfresh=7\nn=11111111111\n",
-    }
-
-    expect run_command("redo d /") == CommandResult { stdout: "partial\n" }
-    expect run_command("run -s d -j 2 sh tree.sh").stdout == "final\nfresh=11\nn=11111111111\n"
-  })
-}
-
-test "redo takes a prefix inside an unfinished branch, even if nothing below it is finished" {
-  with_digits(() => {
-    remaining = "partial\nbig>=1000020000000000000000000000001\nn>=11101117\nslip>=3\n"
-    for prefix in ["/-2", "/7", "/-2", "/1/0/1"] {
-      expect run_command("redo d {prefix}") == CommandResult { stdout: remaining }
-    }
-
-    expect run_command("status d --tree").stdout.starts_with("{remaining}/ waiting\n  /0 finished")
-  })
-}
-
-test "redo says why it refuses, and changes nothing" {
-  with_digits(() => {
-    write_file("damaged/resume.jsonl", "junk")
-    write_file("unused/port", "7000\n")
-    (arguments, reason) = each(
-      ("d 1", `"1" isn't a prefix, such as / or /3/0/12`),
-      ("d /1/", `"/1/" isn't a prefix, such as / or /3/0/12`),
-      (
-        "d /1/1",
-        "the counts for /1/1 can't be told from the rest of the finished branch /1. To search all of that again, redo /1",
-      ),
-      ("damaged /", "the resume file can't be used: its checksum is wrong"),
-      ("unused /", "no search is saved in unused"),
-      ("nowhere /", "no search is saved in nowhere"),
-    )
-    expect run_command("redo {arguments}")
-      == CommandResult { exit_code: 2, stderr: "tilesplit: {reason}\n" }
-    expect read_file("d/resume.jsonl") == digits_file
-      and read_file("damaged/resume.jsonl") == "junk"
-    expect read_file("unused/resume.jsonl") is none
-    expect io.exists("unused") and not io.exists("nowhere")
-  })
-}
-
-test "redo refuses a folder that a run is using" {
-  with_digits(() => {
-    Exec.register_once("sh", script(["~ 2s"]))
-    process = start_command("run -s d -j 1 sh tree.sh")
-    _ = tasks.sleep(1s)
-    expect run_command("redo d /1")
-      == CommandResult { exit_code: 2, stderr: "tilesplit: a run or a redo is using d\n" }
-    expect process.wait_for_exit(5s) == 0
-    expect process.stdout()
-      == "final\nbig=1000020000000000000000000000001\nfresh=4\nn=11111111118\nslip=3\n"
-  })
-}
-
-test "redo prints no counts if its save fails" {
-  with_digits(() => {
-    set_disk_fault(each(:full, :error, :error_after(1)))
-    result = run_command("redo d /1")
-    expect result.exit_code == 3 and result.stdout == ""
-    expect result.stderr.starts_with("tilesplit: the resume file wasn't saved")
-  })
-}
-
-test "a redo that's cut short has done all of its job or none of it" {
-  with_digits(() => check_all_or_nothing("redo d /1", reads: ["status d --tree"]))
-}
-
-test "two redos at once don't undo each other" {
-  with_digits(() => {
-    check_concurrent("redo d /1", "redo d /0", reads: ["status d --tree"], busy: ["is using"])
-  })
-}
-
-// This mended program no longer has the nodes that were saved below /1, and counts an order that
-// names one as `stale`.
-fn count_mended(prefix: Prefix, skipped: [Prefix]) -> Text? {
-  count = match protocol.branch_text(prefix, skipped) {
-    "/1" => "n=10"
-    "/ skip /10/3" => "n=20"
-    "/10/3" => "n=100"
-    else => "stale=1"
-  }
-
-  "done {protocol.prefix_text(prefix)} {count}"
-}
-
-fn with_mended(branches: List<Entry>, scene: fn()) {
-  saved = Snapshot { command: ["mended"], search_name: "demo", branches }
-  with_tool(
-    files: [("d/resume.jsonl", saved.encode())],
-    other_programs: _ => answer_searches("demo", count_mended),
-    scene,
-  )
-}
-
-test "after a redo, no order names a node that was saved below its prefix" {
-  branches: List<Entry> = [
-    Entry { prefix: [], skipped: [[1], [10, 3]], state: :finished(["n=1"]) },
-    Entry { prefix: [1], skipped: [[1, 0, 2], [1, 5]], state: :finished(["n=4000"]) },
-    Entry { prefix: [1, 0, 2], skipped: [[1, 0, 2, 6]], state: :waiting },
-    Entry { prefix: [1, 0, 2, 6], skipped: [], state: :finished(["n=50000"]) },
-    Entry { prefix: [1, 5], skipped: [], state: :assigned(1) },
-    Entry { prefix: [10, 3], skipped: [], state: :waiting },
-  ]
-  with_mended(branches, () => {
-    expect run_command("redo d /1") == CommandResult { stdout: "partial\nn>=1\n" }
-    expect run_command("run -s d -j 2 mended") == CommandResult { stdout: "final\nn=111\n" }
-  })
-}
-
-test "that holds if nothing there was finished, and a prefix that no child gave isn't ordered" {
-  branches: List<Entry> = [
-    Entry { prefix: [], skipped: [[1, 0, 2], [1, 5], [10, 3]], state: :waiting },
-    Entry { prefix: [1, 0, 2], skipped: [], state: :waiting },
-    Entry { prefix: [1, 5], skipped: [], state: :waiting },
-    Entry { prefix: [10, 3], skipped: [], state: :finished(["n=300"]) },
-  ]
-  with_mended(branches, () => {
-    for prefix in ["/1", "/7/7"] {
-      expect run_command("redo d {prefix}") == CommandResult { stdout: "partial\nn>=300\n" }
-    }
-
-    expect run_command("run -s d -j 2 mended") == CommandResult { stdout: "final\nn=320\n" }
   })
 }
 
