@@ -7,7 +7,6 @@ import server/scenarios {
   CommandResult, HostProcess, read_file, run_command, start_command, write_file,
 }
 import ../main { expect_total, interrupted_run, next_child, script, with_tool }
-import ../resume
 
 with scenarios
 

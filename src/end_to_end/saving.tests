@@ -6,7 +6,6 @@ import server/scenarios {
   write_file,
 }
 import ../main { interrupted_run, next_child, script, with_tool }
-import ../resume
 
 with scenarios
 
