@@ -1,7 +1,6 @@
 #!/usr/bin/env python3
 """Kills and freezes real guests and runs, and attacks a run over real connections."""
 import contextlib
-import os
 import random
 import re
 import resource
@@ -12,8 +11,8 @@ import tempfile
 import threading
 import time
 
-PROGRAM = os.environ["PROGRAM"]
-TILER = [PROGRAM, "tile", os.path.join(os.path.dirname(__file__), "../puzzles/dominoes.txt")]
+from helpers import PROGRAM, TILER, TOTAL, is_running, wait_until
+
 KEY = b"a key of enough bytes\n"
 LIMIT = 67_108_864
 started = []
@@ -62,22 +61,6 @@ def child(*commands):
     return ["sh", "-c", "\n".join(["echo ready s", *commands, "cat > /dev/null"])]
 
 
-def wait_until(condition):
-    deadline = time.monotonic() + 30
-    while not (result := condition()):
-        assert time.monotonic() < deadline
-        time.sleep(0.005)
-    return result
-
-
-def is_running(pid):
-    try:
-        with open(f"/proc/{pid}/stat") as stat:
-            return stat.read().rpartition(")")[2].split()[0] != "Z"
-    except (FileNotFoundError, ProcessLookupError):
-        return False
-
-
 def guests_come_and_go_and_the_run_is_resumed():
     options = ["-v", "-j", "0", "--attempts", "1", "--wrap-up", "10ms", "--lost-after", "2s", *TILER]
     run, frozen = Run(*options), []
@@ -99,7 +82,7 @@ def guests_come_and_go_and_the_run_is_resumed():
     for guest in frozen:
         guest.send_signal(signal.SIGCONT)
     resumed = Run(*options, listen=f"localhost:{run.port}", folder=run.folder)
-    resumed.expect(0, "final\nnodes=75690367\ntilings=12988816\n")
+    resumed.expect(0, TOTAL)
     wait_until(lambda: any(guest.poll() == 0 for guest in frozen))
 
 
