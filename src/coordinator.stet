@@ -241,7 +241,16 @@ spec fn Coordinator.has_nothing_for_the_idle(self) -> Bool {
 }
 
 // Returns none if that number is the run's own, or nobody's.
-pub fn Coordinator.guest_of(self, id: WorkerId) -> GuestId? { (try @workers.get(id)).guest() }
+pub fn Coordinator.guest_of(self, id: WorkerId) -> GuestId? {
+  claim every guest: GuestId {
+    (result == guest)
+      == (@workers.get(id) is some(worker)
+        and worker.machine == :guest(guest)
+        and worker.presence is not :gone)
+  }
+
+  (try @workers.get(id)).guest()
+}
 
 pub fn Coordinator.workers_of(self, guest: GuestId) -> List<WorkerId> {
   claim every id: WorkerId { result.has(id) == (@guest_of(id) == guest) }
@@ -285,6 +294,7 @@ pub fn Coordinator.new(policy: Policy, take ledger: Ledger, search_name: Text?) 
   require ledger.assigned.is_empty()
   claim identical(result.ledger, ledger) and result.search_name == search_name
   claim not result.is_confirmed and not result.is_stopping
+  claim every worker in result.workers { worker.machine is :home }
 
   workers: List<Worker> = if policy.jobs == 0 {
     [Worker { machine: :home, presence: :until_named }]
