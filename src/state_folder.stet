@@ -7,6 +7,7 @@ import ./resume { Snapshot }
 // Whichever folder is at a path.
 pub data StateFolder { path: Path }
 
+// A name that's interpolated into a path counts as data, and gets other rules for links.
 fn StateFolder.resume_path(self) -> Path { "{@path}/resume.jsonl" }
 
 fn StateFolder.port_path(self) -> Path { "{@path}/port" }
