@@ -462,6 +462,10 @@ fn Coordinator.hand_out_work(edit self, now: MonotonicTime) -> List<Action> {
   claim orders_match(result, old @ledger.assigned, @ledger.assigned)
   claim respects_attempts(old self, self)
   claim @has_nothing_for_the_idle()
+  claim every action in result {
+    if action is :send(id, _) { (old self).is_trusted(id) }
+  }
+
   claim notes_what_is_owed(result, old @workers, @workers, now)
   claim if @is_confirmed { starts_the_rested(result, old @workers, now) }
   claim every id, worker in old @workers {
@@ -497,7 +501,10 @@ fn Coordinator.hand_out_work(edit self, now: MonotonicTime) -> List<Action> {
 
 // Every loaded worker is asked, so one that's slow to answer holds nobody up.
 fn Coordinator.ask_for_work(edit self, now: MonotonicTime) -> List<Action> {
-  claim every action in result { action is :send(_, :split | :wrap_up) }
+  claim every action in result {
+    action is :send(id, :split | :wrap_up) and (old self).is_trusted(id)
+  }
+
   claim notes_what_is_owed(result, old @workers, @workers, now)
   claim if @is_anyone_idle() { asks_the_loaded(result, old @workers, now) }
 
